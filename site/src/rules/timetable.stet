@@ -1,0 +1,101 @@
+// The clock of a studio day. A Timetable can't be made to run over, whatever is put in it.
+import json { Json }
+import ./camera { Camera, Lighting, Shot, ShotMinutes, minutes_in_a_day }
+import ./variant { Variant }
+
+pub type Minutes = Int where 0 <= it <= minutes_in_a_day, "Enter from 0 to 1,440 minutes."
+
+// The minutes that the studio is booked for, and those that its chores take. `setup` is spent once,
+// `move` for each sofa that's carried in, and `relight` each time that the lights are set.
+pub data Studio is Json { available: Minutes, setup: Minutes, move: Minutes, relight: Minutes }
+
+// A shot to take, and what it asks of the studio.
+pub data Job { shot: Shot, lighting: Lighting, minutes: ShotMinutes }
+
+pub fn Job.new(variant: Variant, camera: Camera) -> Job {
+  Job {
+    shot: Shot { variant, camera: camera.id },
+    lighting: camera.lighting,
+    minutes: camera.minutes,
+  }
+}
+
+// A job's part of the day, which begins with any move and change of lights that it needs.
+pub data Slot { job: Job, start: Int, end: Int, moves_sofa: Bool, changes_lights: Bool }
+
+pub type Timetable { pub readonly studio: Studio, pub readonly slots: List<Slot> }
+  // The slots follow each other from the end of the setup, and each has time for all of its work.
+  claim every i, slot in @slots {
+    slot.start == (if i == 0 { @studio.setup } else { @slots[i - 1].end })
+      and slot.end == slot.start + work_in(slot, @studio)
+  }
+  // No shot is taken with the wrong sofa or the wrong lights in place.
+  claim every i, slot in @slots {
+    slot.moves_sofa == (i == 0 or slot.job.shot.variant != @slots[i - 1].job.shot.variant)
+      and slot.changes_lights == (i == 0 or slot.job.lighting != @slots[i - 1].job.lighting)
+  }
+  // Nobody is still working when the booking ends.
+  claim every slot in @slots { 0 <= slot.start < slot.end <= @studio.available }
+  // The setup and all the work add up to the time at which the last slot ends.
+  claim if @slots.last() is some(last) {
+    last.end == @studio.setup + @slots.sum(slot => work_in(slot, @studio))
+  }
+
+spec fn work_in(slot: Slot, studio: Studio) -> Int {
+  (if slot.moves_sofa { studio.move } else { 0 })
+    + (if slot.changes_lights { studio.relight } else { 0 })
+    + slot.job.minutes
+}
+
+// Takes the jobs in order, and stops at the first that there's no time for.
+pub fn Timetable.new(studio: Studio, jobs: [Job]) -> Timetable {
+  claim result.studio == studio
+  claim result.slots.size <= jobs.size
+  claim every i, slot in result.slots { slot.job == jobs[i] }
+  claim result.slots.size == jobs.size
+    or slot_after(result.slots.last(), jobs[result.slots.size], studio).end > studio.available
+
+  var slots = List<Slot>()
+  for job in jobs {
+    slot = slot_after(slots.last(), job, studio)
+    if slot.end > studio.available { break }
+    slots.push(slot)
+  }
+
+  Timetable { studio, slots }
+}
+
+fn slot_after(previous: read Slot?, job: Job, studio: Studio) -> Slot {
+  start = previous?.end else studio.setup
+  moves_sofa = previous?.job.shot.variant != job.shot.variant
+  changes_lights = previous?.job.lighting != job.lighting
+  move = if moves_sofa { studio.move } else { 0 }
+  relight = if changes_lights { studio.relight } else { 0 }
+  Slot { job, start, end: start + move + relight + job.minutes, moves_sofa, changes_lights }
+}
+
+// A day with no shots needs no setup.
+pub fn Timetable.minutes(self) -> Int {
+  claim 0 <= result <= @studio.available
+  claim result
+    == if @slots.is_empty() {
+      0
+    } else {
+      @studio.setup + @slots.sum(slot => work_in(slot, @studio))
+    }
+
+  @slots.last()?.end else 0
+}
+
+pub fn Timetable.moves(self) -> Int { @slots.count(slot => slot.moves_sofa) }
+
+pub fn Timetable.relights(self) -> Int { @slots.count(slot => slot.changes_lights) }
+
+pub fn Timetable.shots(self) -> List<Shot> { @slots.map(slot => slot.job.shot) }
+
+// How long these jobs would take in this order, whether or not the day is long enough.
+pub fn minutes_for(jobs: [Job], studio: Studio) -> Int {
+  var last: Slot? = none
+  for job in jobs { last = slot_after(last, job, studio) }
+  last?.end else 0
+}

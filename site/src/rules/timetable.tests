@@ -1,0 +1,32 @@
+import ./examples { close_up, front, side, sofa }
+
+const studio = Studio { available: 480, setup: 30, move: 15, relight: 7 }
+
+const jobs = [
+  Job(sofa(1, 1, 1), front),
+  Job(sofa(1, 1, 1), side),
+  Job(sofa(2, 1, 1), side),
+  Job(sofa(2, 2, 1), close_up),
+]
+
+test "a move or a change of lights is paid for only when it's needed" {
+  day = Timetable(studio, jobs)
+  expect day.slots.map(slot => (slot.start, slot.end)) == [(30, 62), (62, 74), (74, 94), (94, 118)]
+  expect (day.minutes(), day.moves(), day.relights()) == (118, 3, 3)
+  expect minutes_for(jobs, studio) == 118
+}
+
+test "a shot may end on the last minute, but not after it" {
+  expect Timetable(Studio { ..studio, available: 118 }, jobs).slots.size == 4
+  expect Timetable(Studio { ..studio, available: 117 }, jobs).slots.size == 3
+}
+
+test "a day too short for its setup has no shots and takes no time" {
+  day = Timetable(Studio { ..studio, available: 20 }, jobs)
+  expect day.slots.is_empty() and day.minutes() == 0
+}
+
+test "jobs are all kept just when their minutes fit" (any_studio: Studio, any_jobs: List<Job>) {
+  is_all_kept = Timetable(any_studio, any_jobs).slots.size == any_jobs.size
+  expect is_all_kept == (minutes_for(any_jobs, any_studio) <= any_studio.available)
+}
