@@ -1,5 +1,7 @@
 // Small values that the rules' tests share.
 import ./camera { Camera, Shot }
+import ./listing { Attachment, Listing }
+import ./timetable { Studio }
 import ./variant { Reveals, Variant }
 
 pub const front = Camera {
@@ -35,3 +37,32 @@ pub type Few = Int where 0 <= it <= 2
 pub data SmallSofa { size: Few, fabric: Few, legs: Few }
 
 pub fn SmallSofa.variant(self) -> Variant { sofa(@size, @fabric, @legs) }
+
+// A small shop for generated tests, in which the first listing of each variant counts.
+pub data SmallListing { sofa: SmallSofa, visits: u8, is_away: Bool, pictured_in: Few? }
+
+pub const cameras = [front, side, close_up]
+
+pub fn small_shop(wanted: [SmallListing]) -> List<Listing> {
+  var listings = List<Listing>()
+  for small in wanted {
+    if listings.any(it => it.variant == small.sofa.variant()) { continue }
+    var listing = Listing {
+      variant: small.sofa.variant(),
+      visits: Int(small.visits),
+      is_available: not small.is_away,
+    }
+
+    if small.pictured_in is some(at) { listing.attach(Attachment { camera: cameras[at].id }) }
+    listings.push(listing)
+  }
+
+  listings
+}
+
+pub type Chore = Int where 0 <= it <= 25
+pub data SmallStudio { available: u8, setup: Chore, move: Chore, relight: Chore }
+
+pub fn SmallStudio.studio(self) -> Studio {
+  Studio { available: Int(@available), setup: @setup, move: @move, relight: @relight }
+}
