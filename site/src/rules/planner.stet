@@ -1,0 +1,96 @@
+// Chooses the shots for a studio day.
+//
+// Finding the very best list is too slow, so the search fills the day greedily, and then keeps
+// sending a few sofas back and refilling, in case that does better. It only proposes: the timetable
+// decides what fits, and the credit is counted afresh from what's left.
+import random
+import ./backlog { Backlog }
+import ./camera { Camera }
+import ./credit { Credit, credit }
+import ./draft { Draft }
+import ./listing { Listing, existing_shots }
+import ./running_order { arrange }
+import ./timetable { Job, Studio, Timetable }
+
+const most_rounds = 120
+
+// A large range gets fewer rounds, so that the page stays quick. This is shared among its listings.
+const effort = 30_000
+
+pub data Plan { day: Timetable, credit: Credit }
+
+pub fn plan(listings: [Listing], cameras: [Camera], studio: Studio) -> Plan {
+  claim result.day.studio == studio and result.day.minutes() <= studio.available
+
+  // Only shots that are in the timetable earn anything.
+  claim result.credit == credit(listings, cameras, existing_shots(listings), result.day.shots())
+
+  day = Timetable(studio, choose_jobs(Backlog(listings, cameras), studio))
+  Plan { credit: credit(listings, cameras, existing_shots(listings), day.shots()), day }
+}
+
+fn choose_jobs(backlog: Backlog, studio: Studio) -> List<Job> {
+  if backlog.repairable.is_empty() { return [] }
+
+  // The seed is fixed, so the same range and day always get the same list.
+  var rng = random.new(1)
+  var best = Draft(backlog)
+  fill(edit best, backlog, studio)
+  for _ in 0..min(most_rounds, effort / backlog.repairable.size) {
+    var trial = copy best
+    shake(edit trial, backlog, studio, edit rng)
+    fill(edit trial, backlog, studio)
+    if merit(trial, studio) >= merit(best, studio) and trial.fits(backlog, studio) { best = trial }
+  }
+
+  arrange(best.jobs(backlog), studio)
+}
+
+fn merit(draft: Draft, studio: Studio) -> (Int, Int) { (draft.worth, -draft.least_minutes(studio)) }
+
+// Sends back a few sofas, and sometimes repairs a listing that greed wouldn't have begun with.
+fn shake(edit draft: Draft, backlog: Backlog, studio: Studio, edit rng: random.Rng) {
+  for sofa in rng.sample(draft.sofas_on_set(), 1 + rng.below(3)) { draft.send_back(backlog, sofa) }
+  if rng.chance(0.5) and rng.choice(backlog.repairable) is some(listing) {
+    _ = repair_if_time(edit draft, backlog, studio, listing)
+  }
+}
+
+// Keeps repairing whichever listing wins the most for its minutes, until no more fit.
+fn fill(edit draft: Draft, backlog: Backlog, studio: Studio) {
+  var limit: Int = studio.available
+  while best_offer(edit draft, backlog, studio, limit) is some(offer) {
+    // An offer's minutes are a low estimate. If it doesn't fit, others as long seldom will.
+    if not repair_if_time(edit draft, backlog, studio, offer.listing) { limit = offer.minutes - 1 }
+  }
+}
+
+fn repair_if_time(edit draft: Draft, backlog: Backlog, studio: Studio, listing: Int) -> Bool {
+  added = draft.repair(backlog, listing)
+  if draft.fits(backlog, studio) { return true }
+  for need in added { draft.drop(backlog, need) }
+  false
+}
+
+// `minutes` is the least that the whole day would take once this listing was repaired.
+data Offer { listing: Int, minutes: Int, worth_per_minute: F64 }
+
+// Tries each listing in turn, and leaves the draft as it was.
+fn best_offer(edit draft: Draft, backlog: Backlog, studio: Studio, limit: Int) -> Offer? {
+  worth_before = draft.worth
+  minutes_before = max(draft.least_minutes(studio), studio.setup)
+  var best: Offer? = none
+  for listing in backlog.repairable {
+    if draft.repairs(listing) { continue }
+    added = draft.repair(backlog, listing)
+    minutes = draft.least_minutes(studio)
+    worth_per_minute = F64(draft.worth - worth_before) / F64(minutes - minutes_before)
+    if minutes <= limit and worth_per_minute > (best?.worth_per_minute else 0.0) {
+      best = Offer { listing, minutes, worth_per_minute }
+    }
+
+    for need in added { draft.drop(backlog, need) }
+  }
+
+  best
+}

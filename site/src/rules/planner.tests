@@ -1,0 +1,95 @@
+import ./camera { is_shown_truly }
+import ./examples { SmallListing, SmallStudio, cameras, front, side, small_shop, sofa }
+import ./listing { Attachment }
+import ./timetable { minutes_for }
+
+// One front shot takes 10 + 15 + 5 + 10 minutes, and each further one takes 25.
+const studio = Studio { available: 40, setup: 10, move: 15, relight: 5 }
+
+test "a shot that several listings can share beats the single most visited" {
+  listings = [
+    Listing { variant: sofa(1, 1, 1), visits: 50 },
+    Listing { variant: sofa(2, 1, 1), visits: 30 },
+    Listing { variant: sofa(2, 1, 2), visits: 30 },
+  ]
+  expect plan(listings, [front], studio).credit.visits == 60
+  expect plan(listings, [front], Studio { ..studio, available: 65 }).credit.visits == 110
+  expect plan(listings, [front], Studio { ..studio, available: 39 }).day.slots.is_empty()
+}
+
+test "a sofa that's away is stood in for by two that each share a view with it" {
+  listings = [
+    Listing { variant: sofa(1, 1, 1), visits: 90, is_available: false },
+    Listing { variant: sofa(1, 1, 2), attachments: [Attachment { camera: side.id }] },
+    Listing { variant: sofa(2, 1, 1), attachments: [Attachment { camera: front.id }] },
+  ]
+  made = plan(listings, [front, side], Studio { ..studio, available: 65 })
+  expect made.credit.visits == 90
+  expect made.day.shots().map(it => it.variant) == [sofa(1, 1, 2), sofa(2, 1, 1)]
+}
+
+test "spare time goes to listings that have no visits yet" {
+  expect plan([Listing { variant: sofa(1, 1, 1) }], [front], studio).credit.repairs.size == 1
+}
+
+test "every shot is of a sofa that's to hand, and some repair depends on it" (
+  wanted: List<SmallListing>,
+  small: SmallStudio,
+) {
+  listings = small_shop(wanted)
+  made = plan(listings, cameras, small.studio())
+  for at, shot in made.day.shots() {
+    expect listings.any(it => it.variant == shot.variant and it.is_available)
+    var others = made.day.shots()
+    _ = others.remove(at)
+    without = credit(listings, cameras, existing_shots(listings), others)
+    expect without.repairs.size < made.credit.repairs.size
+  }
+}
+
+test "a long enough day repairs everything" (wanted: List<SmallListing>) {
+  listings = small_shop(wanted).map(it => Listing { ..it, is_available: true })
+  made = plan(listings, cameras, Studio { ..studio, available: 1440 })
+  shots = existing_shots(listings) + made.day.shots()
+  expect listings.all(it => is_shown_truly(it.variant, cameras, shots))
+}
+
+// The most visits that any list of shots could repair, found by trying them all in every order.
+fn best_possible(listings: [Listing], day: Studio, so_far: [Job]) -> Int {
+  existing = existing_shots(listings)
+  shots = so_far.map(job => job.shot)
+  var best = credit(listings, [front, side], existing, shots).visits
+  for listing in listings {
+    for camera in [front, side] {
+      if is_shown_truly(listing.variant, [camera], existing + shots) { continue }
+      longer = so_far + [Job(listing.variant, camera)]
+      if minutes_for(longer, day) <= day.available {
+        best = max(best, best_possible(listings, day, longer))
+      }
+    }
+  }
+
+  best
+}
+
+test "on small ranges the search does as well as trying every list" {
+  var rng = random.new(each(0..60))
+  var listings = List<Listing>()
+  for n in rng.sample([0, 1, 2, 3, 4, 5, 6, 7], 6) {
+    var listing = Listing { variant: sofa(n % 2, n / 2 % 2, n / 4), visits: rng.below(100) }
+    if rng.chance(0.3) {
+      listing.attach(Attachment { camera: rng.between(front.id, side.id) })
+    }
+
+    listings.push(listing)
+  }
+
+  day = Studio {
+    available: rng.between(50, 85),
+    setup: 5,
+    move: rng.between(5, 15),
+    relight: rng.between(3, 15),
+  }
+
+  expect plan(listings, [front, side], day).credit.visits == best_possible(listings, day, [])
+}
