@@ -117,3 +117,18 @@ pub fn Range.remove(edit self, feature: Feature, id: Int) {
     :legs => @legs.retain(it => it.id != id)
   }
 }
+
+// Every variant that can be made from these options.
+pub fn combinations(sizes: [Int], fabrics: [Int], legs: [Int]) -> List<Variant> {
+  sizes.flat_map(size => fabrics.flat_map(fabric => legs.map(it => Variant {
+    size,
+    fabric,
+    legs: it,
+  })))
+}
+
+pub fn Range.ids(self, feature: Feature) -> List<Int> { @choices(feature).map(it => it.id) }
+
+pub fn Range.variants(self) -> List<Variant> {
+  combinations(@ids(:size), @ids(:fabric), @ids(:legs))
+}

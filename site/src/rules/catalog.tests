@@ -1,0 +1,108 @@
+import ./range { combinations }
+
+// Two sizes in two fabrics, on one kind of legs.
+fn four_sofas() -> Catalog {
+  var catalog = empty_catalog()
+  for name in ["Small", "Large"] { _ = catalog.add_option(:size, name) }
+  for name in ["Moss", "Rust"] { _ = catalog.add_option(:fabric, name) }
+  _ = catalog.add_option(:legs, "Oak")
+  _ = catalog.add_listings(catalog.range.variants())
+  catalog
+}
+
+// The names of the groups above each listing.
+fn paths(catalog: Catalog) -> List<Text> {
+  trails = outline.trails(catalog.nodes)
+  catalog.nodes
+    .filter(it => it.content is :listing(_))
+    .map(node => trails[node.id].filter_map(id => (try catalog.node(id)).group_name()).join("/"))
+    .sorted()
+}
+
+test "listings are filed by the levels, and can be nested again" {
+  var catalog = four_sofas()
+  expect paths(catalog) == ["Large/Moss", "Large/Rust", "Small/Moss", "Small/Rust"]
+  catalog.nest_by([:weave, :fabric])
+  expect paths(catalog) == ["Linen/Moss", "Linen/Moss", "Linen/Rust", "Linen/Rust"]
+  expect catalog.nodes.size == 7
+}
+
+test "only new variants are added, and they join the groups that are there" {
+  var catalog = four_sofas()
+  _ = catalog.add_option(:legs, "Brass")
+  expect catalog.add_listings(catalog.range.variants()).size == 4
+  expect catalog.nodes.count(it => it.content is :group(_)) == 6
+}
+
+test "a name can't be blank or taken, and its groups follow it" {
+  var catalog = four_sofas()
+  moss = catalog.range.fabrics[0].id
+  expect catalog.add_option(:fabric, " moss ") fails Refusal.name_taken
+  expect catalog.rename_option(:fabric, moss, "RUST") fails Refusal.name_taken
+  expect catalog.rename_option(:fabric, moss, " ") fails Refusal.blank_name
+  catalog.rename_option(:fabric, moss, "MOSS")
+  expect paths(catalog) == ["Large/MOSS", "Large/Rust", "Small/MOSS", "Small/Rust"]
+}
+
+test "the last camera view stays" {
+  var catalog = four_sofas()
+  expect catalog.remove_camera(catalog.cameras[0].id) fails Refusal.last_camera
+}
+
+test "a range can be filled to its limit and no further" {
+  var catalog = empty_catalog()
+  sizes = List.filled_by(21, n => catalog.add_option(:size, "{n}"))
+  fabrics = List.filled_by(100, n => catalog.add_option(:fabric, "{n}"))
+  legs = [catalog.add_option(:legs, "Oak")]
+  expect catalog.add_listings(combinations(sizes[..20], fabrics, legs)).size == max_listings
+  expect catalog.add_listings(catalog.range.variants()) fails Refusal.too_many_listings
+}
+
+test "a file whose parts disagree isn't read" {
+  good = four_sofas()
+  twin = Node { ..good.nodes[2], id: good.next_id }
+  for bad in [
+    Catalog { ..good, cameras: [] },
+    Catalog { ..good, range: Range {} },
+    Catalog { ..good, next_id: 3 },
+    Catalog { ..good, nodes: good.nodes[1..] },
+    Catalog { ..good, nodes: good.nodes + [twin], next_id: good.next_id + 1 },
+  ] {
+    expect read_catalog(json.encode(bad)) is none
+  }
+}
+
+type Id = Int where 0 <= it <= 24
+
+type Step =
+  | add_option(Feature, Text)
+  | remove_option(Feature, Id)
+  | add_camera
+  | remove_camera(Id)
+  | add_group(Id?)
+  | add_listings(Id?)
+  | nest_by(Level)
+  | shoot_everything(Id)
+
+fn take_step(edit catalog: Catalog, step: Step) {
+  match step {
+    :add_option(feature, name) => _ = catalog.add_option(feature, name)
+    :remove_option(feature, id) => catalog.remove_option(feature, id)
+    :add_camera => catalog.add_camera()
+    :remove_camera(id) => catalog.remove_camera(id)
+    :add_group(parent) => _ = catalog.add_group("Group", parent)
+    :add_listings(into) => _ = catalog.add_listings(catalog.range.variants(), into: into)
+    :nest_by(level) => catalog.nest_by([level])
+    :shoot_everything(camera) =>
+      catalog.record_shots(catalog.range.variants().map(variant => Shot { variant, camera }))
+  }
+}
+
+test "whatever is done to a catalog, it can be saved and read back" (steps: List<Step>) {
+  var catalog = four_sofas()
+  for step in steps {
+    take_step(edit catalog, step) catch _ {}
+  }
+
+  expect read_catalog(json.encode(catalog)) == catalog
+}

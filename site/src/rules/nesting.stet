@@ -1,0 +1,58 @@
+// Files listings in groups by their features, as in size, then weave, then fabric.
+import json { Json }
+import ./outline { Node }
+import ./range { Range, Sofa }
+
+pub table Level | label: Str {
+  size          | "Size"
+  weave         | "Weave"
+  fabric        | "Fabric"
+  legs          | "Legs"
+}
+
+pub Level is Json
+
+fn Level.group_name(self, sofa: Sofa) -> Text {
+  match self {
+    :size => sofa.size.name
+    :weave => sofa.fabric.weave.label
+    :fabric => sofa.fabric.name
+    :legs => sofa.legs.name
+  }
+}
+
+// Adds rows for listings to an outline, in the groups that they belong to. A group is found by its
+// name, and made if it isn't there.
+pub fn file(
+  edit nodes: List<Node>,
+  edit next_id: Int,
+  rows: [Node],
+  levels: [Level],
+  range: Range,
+) {
+  var groups = Map<(Int?, Text), Int>()
+  for node in nodes {
+    if node.content is :group(name) { _ = groups.get_or_insert((node.parent, name), node.id) }
+  }
+
+  for row in rows.sorted_by(it => place_in(range, it) else (0, 0, 0)) {
+    sofa = range.sofa((row.listing() else continue).variant)
+    var parent: Int? = none
+    for level in levels {
+      name = level.group_name(sofa)
+      id = groups.get_or_insert((parent, name), next_id)
+      if id == next_id {
+        nodes.push(Node { id, parent, content: :group(name) })
+        next_id += 1
+      }
+
+      parent = id
+    }
+
+    nodes.push(Node { ..row, parent })
+  }
+}
+
+fn place_in(range: Range, row: Node) -> (Int, Int, Int)? {
+  range.positions((try row.listing()).variant)
+}
