@@ -1,0 +1,107 @@
+// What every listing in a catalog shows today, and the totals for each group.
+import ./borrowing { Gallery, Picture, Trail, Verdict, gallery }
+import ./camera { Camera }
+import ./catalog { Catalog }
+import ./listing { Listing }
+import ./outline
+import ./range { Sofa }
+import ./variant { Feature, mismatches }
+
+pub data Finding {
+  key id: Int,
+  listing: Listing,
+  sofa: Sofa,
+  trail: Trail,
+  gallery: Gallery,
+  // The features that any of its pictures gets wrong.
+  wrong: List<Feature>,
+}
+
+pub data Count { listings: Int = 0, visits: Int = 0 }
+
+pub fn Count.plus(self, other: Count) -> Count {
+  Count { listings: @listings + other.listings, visits: @visits + other.visits }
+}
+
+// It's rounded down, so that 100 means all. With no visits to go by, it goes by listings.
+pub fn Count.percent_of(self, whole: Count) -> Int {
+  if whole.visits > 0 { return @visits * 100 / whole.visits }
+  if whole.listings > 0 { @listings * 100 / whole.listings } else { 0 }
+}
+
+pub data Tally {
+  accurate: Count = Count {},
+  misleading: Count = Count {},
+  missing: Count = Count {},
+}
+
+pub fn Tally.of(self, verdict: Verdict) -> edit Count {
+  match verdict {
+    :accurate => @accurate
+    :misleading => @misleading
+    :missing => @missing
+  }
+}
+
+pub fn Tally.all(self) -> Count { @accurate.plus(@misleading).plus(@missing) }
+
+fn Tally.add(edit self, finding: Finding) {
+  edit count = @of(finding.gallery.verdict)
+  count.listings += 1
+  count.visits += finding.listing.visits
+}
+
+pub data Audit {
+  // These are in the same order as the catalog's listings.
+  findings: List<Finding>,
+  whole: Tally,
+  // The listings in or under each row of the outline. An empty group has no entry.
+  by_row: Map<Int, Tally>,
+}
+
+pub fn Audit.new(catalog: Catalog) -> Audit {
+  trails = outline.trails(catalog.nodes)
+  pictures = catalog.nodes.flat_map(node => {
+    listing = node.listing() else return []
+    listing.shots().map(shot => Picture { shot, owner: node.id, trail: trails[node.id] })
+  })
+
+  var audit = Audit { findings: [], whole: Tally {}, by_row: Map() }
+  for node in catalog.nodes {
+    :listing(listing) = node.content else continue
+    shown = gallery(listing.variant, trails[node.id], catalog.cameras, pictures)
+    finding = Finding {
+      id: node.id,
+      listing,
+      sofa: catalog.range.sofa(listing.variant),
+      trail: trails[node.id],
+      wrong: wrong_features(listing, catalog.cameras, shown),
+      gallery: shown,
+    }
+
+    audit.whole.add(finding)
+    for id in finding.trail { audit.by_row.get_or_insert(id, Tally {}).add(finding) }
+    audit.findings.push(finding)
+  }
+
+  audit
+}
+
+fn wrong_features(listing: Listing, cameras: [Camera], shown: Gallery) -> List<Feature> {
+  var wrong = List<Feature>()
+  for at, camera in cameras {
+    picture = shown.showings[at].picture else continue
+    wrong.extend(mismatches(camera.reveals, picture.shot.variant, listing.variant))
+  }
+
+  Feature.all.filter(feature => wrong.has(feature))
+}
+
+pub fn Audit.finding(self, id: Int) -> Finding? { @findings.first_where(it => it.id == id) }
+
+// The listings under a group, or all of them for none, with the most visited first.
+pub fn Audit.under(self, group: Int?) -> List<Finding> {
+  @findings
+    .filter(it => group is none or it.trail.any(id => id == group))
+    .sorted_by(it => -it.listing.visits)
+}

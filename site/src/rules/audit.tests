@@ -1,0 +1,49 @@
+import ./catalog { empty_catalog }
+import ./listing { Attachment }
+import ./sample { sample_catalog }
+
+// A small and a large sofa in moss and in rust, of which only the small moss one has a picture.
+fn one_picture() -> Catalog {
+  var catalog = empty_catalog()
+  for name in ["Small", "Large"] { _ = catalog.add_option(:size, name) }
+  for name in ["Moss", "Rust"] { _ = catalog.add_option(:fabric, name) }
+  _ = catalog.add_option(:legs, "Oak")
+  ids = catalog.add_listings(catalog.range.variants())
+  for at, id in ids {
+    catalog.change_listing(id, it => it.visits = [1, 20, 300, 4000][at])
+  }
+
+  front = Attachment { camera: catalog.cameras[0].id }
+  catalog.change_listing(ids[0], it => it.attach(front))
+  catalog
+}
+
+test "each listing is counted in the whole and in every group above it" {
+  audit = Audit(one_picture())
+  expect audit.whole == Tally {
+    accurate: Count { listings: 1, visits: 1 },
+    misleading: Count { listings: 3, visits: 4320 },
+  }
+
+  small = audit.findings[0].trail[0]
+  expect audit.by_row[small].all() == Count { listings: 2, visits: 21 }
+  expect audit.under(small).map(it => it.listing.visits) == [20, 1]
+  expect audit.under(none).map(it => it.wrong) == [[:size, :fabric], [:size], [:fabric], []]
+}
+
+test "a share is 100% only when it's everything" {
+  whole = Count { listings: 4, visits: 1000 }
+  expect Count { listings: 3, visits: 999 }.percent_of(whole) == 99
+  expect Count { listings: 1 }.percent_of(Count { listings: 4 }) == 25
+  expect Count {}.percent_of(Count {}) == 0
+}
+
+test "the sample is sound, and has the listings that its shots should make accurate" {
+  catalog = sample_catalog()
+  expect catalog.is_sound()
+
+  // One, two, three and four sofas of a fabric cover 1, 4, 9 and 12 of its listings.
+  accurate = 6 * 1 + 6 * 4 + 5 * 9 + 7 * 12
+  expect Audit(catalog).whole.accurate.listings == accurate
+  expect Audit(catalog).whole.all().listings == 360
+}
