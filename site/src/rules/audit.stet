@@ -23,10 +23,16 @@ pub fn Count.plus(self, other: Count) -> Count {
   Count { listings: @listings + other.listings, visits: @visits + other.visits }
 }
 
-// It's rounded down, so that 100 means all. With no visits to go by, it goes by listings.
+// With no visits to go by, it goes by listings.
 pub fn Count.percent_of(self, whole: Count) -> Int {
-  if whole.visits > 0 { return @visits * 100 / whole.visits }
-  if whole.listings > 0 { @listings * 100 / whole.listings } else { 0 }
+  if whole.visits > 0 { percent(@visits, whole.visits) } else { percent(@listings, whole.listings) }
+}
+
+// It's rounded to the nearest, except that 0 always means none and 100 always means all.
+fn percent(part: Int, whole: Int) -> Int {
+  if part == 0 { return 0 }
+  if part == whole { return 100 }
+  ((part * 200 + whole) / (whole * 2)).clamp(1, 99)
 }
 
 pub data Tally {

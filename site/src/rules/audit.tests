@@ -34,6 +34,7 @@ test "each listing is counted in the whole and in every group above it" {
 test "a share is 100% only when it's everything" {
   whole = Count { listings: 4, visits: 1000 }
   expect Count { listings: 3, visits: 999 }.percent_of(whole) == 99
+  expect [1, 654, 655].map(visits => Count { visits }.percent_of(whole)) == [1, 65, 66]
   expect Count { listings: 1 }.percent_of(Count { listings: 4 }) == 25
   expect Count {}.percent_of(Count {}) == 0
 }

@@ -1,0 +1,62 @@
+// How the listings under one group are doing, or those of the whole range.
+import ../parts/comparison { FirstFault }
+import ../parts/words
+import ../rules/audit { Finding, Tally }
+import ../rules/borrowing { Verdict }
+
+pub view Overview(findings: [Finding], tally: Tally) {
+  live worst = findings.filter(it => it.gallery.verdict != :accurate).first_items(3).list()
+
+  <div class="overview">
+    <Headline tally={tally}/>
+    if not @worst.is_empty() {
+      <section>
+        <h3>"The most visited mistakes"</h3>
+        <ol class="worst">
+          for finding in @worst {
+            <li class="sheet">
+              <header>
+                <strong>{finding.sofa.title()}</strong>
+                <small class="muted">{words.visits(finding.listing.visits)}</small>
+              </header>
+              <FirstFault finding={finding}/>
+            </li>
+          }
+        </ol>
+      </section>
+    }
+  </div>
+}
+
+view Headline(tally: Tally) {
+  live all = tally.all()
+  live astray = 100 - tally.accurate.percent_of(@all)
+
+  <header class="summary">
+    <h2 class="headline">
+      if tally.accurate == @all {
+        <em data-verdict="accurate">"Every listing"</em>
+        " shows the sofa that it sells."
+      } else {
+        <em data-verdict="misleading">
+          "{@astray}% of {if @all.visits > 0 { "visits" } else { "listings" }}"
+        </em>
+        if tally.missing.listings == 0 {
+          " see a picture of the wrong sofa."
+        } else {
+          " get a wrong or missing picture."
+        }
+      }
+    </h2>
+    <ul class="legend">
+      for verdict in Verdict.all key verdict {
+        if tally.of(verdict).listings == 0 { continue }
+        <li data-verdict={verdict.name}>
+          <span class="mark"></span>
+          <strong>{verdict.label}</strong>
+          " {words.tally(tally.of(verdict))}"
+        </li>
+      }
+    </ul>
+  </header>
+}

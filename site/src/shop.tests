@@ -1,0 +1,53 @@
+// A shop that's small enough to work out by hand, for the page tests. Its visits add up to 1,000.
+//
+//   Listing             Visits  Its own shots  Wrong today
+//   Small Moss Oak         400  Front, Side
+//   Small Moss Steel        50                 legs
+//   Large Moss Oak         200  Front
+//   Large Moss Steel        70                 legs
+//   Small Rust Oak         120                 fabric
+//   Small Rust Steel        30                 fabric, legs
+//   Large Rust Oak         110                 fabric
+//   Large Rust Steel        20                 fabric, legs
+//
+// Front reveals the size and fabric, and takes 10 minutes. Side reveals the fabric and legs, takes
+// 5, and has other lights. The day has 75 minutes, with 10 to set up, 15 a move and 5 for lights.
+import json
+import test_tabs { BrowserTab, open_blank_tab }
+import ./rules/catalog { Catalog, empty_catalog }
+import ./rules/examples { front, side }
+import ./rules/listing { Attachment }
+import ./rules/timetable { Studio }
+
+pub fn small_catalog() -> Catalog {
+  var catalog = Catalog {
+    ..empty_catalog(),
+    name: "Test sofa",
+    cameras: [front, side],
+    studio: Studio { available: 75, setup: 10, move: 15, relight: 5 },
+    next_id: 3,
+  }
+
+  for name in ["Small", "Large"] { _ = catalog.add_option(:size, name) }
+  for name in ["Moss", "Rust"] { _ = catalog.add_option(:fabric, name) }
+  for name in ["Oak", "Steel"] { _ = catalog.add_option(:legs, name) }
+  ids = catalog.add_listings(catalog.range.variants())
+  for at, visits in [400, 50, 120, 30, 200, 70, 110, 20] {
+    catalog.change_listing(ids[at], it => it.visits = visits)
+  }
+
+  for (at, camera, name) in [(0, front, "a.jpg"), (0, side, "b.jpg"), (4, front, "c.jpg")] {
+    catalog.change_listing(ids[at], it => it.attach(Attachment { camera: camera.id, name }))
+  }
+
+  catalog
+}
+
+pub fn open_with(catalog: Catalog) -> BrowserTab {
+  tab = open_blank_tab()
+  tab.store(:local, "catalog", json.encode(catalog))
+  tab.visit("/")
+  tab
+}
+
+pub fn open_shop() -> BrowserTab { open_with(small_catalog()) }
