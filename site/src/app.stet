@@ -1,11 +1,30 @@
-import ./outline/overview { Overview }
+import widgets/tabs
+import ./navigation { Screen }
+import ./outline/outline_screen { OutlineScreen }
 import ./sketch/sketch { Weaves }
-import ./store
 
 view Page() {
-  <main class="flow">
+  <div>
     <Weaves/>
-    <h1>"Which Sofa to Photograph"</h1>
-    <Overview findings={store.audit.under(none)} tally={store.audit.whole}/>
-  </main>
+    <header id="top" class="top">
+      <h1><img src="/icon.svg" alt="" width="30" height="30"/>"Which Sofa to Photograph"</h1>
+      <tabs.Tabs
+        id="screens"
+        class="screens"
+        aria-label="Screens"
+        items={Screen.all}
+        selected={navigation.screen}
+        on.select={navigation.go_to(value)}
+      >
+        view label(screen) { {screen.label} }
+      </tabs.Tabs>
+    </header>
+    <main>
+      <tabs.Panel id="screens">
+        match navigation.screen {
+          :outline => <OutlineScreen/>
+        }
+      </tabs.Panel>
+    </main>
+  </div>
 }

@@ -12,3 +12,4 @@ h3 { font-size: 1.15rem; }
 }
 .worst li { display: grid; align-content: start; gap: 0.6rem; margin: 0; padding: 0.85rem; }
 .worst header { display: grid; justify-items: start; font-size: 0.92rem; }
+.worst button { font-weight: 600; text-align: start; white-space: normal; }

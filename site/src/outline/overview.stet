@@ -1,4 +1,5 @@
 // How the listings under one group are doing, or those of the whole range.
+import ../navigation
 import ../parts/comparison { FirstFault }
 import ../parts/words
 import ../rules/audit { Finding, Tally }
@@ -16,7 +17,9 @@ pub view Overview(findings: [Finding], tally: Tally) {
           for finding in @worst {
             <li class="sheet">
               <header>
-                <strong>{finding.sofa.title()}</strong>
+                <button type="button" class="link" on.click={navigation.open_row(finding.id)}>
+                  {finding.sofa.title()}
+                </button>
                 <small class="muted">{words.visits(finding.listing.visits)}</small>
               </header>
               <FirstFault finding={finding}/>

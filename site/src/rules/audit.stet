@@ -51,6 +51,11 @@ pub fn Tally.of(self, verdict: Verdict) -> edit Count {
 
 pub fn Tally.all(self) -> Count { @accurate.plus(@misleading).plus(@missing) }
 
+pub fn Tally.worst(self) -> Verdict {
+  if @misleading.listings > 0 { return :misleading }
+  if @missing.listings > 0 { :missing } else { :accurate }
+}
+
 fn Tally.add(edit self, finding: Finding) {
   edit count = @of(finding.gallery.verdict)
   count.listings += 1

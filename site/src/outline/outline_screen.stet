@@ -1,0 +1,42 @@
+// The outline, beside whichever of its rows is open.
+import ../navigation
+import ../rules/audit { Tally }
+import ../rules/outline
+import ../store
+import ./listing_panel { ListingPanel }
+import ./overview { Overview }
+import ./tree_pane { TreePane }
+
+pub view OutlineScreen() {
+  <div class="sides">
+    <div class="outline"><TreePane/></div>
+    <div class="detail">
+      if navigation.selected is some(id) {
+        <Crumbs id={id}/>
+        if store.audit.finding(id) is some(finding) {
+          <ListingPanel key={id} finding={finding}/>
+        } else {
+          <Overview
+            findings={store.audit.under(id)}
+            tally={store.audit.by_row.get(id) else Tally {}}
+          />
+        }
+      } else {
+        <Overview findings={store.audit.under(none)} tally={store.audit.whole}/>
+      }
+    </div>
+  </div>
+}
+
+view Crumbs(id: Int) {
+  live trail = outline.trails(store.catalog.nodes).get(id) else []
+
+  <nav class="crumbs" aria-label="Groups above">
+    <button type="button" class="link" on.click={navigation.select(none)}>"All listings"</button>
+    for group in @trail {
+      name = store.catalog.node(group)?.group_name() else continue
+      <span aria-hidden="true">"›"</span>
+      <button type="button" class="link" on.click={navigation.select(group)}>{name}</button>
+    }
+  </nav>
+}
