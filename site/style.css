@@ -52,3 +52,6 @@ h1, h2, h3 { font-family: var(--font-heading); letter-spacing: -0.01em; }
 .legend li { margin: 0; }
 .legend .mark { margin-inline-end: 0.45em; }
 .legend strong { color: var(--foreground); font-weight: 600; }
+
+/* A section's heading, with a note or buttons at the far end. */
+.caption { display: flex; flex-wrap: wrap; justify-content: space-between; align-items: baseline; gap: 0.25rem 1rem; }

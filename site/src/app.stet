@@ -1,4 +1,5 @@
 import widgets/tabs
+import widgets/tooltips
 import ./navigation { Screen }
 import ./outline/outline_screen { OutlineScreen }
 import ./sketch/sketch { Weaves }
@@ -26,5 +27,6 @@ view Page() {
         }
       </tabs.Panel>
     </main>
+    <tooltips.Tooltips delay={100ms}/>
   </div>
 }

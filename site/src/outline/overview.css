@@ -1,5 +1,5 @@
 .overview { display: grid; grid-template-columns: minmax(0, 1fr); gap: 1.5rem; }
-.summary, section { display: grid; gap: 0.7rem; }
+.summary, section { display: grid; grid-template-columns: minmax(0, 1fr); gap: 0.7rem; }
 h3 { font-size: 1.15rem; }
 
 .worst {

@@ -1,6 +1,7 @@
 // How the listings under one group are doing, or those of the whole range.
 import ../navigation
 import ../parts/comparison { FirstFault }
+import ../parts/coverage_map { CoverageMap }
 import ../parts/words
 import ../rules/audit { Finding, Tally }
 import ../rules/borrowing { Verdict }
@@ -28,6 +29,15 @@ pub view Overview(findings: [Finding], tally: Tally) {
         </ol>
       </section>
     }
+    <section class="sheet">
+      <header class="caption">
+        <h3>"Every listing"</h3>
+        <small class="muted">
+          "A larger mark has more visits. Choose one to see its pictures."
+        </small>
+      </header>
+      <CoverageMap findings={findings}/>
+    </section>
   </div>
 }
 
