@@ -55,3 +55,5 @@ h1, h2, h3 { font-family: var(--font-heading); letter-spacing: -0.01em; }
 
 /* A section's heading, with a note or buttons at the far end. */
 .caption { display: flex; flex-wrap: wrap; justify-content: space-between; align-items: baseline; gap: 0.25rem 1rem; }
+
+input:user-invalid { border-color: var(--misleading); }

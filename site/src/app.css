@@ -25,3 +25,4 @@ main > :global([role="tabpanel"]) { margin: 0; padding: 0; }
   .top { display: none; }
   main { padding: 0; }
 }
+.alert { margin-bottom: 1rem; }

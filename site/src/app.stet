@@ -1,11 +1,17 @@
+import widgets/shortcuts
 import widgets/tabs
+import widgets/toasts
 import widgets/tooltips
 import ./navigation { Screen }
 import ./outline/outline_screen { OutlineScreen }
 import ./sketch/sketch { Weaves }
+import ./store
+import ./toolbar { Toolbar }
 
 view Page() {
-  <div>
+  var listener = shortcuts.Listener()
+
+  <div on.keydown={if @listener.press(event, toolbar.commands) is some(id) { toolbar.run(id) }}>
     <Weaves/>
     <header id="top" class="top">
       <h1><img src="/icon.svg" alt="" width="30" height="30"/>"Which Sofa to Photograph"</h1>
@@ -19,14 +25,21 @@ view Page() {
       >
         view label(screen) { {screen.label} }
       </tabs.Tabs>
+      <Toolbar/>
     </header>
     <main>
+      if store.is_unreadable {
+        <p class="alert warning" role="alert">
+          "The range that was saved in this browser couldn't be read, so this is the sample."
+        </p>
+      }
       <tabs.Panel id="screens">
         match navigation.screen {
           :outline => <OutlineScreen/>
         }
       </tabs.Panel>
     </main>
+    <toasts.ToastList/>
     <tooltips.Tooltips delay={100ms}/>
   </div>
 }

@@ -13,7 +13,7 @@
 // Front reveals the size and fabric, and takes 10 minutes. Side reveals the fabric and legs, takes
 // 5, and has other lights. The day has 75 minutes, with 10 to set up, 15 a move and 5 for lights.
 import json
-import test_tabs { BrowserTab, open_blank_tab }
+import test_tabs { BrowserTab, css, open_blank_tab, role }
 import ./rules/catalog { Catalog, empty_catalog }
 import ./rules/examples { front, side }
 import ./rules/listing { Attachment }
@@ -51,3 +51,26 @@ pub fn open_with(catalog: Catalog) -> BrowserTab {
 }
 
 pub fn open_shop() -> BrowserTab { open_with(small_catalog()) }
+
+// The figures under the outline's headline, for the whole range.
+pub fn totals(tab: BrowserTab) -> List<Text> {
+  tab.click(role(:tab, "Outline"))
+  tab.click(css(".whole"))
+  tab.texts(css(".summary .legend li"))
+}
+
+pub const opening_totals: List<Text> = [
+  "Accurate 2 listings · 600 visits",
+  "Misleading 6 listings · 400 visits",
+]
+
+// Opens a listing by its mark on the map.
+pub fn open_listing(tab: BrowserTab, title: Str) {
+  _ = totals(tab)
+  tab.click(css(".cell[aria-label^=\"{title}:\"]"))
+}
+
+pub fn enter(tab: BrowserTab, field: Str, text: Str) {
+  tab.type(field, text)
+  tab.press("enter")
+}

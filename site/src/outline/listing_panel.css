@@ -22,3 +22,8 @@ h3 { font-size: 1.1rem; overflow-wrap: anywhere; }
 
 .source { font-size: 0.82rem; color: var(--muted-foreground); overflow-wrap: anywhere; }
 .source button { font: inherit; text-align: start; }
+.view footer > button { flex: none; }
+
+.settings { display: flex; flex-wrap: wrap; align-items: center; gap: 0.5rem 1.5rem; }
+.visits { display: flex; align-items: center; gap: 0.5rem; }
+.visits input { width: 7rem; }

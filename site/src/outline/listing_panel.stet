@@ -1,10 +1,13 @@
 // One listing: what it shows in each camera view, and where each picture comes from.
+import icons { Icon }
 import ../navigation
 import ../parts/comparison { Comparison }
 import ../parts/words
 import ../rules/audit { Finding }
 import ../rules/borrowing { Picture, Showing, distance }
 import ../rules/camera { Camera }
+import ../rules/listing { Attachment }
+import ../rules/outline
 import ../store
 
 pub view ListingPanel(finding: Finding) {
@@ -15,12 +18,44 @@ pub view ListingPanel(finding: Finding) {
         <span class="mark"></span>{diagnosis(finding)}
       </p>
     </header>
+    <Settings finding={finding}/>
     <div class="views">
       for at, camera in store.catalog.cameras {
         showing = finding.gallery.showings.get(at) else continue
         <ViewCard finding={finding} camera={camera} showing={showing}/>
       }
     </div>
+  </div>
+}
+
+view Settings(finding: Finding) {
+  fn remove() {
+    (id, title) = (finding.id, finding.sofa.title())
+    store.change(it => outline.remove(edit it.nodes, id))
+    store.announce("Removed {title}.")
+  }
+
+  <div class="settings">
+    <label class="visits">
+      "Visits"
+      <input
+        inputmode="numeric"
+        value={finding.listing.visits}
+        on.change={store.change_listing(finding.id, it => it.visits = value)}
+      />
+    </label>
+    <label>
+      <input
+        type="checkbox"
+        role="switch"
+        checked={finding.listing.is_available}
+        on.change={store.change_listing(finding.id, it => it.is_available = checked)}
+      />
+      "Can be brought to the studio"
+    </label>
+    <button type="button" class="ghost small end" on.click={remove()}>
+      <Icon name={icons.trash_2}/>"Remove listing"
+    </button>
   </div>
 }
 
@@ -47,6 +82,7 @@ view ViewCard(finding: Finding, camera: Camera, showing: Showing) {
           "No sofa has been photographed in this view."
         }
       </p>
+      <ShotButton finding={finding} camera={camera}/>
     </footer>
   </section>
 }
@@ -62,4 +98,21 @@ view Source(finding: Finding, picture: Picture) {
     </button>
     ", {distance(finding.trail, picture.trail)} steps away"
   }
+}
+
+view ShotButton(finding: Finding, camera: Camera) {
+  live has_own = finding.listing.attachment(camera.id) is not none
+  live verb = if @has_own { "Detach" } else { "Attach" }
+
+  fn toggle() {
+    if @has_own {
+      store.change_listing(finding.id, it => it.detach(camera.id))
+    } else {
+      store.change_listing(finding.id, it => it.attach(Attachment { camera: camera.id }))
+    }
+  }
+
+  <button type="button" class="small" aria-label="{@verb} shot: {camera.name}" on.click={toggle()}>
+    "{@verb} shot"
+  </button>
 }
