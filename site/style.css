@@ -57,3 +57,10 @@ h1, h2, h3 { font-family: var(--font-heading); letter-spacing: -0.01em; }
 .caption { display: flex; flex-wrap: wrap; justify-content: space-between; align-items: baseline; gap: 0.25rem 1rem; }
 
 input:user-invalid { border-color: var(--misleading); }
+
+[data-activity="setup"] { --tone: light-dark(#a39b8e, #7d766b); }
+[data-activity="move"] { --tone: light-dark(#8a5a3b, #b98563); }
+[data-activity="relight"] { --tone: light-dark(#e0a526, #e8bb55); }
+[data-activity="shoot"] { --tone: var(--repaired); }
+
+.track, .mark { print-color-adjust: exact; }

@@ -4,6 +4,7 @@ import widgets/toasts
 import widgets/tooltips
 import ./navigation { Screen }
 import ./outline/outline_screen { OutlineScreen }
+import ./shoot/shoot_screen { ShootScreen }
 import ./sketch/sketch { Weaves }
 import ./store
 import ./toolbar { Toolbar }
@@ -36,6 +37,7 @@ view Page() {
       <tabs.Panel id="screens">
         match navigation.screen {
           :outline => <OutlineScreen/>
+          :shoot => <ShootScreen/>
         }
       </tabs.Panel>
     </main>

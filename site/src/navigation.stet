@@ -3,6 +3,7 @@ import ./store
 
 pub table Screen | label: Str {
   outline        | "Outline"
+  shoot          | "Shoot day"
 }
 
 pub var screen = Screen.outline

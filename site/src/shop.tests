@@ -74,3 +74,9 @@ pub fn enter(tab: BrowserTab, field: Str, text: Str) {
   tab.type(field, text)
   tab.press("enter")
 }
+
+pub fn open_shoot(catalog: Catalog) -> BrowserTab {
+  tab = open_with(catalog)
+  tab.click(role(:tab, "Shoot day"))
+  tab
+}

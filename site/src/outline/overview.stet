@@ -1,4 +1,5 @@
 // How the listings under one group are doing, or those of the whole range.
+import icons { Icon }
 import ../navigation
 import ../parts/comparison { FirstFault }
 import ../parts/coverage_map { CoverageMap }
@@ -10,7 +11,14 @@ pub view Overview(findings: [Finding], tally: Tally) {
   live worst = findings.filter(it => it.gallery.verdict != :accurate).first_items(3).list()
 
   <div class="overview">
-    <Headline tally={tally}/>
+    <div class="caption">
+      <Headline tally={tally}/>
+      if not @worst.is_empty() {
+        <button type="button" class="primary" on.click={navigation.go_to(:shoot)}>
+          "Plan a shoot"<Icon name={icons.arrow_right}/>
+        </button>
+      }
+    </div>
     if not @worst.is_empty() {
       <section>
         <h3>"The most visited mistakes"</h3>

@@ -1,0 +1,69 @@
+// What the proposed day wins, and where its minutes go.
+import ../parts/words
+import ../rules/agenda { Activity, agenda }
+import ../rules/audit { Count, Tally }
+import ../rules/planner { Plan }
+import ../rules/timetable { Timetable }
+
+pub view Outcome(plan: Plan, today: Tally) {
+  live repaired = Count { listings: plan.credit.repairs.size, visits: plan.credit.visits }
+  live before = today.accurate.percent_of(today.all())
+  live after = today.accurate.plus(@repaired).percent_of(today.all())
+
+  <h2 class="headline">
+    "{words.shots(plan.day.slots.size)} would repair "
+    <em data-verdict="repaired">{words.listings(@repaired.listings)}</em>
+    " with {words.visits(@repaired.visits)}."
+  </h2>
+  <div class="sheet meters">
+    <section class="gain">
+      <p class="caption">
+        <span>
+          if today.all().visits > 0 {
+            "Visits that see accurate pictures"
+          } else {
+            "Listings with accurate pictures"
+          }
+        </span>
+        <strong>"{@before}% → {@after}%"</strong>
+      </p>
+      <div class="track" aria-hidden="true">
+        <span data-verdict="accurate" style.width="{@before}%"></span>
+        <span data-verdict="repaired" style.width="{@after - @before}%"></span>
+      </div>
+    </section>
+    <Timeline day={plan.day}/>
+  </div>
+}
+
+view Timeline(day: Timetable) {
+  live steps = agenda(day)
+
+  fn spent_on(activity: Activity) -> Text {
+    done = @steps.filter(step => step.activity == activity)
+    minutes = "{done.sum(step => step.minutes)} min"
+    if activity == :setup { return "Setup, {minutes}" }
+    "{words.counted(done.size, activity.label.lower_ascii())}, {minutes}"
+  }
+
+  <section class="timeline">
+    <p class="caption">
+      <span>"Studio time, setup included"</span>
+      <strong>"{day.minutes()} of {day.studio.available} min"</strong>
+    </p>
+    <div class="track" aria-hidden="true">
+      for at, step in @steps key at {
+        <span
+          data-activity={step.activity.name}
+          data-tip="{words.clock(step.start)} {step.activity.label}, {step.minutes} min"
+          style.width="{100.0 * F64(step.minutes) / F64(day.studio.available)}%"
+        ></span>
+      }
+    </div>
+    <ul class="legend">
+      for activity in Activity.all key activity {
+        <li data-activity={activity.name}><span class="mark"></span>{spent_on(activity)}</li>
+      }
+    </ul>
+  </section>
+}

@@ -1,0 +1,71 @@
+// The proposed studio day.
+import ../parts/coverage_map { CoverageMap }
+import ../rules/backlog { Backlog }
+import ../rules/planner { Plan, plan }
+import ../store
+import ./outcome { Outcome }
+import ./studio_form { StudioForm }
+
+pub view ShootScreen() {
+  live proposal = plan(store.catalog.listings(), store.catalog.cameras, store.catalog.studio)
+
+  <div class="sides">
+    <div class="controls"><StudioForm/></div>
+    <div class="results">
+      if @proposal.day.slots.is_empty() {
+        (headline, advice) = why_no_shots()
+        <div class="sheet idle">
+          <h2 class="headline">{headline}</h2><p class="muted">{advice}</p>
+        </div>
+      } else {
+        <Outcome plan={@proposal} today={store.audit.whole}/>
+        <AfterMap plan={@proposal}/>
+      }
+    </div>
+  </div>
+}
+
+fn why_no_shots() -> (Text, Text) {
+  today = store.audit.whole
+  if today.all().listings == 0 {
+    return ("There's nothing to photograph yet.", "Add some variants to the outline first.")
+  }
+
+  if today.accurate == today.all() {
+    return (
+      "There's nothing left to shoot.",
+      "Every listing has an accurate picture in every view.",
+    )
+  }
+
+  if Backlog(store.catalog.listings(), store.catalog.cameras).repairable.is_empty() {
+    return (
+      "None of the sofas that are needed can be brought in.",
+      "Allow one of them, and it can be planned for.",
+    )
+  }
+
+  (
+    "The day is too short to repair a listing.",
+    "It needs time to set up, carry a sofa in, light it and take every view that it lacks.",
+  )
+}
+
+view AfterMap(plan: Plan) {
+  live repaired =
+    Set.of(plan.credit.repairs.filter_map(it => store.audit.findings.get(it.listing)?.id))
+
+  <section class="sheet after">
+    <header class="caption">
+      <h3>"After the shoot"</h3>
+      <ul class="legend">
+        <li data-verdict="accurate"><span class="mark"></span>"Already accurate"</li>
+        <li data-verdict="repaired"><span class="mark"></span>"Repaired"</li>
+        <li data-verdict={store.audit.whole.worst().name}>
+          <span class="mark"></span>"Still to fix"
+        </li>
+      </ul>
+    </header>
+    <CoverageMap findings={store.audit.findings} repaired={@repaired}/>
+  </section>
+}
