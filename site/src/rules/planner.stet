@@ -40,13 +40,19 @@ fn choose_jobs(backlog: Backlog, studio: Studio) -> List<Job> {
     var trial = copy best
     shake(edit trial, backlog, studio, edit rng)
     fill(edit trial, backlog, studio)
-    if merit(trial, studio) >= merit(best, studio) and trial.fits(backlog, studio) { best = trial }
+    is_as_good = merit(trial, backlog, studio) >= merit(best, backlog, studio)
+    if is_as_good and trial.fits(backlog, studio) { best = trial }
   }
 
   arrange(best.jobs(backlog), studio)
 }
 
-fn merit(draft: Draft, studio: Studio) -> (Int, Int) { (draft.worth, -draft.least_minutes(studio)) }
+// Of two drafts that repair as much, the quicker is better, and then the one with the more visited
+// sofas, whose listings get pictures of their very own.
+fn merit(draft: Draft, backlog: Backlog, studio: Studio) -> (Int, Int, Int) {
+  popularity = draft.sofas_on_set().sum(sofa => backlog.worth[sofa])
+  (draft.worth, -draft.least_minutes(studio), popularity)
+}
 
 // Sends back a few sofas, and sometimes repairs a listing that greed wouldn't have begun with.
 fn shake(edit draft: Draft, backlog: Backlog, studio: Studio, edit rng: random.Rng) {

@@ -28,6 +28,14 @@ test "a sofa that's away is stood in for by two that each share a view with it" 
   expect made.day.shots().map(it => it.variant) == [sofa(1, 1, 2), sofa(2, 1, 1)]
 }
 
+test "of two sofas that would do, the more visited is photographed" {
+  listings = [
+    Listing { variant: sofa(1, 1, 1), visits: 5 },
+    Listing { variant: sofa(1, 1, 2), visits: 9 },
+  ]
+  expect plan(listings, [front], studio).day.shots().map(it => it.variant) == [sofa(1, 1, 2)]
+}
+
 test "spare time goes to listings that have no visits yet" {
   expect plan([Listing { variant: sofa(1, 1, 1) }], [front], studio).credit.repairs.size == 1
 }
