@@ -2,6 +2,7 @@
 .controls { position: sticky; top: 1.25rem; }
 .results { display: grid; grid-template-columns: minmax(0, 1fr); gap: 1rem; }
 h3 { font-size: 1.15rem; }
+.panel { margin: 0; padding: 0; }
 
 .idle { display: grid; gap: 0.6rem; padding: 4rem 2rem; text-align: center; }
 
@@ -12,5 +13,5 @@ h3 { font-size: 1.15rem; }
 
 @media print {
   .sides { display: block; }
-  .controls, .after { display: none; }
+  .controls, .details { display: none; }
 }

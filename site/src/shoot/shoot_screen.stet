@@ -1,9 +1,11 @@
 // The proposed studio day.
+import widgets/tabs
 import ../parts/coverage_map { CoverageMap }
 import ../rules/backlog { Backlog }
 import ../rules/planner { Plan, plan }
 import ../store
 import ./outcome { Outcome }
+import ./shoot_list { ShootList }
 import ./studio_form { StudioForm }
 
 pub view ShootScreen() {
@@ -19,10 +21,36 @@ pub view ShootScreen() {
         </div>
       } else {
         <Outcome plan={@proposal} today={store.audit.whole}/>
-        <AfterMap plan={@proposal}/>
+        <Details plan={@proposal}/>
       }
     </div>
   </div>
+}
+
+table Detail | label: Str {
+  list       | "Shoot list"
+  map        | "Map of repairs"
+}
+
+view Details(plan: Plan) {
+  var detail = Detail.list
+
+  <tabs.Tabs
+    id="details"
+    class="details"
+    aria-label="Details"
+    items={Detail.all}
+    selected={@detail}
+    on.select={@detail = value}
+  >
+    view label(it) { {it.label} }
+  </tabs.Tabs>
+  <tabs.Panel id="details" class="panel">
+    match @detail {
+      :list => <ShootList plan={plan}/>
+      :map => <AfterMap plan={plan}/>
+    }
+  </tabs.Panel>
 }
 
 fn why_no_shots() -> (Text, Text) {
@@ -55,7 +83,7 @@ view AfterMap(plan: Plan) {
   live repaired =
     Set.of(plan.credit.repairs.filter_map(it => store.audit.findings.get(it.listing)?.id))
 
-  <section class="sheet after">
+  <section class="sheet">
     <header class="caption">
       <h3>"After the shoot"</h3>
       <ul class="legend">

@@ -18,6 +18,7 @@ test "the day goes to the shots that repair the most visits" {
     "2 lighting changes, 10 min",
     "3 shots, 20 min",
   ]
+  tab.click("Map of repairs")
   expect tab.count(css(".cell[data-verdict=repaired]")) == 3
   expect tab.count("Small · Rust · Oak: Repaired, 120 visits") == 1
 }

@@ -1,0 +1,152 @@
+// The shoot list, as the crew would follow it.
+import icons { Icon }
+import widgets/dialog
+import widgets/menus
+import ../navigation
+import ../parts/words
+import ../rules/agenda { Step, blocks }
+import ../rules/credit { Credit, Repair }
+import ../rules/planner { Plan }
+import ../rules/running_order { groups_by_sofa }
+import ../rules/variant { Variant }
+import ../sketch/sketch { Sketch }
+import ../store
+import ./spreadsheet
+
+pub view ShootList(plan: Plan) {
+  live by_sofa = groups_by_sofa(plan.day.studio)
+
+  fn record() {
+    shots = plan.day.shots()
+    detail = "They'll be attached to their sofas' listings, and the next day will be planned."
+    if not await dialog.confirm(
+      "Mark {words.shots(shots.size)} as taken?",
+      detail: detail,
+      accept: "Mark as taken",
+    ) {
+      return
+    }
+
+    store.change(it => it.record_shots(shots))
+    store.announce("Attached {words.shots(shots.size)}.")
+  }
+
+  fn download() {
+    text = spreadsheet.shoot_list(plan, store.catalog)
+    Files.download(Files.from_bytes("shoot-list.csv", "text/csv", text))
+  }
+
+  <section class="shoot-list">
+    <header class="caption">
+      <hgroup>
+        <h3>{store.catalog.name}</h3>
+        <small class="muted">
+          if @by_sofa {
+            "Grouped by sofa, so that each is carried in once."
+          } else {
+            "Grouped by lighting, so that each is set once."
+          }
+          " A listing is credited once, to the shot that finishes its repair."
+        </small>
+      </hgroup>
+      <div class="row commands">
+        <button type="button" class="ghost" on.click={Window.print()}>
+          <Icon name={icons.printer}/>"Print"
+        </button>
+        <button type="button" class="ghost" on.click={download()}>
+          <Icon name={icons.download}/>"Download"
+        </button>
+        <button type="button" class="primary" on.click={await record()}>
+          <Icon name={icons.check}/>"Mark all as taken"
+        </button>
+      </div>
+    </header>
+    for block in blocks(plan.day) key (block[0].activity, block[0].slot) {
+      <ol class="sheet block">
+        for at, step in block key at {
+          <li class="step" data-activity={step.activity.name}>
+            <time>{words.clock(step.start)}</time>
+            if step.activity == :shoot {
+              <Shooting step={step} credit={plan.credit}/>
+            } else {
+              <Chore step={step}/>
+            }
+            <span class="minutes">"{step.minutes} min"</span>
+          </li>
+        }
+      </ol>
+    }
+    <p class="end-of-day">
+      <time>{words.clock(plan.day.minutes())}</time>
+      "Finished, with {words.duration(plan.day.studio.available - plan.day.minutes())} to spare"
+    </p>
+  </section>
+}
+
+view Chore(step: Step) {
+  <span class="symbol">
+    match step.activity {
+      :move => <Icon name={icons.sofa}/>
+      :relight => <Icon name={icons.lightbulb}/>
+      else => <Icon name={icons.door_open}/>
+    }
+  </span>
+  <div class="work">
+    <span class="task">{spreadsheet.instruction(step, store.catalog)}</span>
+    if step.activity == :move { <RuleOut variant={step.job.shot.variant}/> }
+  </div>
+}
+
+view RuleOut(variant: Variant) {
+  live title = store.catalog.range.sofa(variant).title()
+
+  fn rule_out() {
+    id = store.audit.findings.first_where(it => it.listing.variant == variant)?.id else return
+    news = "Planned again without {@title}."
+    store.change_listing(id, it => it.is_available = false)
+    store.announce(news)
+  }
+
+  <button
+    type="button"
+    class="ghost small commands"
+    aria-label="Can't bring {@title}"
+    on.click={rule_out()}
+  >
+    "Can't bring it"
+  </button>
+}
+
+view Shooting(step: Step, credit: Credit) {
+  camera = store.catalog.camera(step.job.shot.camera) else return
+  repairs = credit.for_shot(step.slot)
+
+  <Sketch sofa={store.catalog.range.sofa(step.job.shot.variant)} reveals={camera.reveals}/>
+  <div class="work">
+    <span class="task">{spreadsheet.instruction(step, store.catalog)}</span>
+    if repairs.is_empty() {
+      <span class="credit muted">"Counts toward a later shot's repairs"</span>
+    } else {
+      <Repairs repairs={repairs}/>
+    }
+  </div>
+}
+
+view Repairs(repairs: [Repair]) {
+  <menus.Popover popup_label="Listings repaired" class="link credit">
+    view label() {
+      "Repairs {words.listings(repairs.size)} · {words.visits(repairs.sum(it => it.visits))}"
+    }
+    <ul class="repaired">
+      for repair in repairs.sorted_by(it => -it.visits) key repair.listing {
+        finding = store.audit.findings.get(repair.listing) else continue
+        <li>
+          <button type="button" class="link" on.click={navigation.open_row(finding.id)}>
+            {finding.sofa.title()}
+          </button>
+          <span class="muted">{repair.visits.with_commas()}</span>
+        </li>
+      }
+    </ul>
+  </menus.Popover>
+}

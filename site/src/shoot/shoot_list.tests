@@ -1,0 +1,69 @@
+import test_tabs { BrowserTab, css }
+import ../shop { enter, open_shoot, opening_totals, small_catalog, totals }
+
+with test_tabs
+
+fn steps(tab: BrowserTab) -> List<Text> {
+  times = tab.texts(css(".step time"))
+  tasks = tab.texts(css(".step .task"))
+  List.filled_by(times.size, at => "{times[at]} {tasks[at]}")
+}
+
+test "the list has every step at its time, and credits each listing once" {
+  tab = open_shoot(small_catalog())
+  expect steps(tab) == [
+    "0:00 Set up the studio",
+    "0:10 Carry in Small · Rust · Oak",
+    "0:25 Set the lights: Daylight",
+    "0:30 Shoot: Front",
+    "0:40 Set the lights: Softbox",
+    "0:45 Shoot: Side",
+    "0:50 Carry in Large · Moss · Steel",
+    "1:05 Shoot: Side",
+  ]
+  expect tab.texts(css(".credit")) == [
+    "Counts toward a later shot's repairs",
+    "Repairs 1 listing · 120 visits",
+    "Repairs 2 listings · 120 visits",
+  ]
+  expect tab.has_text(css(".end-of-day"), "Finished, with 5 min to spare")
+  tab.click("Repairs 2 listings · 120 visits")
+  expect tab.texts(css(".repaired button")) == ["Large · Moss · Steel", "Small · Moss · Steel"]
+}
+
+test "slow lights group the list by lighting" {
+  tab = open_shoot(small_catalog())
+  enter(tab, "Available minutes", "600")
+  enter(tab, "Lighting change minutes", "60")
+  expect tab.texts(css(".step:first-child .task")).sorted()
+    == ["Set the lights: Daylight", "Set the lights: Softbox", "Set up the studio"]
+}
+
+test "a sofa that can't be brought is replaced by one that looks the same" {
+  tab = open_shoot(small_catalog())
+  tab.click("Can't bring Large · Moss · Steel")
+  expect steps(tab).has("0:50 Carry in Small · Moss · Steel")
+  expect tab.texts(css(".headline")) == ["3 shots would repair 3 listings with 240 visits."]
+}
+
+test "taking the shots repairs just what was promised, but only once it's confirmed" {
+  tab = open_shoot(small_catalog())
+  tab.click("Mark all as taken")
+  tab.press("escape")
+  expect tab.is_disabled("Undo last change")
+  tab.click("Mark all as taken")
+  tab.click("Mark as taken")
+  expect totals(tab) == ["Accurate 5 listings · 840 visits", "Misleading 3 listings · 160 visits"]
+  tab.click("Undo last change")
+  expect totals(tab) == opening_totals
+}
+
+test "the download has the same steps" {
+  tab = open_shoot(small_catalog())
+  tab.click("Download")
+  file = tab.downloads()[0]
+  rows = file.text().lines()
+  expect rows.size == 9
+  expect rows[2] == "0:10,15,Carry in Small · Rust · Oak,,,"
+  expect rows[8] == "1:05,5,Shoot: Side,Large · Moss · Steel,2,120"
+}

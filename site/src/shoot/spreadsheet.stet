@@ -1,0 +1,36 @@
+// The shoot list in words, for the screen and for a spreadsheet.
+import csv
+import ../parts/words
+import ../rules/agenda { Step, agenda }
+import ../rules/catalog { Catalog }
+import ../rules/planner { Plan }
+
+pub fn instruction(step: Step, catalog: Catalog) -> Text {
+  match step.activity {
+    :setup => "Set up the studio"
+    :move => "Carry in {catalog.range.sofa(step.job.shot.variant).title()}"
+    :relight => "Set the lights: {step.job.lighting.label}"
+    :shoot =>
+      "Shoot: {catalog.camera(step.job.shot.camera)?.name else panic("a job is in a known view")}"
+  }
+}
+
+pub fn shoot_list(plan: Plan, catalog: Catalog) -> Text {
+  var sheet = csv.Writer.for_people(',')
+  sheet.write_row(["Start", "Minutes", "Step", "Sofa", "Listings repaired", "Visits repaired"])
+  for step in agenda(plan.day) {
+    var row: List<Text> = [words.clock(step.start), "{step.minutes}", instruction(step, catalog)]
+    if step.activity == :shoot {
+      repairs = plan.credit.for_shot(step.slot)
+      row.push(catalog.range.sofa(step.job.shot.variant).title())
+      row.extend(["{repairs.size}", "{repairs.sum(it => it.visits)}"])
+    } else {
+      row.extend(["", "", ""])
+    }
+
+    sheet.write_row(row)
+  }
+
+  // Without this mark, Excel garbles accents.
+  "\u{feff}{sheet.take_text()}"
+}
