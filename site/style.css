@@ -64,3 +64,8 @@ input:user-invalid { border-color: var(--misleading); }
 [data-activity="shoot"] { --tone: var(--repaired); }
 
 .track, .mark { print-color-adjust: exact; }
+
+/* A screen that's one column, under a heading. */
+.screen { display: grid; grid-template-columns: minmax(0, 1fr); gap: 1.25rem; }
+.screen > .caption { align-items: center; }
+.screen hgroup { display: grid; flex: 1 1 20rem; gap: 0.3rem; }

@@ -5,6 +5,7 @@ import widgets/toasts
 import widgets/tooltips
 import ./navigation { Screen }
 import ./outline/outline_screen { OutlineScreen }
+import ./setup/cameras_screen { CamerasScreen }
 import ./shoot/shoot_screen { ShootScreen }
 import ./sketch/sketch { Weaves }
 import ./store
@@ -39,6 +40,7 @@ view Page() {
         match navigation.screen {
           :outline => <OutlineScreen/>
           :shoot => <ShootScreen/>
+          :cameras => <CamerasScreen/>
         }
       </tabs.Panel>
     </main>

@@ -4,6 +4,7 @@ import ./store
 pub table Screen | label: Str {
   outline        | "Outline"
   shoot          | "Shoot day"
+  cameras        | "Camera views"
 }
 
 pub var screen = Screen.outline

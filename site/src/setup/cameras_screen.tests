@@ -1,0 +1,50 @@
+import test_tabs { BrowserTab, css, role }
+import ../shop { enter, open_shop, totals }
+
+with test_tabs
+
+fn open_cameras() -> BrowserTab {
+  tab = open_shop()
+  tab.click(role(:tab, "Camera views"))
+  tab
+}
+
+test "each view says how many shots it's short of" {
+  expect open_cameras().texts(css(".coverage")) == [
+    "2 more shots would cover the 4 listings without an accurate one.",
+    "3 more shots would cover the 6 listings without an accurate one.",
+  ]
+}
+
+test "hiding a feature makes more borrowed pictures accurate, and revealing one makes fewer" {
+  tab = open_cameras()
+  tab.click("Side reveals legs")
+  expect totals(tab)[0] == "Accurate 4 listings · 720 visits"
+  tab.click(role(:tab, "Camera views"))
+  tab.click("Side reveals size")
+  expect totals(tab)[0] == "Accurate 2 listings · 450 visits"
+}
+
+test "views that share a lighting need no change between them" {
+  tab = open_cameras()
+  tab.type("Lighting for Side", "Daylight")
+  enter(tab, "Minutes a shot for Side", "6")
+  tab.click(role(:tab, "Shoot day"))
+  expect tab.texts(css(".timeline li"))[2..] == ["1 lighting change, 5 min", "3 shots, 22 min"]
+}
+
+test "a new view has no pictures yet" {
+  tab = open_cameras()
+  tab.click("Add a view")
+  expect totals(tab) == ["Misleading 6 listings · 400 visits", "No picture 2 listings · 600 visits"]
+}
+
+test "a name that's taken is refused, and so is removing the last view" {
+  tab = open_cameras()
+  enter(tab, "Name of Side", "Front")
+  expect tab.is_visible("That name is already in use.") and tab.value("Name of Side") == "Side"
+  tab.click("Remove Front")
+  tab.click("Remove Side")
+  expect tab.is_visible("Listings need at least one camera view.")
+  expect tab.count(css(".camera")) == 1
+}
