@@ -1,8 +1,8 @@
 // The outline, beside whichever of its rows is open.
 import ../navigation
-import ../rules/audit { Tally }
 import ../rules/outline
 import ../store
+import ./group_panel { GroupPanel }
 import ./listing_panel { ListingPanel }
 import ./overview { Overview }
 import ./tree_pane { TreePane }
@@ -16,10 +16,7 @@ pub view OutlineScreen() {
         if store.audit.finding(id) is some(finding) {
           <ListingPanel key={id} finding={finding}/>
         } else {
-          <Overview
-            findings={store.audit.under(id)}
-            tally={store.audit.by_row.get(id) else Tally {}}
-          />
+          <GroupPanel key={id} id={id}/>
         }
       } else {
         <Overview findings={store.audit.under(none)} tally={store.audit.whole}/>

@@ -13,3 +13,7 @@
 
 .bar { flex: none; width: 3.2rem; height: 5px; border-radius: 3px; overflow: hidden; background: var(--misleading); }
 .bar span { display: block; height: 100%; background: var(--accurate); box-shadow: 1px 0 var(--sheet); }
+
+.commands { display: flex; gap: 0.35rem; padding: 0 0.2rem; }
+.commands button { flex: 1 1 auto; }
+.hint { padding: 0.5rem 0.6rem 0.1rem; border-top: 1px solid var(--border); font-size: 0.76rem; }

@@ -1,6 +1,7 @@
 // The outline itself, with a mark of how each row is doing.
 import icons { Icon }
 import extra/tree_view
+import extra/tree_view/movable
 import extra/viewers/trees
 import ../navigation
 import ../parts/words
@@ -8,6 +9,7 @@ import ../rules/audit { Tally }
 import ../rules/outline { Node }
 import ../rules/variant { Feature }
 import ../store
+import ./nest_dialog { NestDialog }
 
 live trails = outline.trails(store.catalog.nodes)
 live nodes = Map.of(store.catalog.nodes, node => (node.id, node))
@@ -34,7 +36,24 @@ fn item_of(node: Node) -> trees.Item {
   }
 }
 
+fn move_row(move: movable.Move) {
+  id = move.id.to_int() else return
+  (into, before) = (move.parent?.to_int(), move.before?.to_int())
+  store.change(it => outline.move(edit it.nodes, id, into, before))
+}
+
+// The new group goes in the open group, or beside the open listing.
+fn add_group() {
+  open = copy store.catalog.nodes.first_where(node => node.id == navigation.selected)
+  parent = if open?.group_name() is none { open?.parent } else { open?.id }
+  var added: Int? = none
+  store.change(it => added = it.add_group("New group", parent))
+  navigation.open_row(added)
+  Window.focus("group-name")
+}
+
 pub view TreePane() {
+  var is_nesting = false
   live content = trees.from_records(
     store.catalog.nodes,
     node => item_of(node),
@@ -58,11 +77,25 @@ pub view TreePane() {
       <strong>{store.catalog.name}</strong>
       <small class="muted">{words.listings(store.audit.findings.size)}</small>
     </button>
-    <tree_view.Rows tree={@tree} label="Variants" class="tree">
-      view row(it) {
-        <tree_view.TreeRow tree={@tree} row={it}><RowText row={it}/></tree_view.TreeRow>
-      }
-    </tree_view.Rows>
+    <div class="commands">
+      <button type="button" class="small" on.click={@is_nesting = true}>
+        <Icon name={icons.list_tree}/>"Nest by…"
+      </button>
+      <button type="button" class="small" on.click={add_group()}>
+        <Icon name={icons.folder_plus}/>"Group"
+      </button>
+    </div>
+    <movable.Movable
+      tree={@tree}
+      label="Variants"
+      class="tree"
+      text={RowText}
+      on.move={move_row(value)}
+    />
+    <small class="hint muted">
+      "A listing borrows from its nearest relatives. Drag a row to change who they are."
+    </small>
+    if @is_nesting { <NestDialog on.close={@is_nesting = false}/> }
   </aside>
 }
 

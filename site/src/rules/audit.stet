@@ -116,3 +116,7 @@ pub fn Audit.under(self, group: Int?) -> List<Finding> {
     .filter(it => group is none or it.trail.any(id => id == group))
     .sorted_by(it => -it.listing.visits)
 }
+
+pub fn Audit.showing_wrong(self, feature: Feature) -> Int {
+  @findings.count(it => it.wrong.has(feature))
+}

@@ -128,6 +128,11 @@ pub fn Catalog.add_group(edit self, name: Str, parent: Int?) -> Int {
   id
 }
 
+pub fn Catalog.rename_group(edit self, id: Int, typed: Str) {
+  name = tidy_name(typed)
+  if edit @node(id) is some(found) and found.content is :group(_) { found.content = :group(name) }
+}
+
 // Lists those of the variants that aren't listed yet, in the group `into`, or else wherever the
 // levels file them. Returns the ids of their rows.
 pub fn Catalog.add_listings(edit self, variants: [Variant], into: Int? = none) -> List<Int> {

@@ -1,0 +1,45 @@
+// One group: its name, what can be done with it, and how its listings are doing.
+import icons { Icon }
+import ../parts/words
+import ../rules/outline
+import ../store
+import ./overview { Overview }
+
+pub view GroupPanel(id: Int) {
+  live name = store.catalog.node(id)?.group_name() else ""
+  live findings = store.audit.under(id)
+
+  fn ungroup() {
+    news = "Ungrouped {@name}."
+    store.change(it => outline.ungroup(edit it.nodes, id))
+    store.announce(news)
+  }
+
+  fn remove() {
+    news = "Removed {@name} and its {words.listings(@findings.size)}."
+    store.change(it => outline.remove(edit it.nodes, id))
+    store.announce(news)
+  }
+
+  <div class="row group">
+    <input
+      id="group-name"
+      aria-label="Group name"
+      value={@name}
+      on.change={store.change(it => it.rename_group(id, value))}
+    />
+    <button type="button" class="ghost small end" on.click={ungroup()}>
+      <Icon name={icons.ungroup}/>"Ungroup"
+    </button>
+    <button type="button" class="ghost small" on.click={remove()}>
+      <Icon name={icons.trash_2}/>"Remove group"
+    </button>
+  </div>
+  if store.audit.by_row.get(id) is some(tally) {
+    <Overview findings={@findings} tally={tally}/>
+  } else {
+    <p class="empty">
+      "This group has no listings. Drag some into it, and they'll borrow from each other first."
+    </p>
+  }
+}
