@@ -6,6 +6,7 @@ import widgets/tooltips
 import ./navigation { Screen }
 import ./outline/outline_screen { OutlineScreen }
 import ./setup/cameras_screen { CamerasScreen }
+import ./setup/range_screen { RangeScreen }
 import ./shoot/shoot_screen { ShootScreen }
 import ./sketch/sketch { Weaves }
 import ./store
@@ -41,6 +42,7 @@ view Page() {
           :outline => <OutlineScreen/>
           :shoot => <ShootScreen/>
           :cameras => <CamerasScreen/>
+          :range => <RangeScreen/>
         }
       </tabs.Panel>
     </main>

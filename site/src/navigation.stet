@@ -5,6 +5,7 @@ pub table Screen | label: Str {
   outline        | "Outline"
   shoot          | "Shoot day"
   cameras        | "Camera views"
+  range          | "Range"
 }
 
 pub var screen = Screen.outline
