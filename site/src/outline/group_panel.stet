@@ -3,9 +3,11 @@ import icons { Icon }
 import ../parts/words
 import ../rules/outline
 import ../store
+import ./add_dialog { AddDialog }
 import ./overview { Overview }
 
 pub view GroupPanel(id: Int) {
+  var is_adding = false
   live name = store.catalog.node(id)?.group_name() else ""
   live findings = store.audit.under(id)
 
@@ -28,13 +30,17 @@ pub view GroupPanel(id: Int) {
       value={@name}
       on.change={store.change(it => it.rename_group(id, value))}
     />
-    <button type="button" class="ghost small end" on.click={ungroup()}>
+    <button type="button" class="ghost small end" on.click={@is_adding = true}>
+      <Icon name={icons.plus}/>"Add variants here"
+    </button>
+    <button type="button" class="ghost small" on.click={ungroup()}>
       <Icon name={icons.ungroup}/>"Ungroup"
     </button>
     <button type="button" class="ghost small" on.click={remove()}>
       <Icon name={icons.trash_2}/>"Remove group"
     </button>
   </div>
+  if @is_adding { <AddDialog into={id} on.close={@is_adding = false}/> }
   if store.audit.by_row.get(id) is some(tally) {
     <Overview findings={@findings} tally={tally}/>
   } else {

@@ -18,6 +18,8 @@ pub view OutlineScreen() {
         } else {
           <GroupPanel key={id} id={id}/>
         }
+      } else if store.audit.findings.is_empty() {
+        <Welcome/>
       } else {
         <Overview findings={store.audit.under(none)} tally={store.audit.whole}/>
       }
@@ -36,4 +38,16 @@ view Crumbs(id: Int) {
       <button type="button" class="link" on.click={navigation.select(group)}>{name}</button>
     }
   </nav>
+}
+
+view Welcome() {
+  <div class="sheet welcome">
+    <h2 class="headline">"There are no listings yet."</h2>
+    <p class="muted">
+      "Say which sizes, fabrics and legs the sofa is sold in, and then list their combinations. Or import a spreadsheet from the File menu."
+    </p>
+    <button type="button" class="primary" on.click={navigation.go_to(:range)}>
+      "Set up the range"
+    </button>
+  </div>
 }

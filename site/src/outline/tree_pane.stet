@@ -9,6 +9,7 @@ import ../rules/audit { Tally }
 import ../rules/outline { Node }
 import ../rules/variant { Feature }
 import ../store
+import ./add_dialog { AddDialog }
 import ./nest_dialog { NestDialog }
 
 live trails = outline.trails(store.catalog.nodes)
@@ -54,6 +55,7 @@ fn add_group() {
 
 pub view TreePane() {
   var is_nesting = false
+  var is_adding = false
   live content = trees.from_records(
     store.catalog.nodes,
     node => item_of(node),
@@ -84,6 +86,9 @@ pub view TreePane() {
       <button type="button" class="small" on.click={add_group()}>
         <Icon name={icons.folder_plus}/>"Group"
       </button>
+      <button type="button" class="small" on.click={@is_adding = true}>
+        <Icon name={icons.plus}/>"Variants"
+      </button>
     </div>
     <movable.Movable
       tree={@tree}
@@ -96,6 +101,7 @@ pub view TreePane() {
       "A listing borrows from its nearest relatives. Drag a row to change who they are."
     </small>
     if @is_nesting { <NestDialog on.close={@is_nesting = false}/> }
+    if @is_adding { <AddDialog on.close={@is_adding = false}/> }
   </aside>
 }
 

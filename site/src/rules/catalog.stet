@@ -133,6 +133,15 @@ pub fn Catalog.rename_group(edit self, id: Int, typed: Str) {
   if edit @node(id) is some(found) and found.content is :group(_) { found.content = :group(name) }
 }
 
+pub fn Catalog.unlisted(self, variants: [Variant]) -> List<Variant> {
+  listed = Set.of(@listings().map(it => it.variant))
+  variants.filter(variant => not listed.has(variant))
+}
+
+pub fn Catalog.unlisted_count(self) -> Int {
+  @range.sizes.size * @range.fabrics.size * @range.legs.size - @listings().size
+}
+
 // Lists those of the variants that aren't listed yet, in the group `into`, or else wherever the
 // levels file them. Returns the ids of their rows.
 pub fn Catalog.add_listings(edit self, variants: [Variant], into: Int? = none) -> List<Int> {

@@ -10,3 +10,4 @@ form input { min-width: 0; }
 .title { display: flex; gap: 0.2rem; }
 .title input { flex: 1; width: 0; font-weight: 600; }
 .title input:not(:hover, :focus) { border-color: transparent; box-shadow: none; background: none; }
+.unlisted { position: sticky; top: 0.5rem; z-index: 1; align-items: center; padding: 0.7rem 1rem; border-color: var(--primary); }

@@ -1,5 +1,6 @@
 // The options that the sofa is sold in.
 import icons { Icon }
+import ../outline/add_dialog { AddDialog }
 import ../parts/words
 import ../rules/catalog { tidy_name }
 import ../rules/range { Choice }
@@ -36,9 +37,25 @@ pub view RangeScreen() {
         />
       </label>
     </header>
+    <Unlisted/>
     // The fabrics go last, since there are so many more of them.
     for feature in [Feature.size, :legs, :fabric] key feature { <Options feature={feature}/> }
   </div>
+}
+
+view Unlisted() {
+  var is_adding = false
+  live count = store.catalog.unlisted_count()
+
+  if @count > 0 {
+    <div class="sheet caption unlisted">
+      <span>
+        "{words.counted(@count, "combination")} of these options {if @count == 1 { "has" } else { "have" }} no listing."
+      </span>
+      <button type="button" class="primary" on.click={@is_adding = true}>"Add variants…"</button>
+    </div>
+  }
+  if @is_adding { <AddDialog on.close={@is_adding = false}/> }
 }
 
 view Options(feature: Feature) {
