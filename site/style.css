@@ -15,7 +15,7 @@
   --repaired: light-dark(#2563c9, #7fb0ff);
 }
 
-body { background: var(--paper); }
+html, body { background: var(--paper); }
 h1, h2, h3, p { margin: 0; }
 h1, h2, h3 { font-family: var(--font-heading); letter-spacing: -0.01em; }
 
@@ -25,6 +25,7 @@ h1, h2, h3 { font-family: var(--font-heading); letter-spacing: -0.01em; }
 [data-verdict="repaired"] { --tone: var(--repaired); }
 
 .sheet {
+  --background: var(--sheet);
   padding: 1.25rem;
   min-width: 0;
   background: var(--sheet);

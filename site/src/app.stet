@@ -3,6 +3,7 @@ import widgets/shortcuts
 import widgets/tabs
 import widgets/toasts
 import widgets/tooltips
+import ./listings/listings_screen { ListingsScreen }
 import ./navigation { Screen }
 import ./outline/outline_screen { OutlineScreen }
 import ./setup/cameras_screen { CamerasScreen }
@@ -40,6 +41,7 @@ view Page() {
       <tabs.Panel id="screens">
         match navigation.screen {
           :outline => <OutlineScreen/>
+          :listings => <ListingsScreen/>
           :shoot => <ShootScreen/>
           :cameras => <CamerasScreen/>
           :range => <RangeScreen/>

@@ -3,6 +3,7 @@ import ./store
 
 pub table Screen | label: Str {
   outline        | "Outline"
+  listings       | "Listings"
   shoot          | "Shoot day"
   cameras        | "Camera views"
   range          | "Range"

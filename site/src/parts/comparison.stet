@@ -38,7 +38,7 @@ pub view Comparison(finding: Finding, camera: Camera, picture: Picture?) {
 
 // The same for the first of a listing's views that goes wrong.
 pub view FirstFault(finding: Finding) {
-  at = finding.gallery.showings.find_where(it => it.verdict == finding.gallery.verdict) else return
+  at = finding.gallery.telling_view()
   camera = store.catalog.cameras.get(at) else return
 
   <Comparison finding={finding} camera={camera} picture={finding.gallery.showings[at].picture}/>

@@ -87,6 +87,11 @@ pub fn gallery(sold: Variant, trail: [Int], cameras: [Camera], pictures: [Pictur
   Gallery { verdict: overall(showings), showings }
 }
 
+// The position of the first view that has the same verdict as the whole listing.
+pub fn Gallery.telling_view(self) -> Int {
+  @showings.find_where(it => it.verdict == @verdict) else panic("a catalog has a camera view")
+}
+
 // A wrong picture does more harm than a gap, so it's what a listing with both is known for.
 fn overall(showings: [Showing]) -> Verdict {
   if showings.any(it => it.verdict == :misleading) { return :misleading }
