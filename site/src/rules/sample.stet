@@ -87,7 +87,7 @@ pub fn sample_catalog() -> Catalog {
     name: "Marlow sofa",
     range: sample_range(),
     cameras: [room, side, swatch, foot],
-    levels: [:size, :weave, :fabric],
+    levels: [:weave, :fabric, :size],
     next_id: first_fabric + Cloth.all.size,
   }
 
