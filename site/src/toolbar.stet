@@ -1,6 +1,7 @@
 // The commands that apply to the whole catalog.
 import icons { Icon }
 import widgets/shortcuts
+import ./file_menu { FileMenu }
 import ./store
 
 pub type Command = undo | redo
@@ -39,5 +40,6 @@ pub view Toolbar() {
     >
       <Icon name={icons.redo_2}/>
     </button>
+    <FileMenu/>
   </div>
 }

@@ -67,7 +67,7 @@ pub fn Catalog.change_listing(edit self, id: Int, change: fn(edit Listing)) {
   if edit node.content is :listing(listing) { change(edit listing) }
 }
 
-fn Catalog.change_listings(edit self, change: fn(edit Listing)) {
+pub fn Catalog.change_listings(edit self, change: fn(edit Listing)) {
   for edit node in @nodes {
     if edit node.content is :listing(listing) { change(edit listing) }
   }

@@ -1,0 +1,135 @@
+// Getting a range into and out of the browser.
+import icons { Icon }
+import json
+import uploads
+import widgets/dialog
+import widgets/menus { Menu, MenuItem }
+import ./navigation
+import ./parts/words
+import ./rules/catalog { Catalog, empty_catalog, read_catalog }
+import ./rules/listing_sheet { FileProblem, apply_sheet, read_sheet, write_sheet }
+import ./rules/sample { sample_catalog }
+import ./store
+
+table Source | title: Str        | accept: Str      | advice: Str {
+  sheet      | "Import listings" | ".csv,.tsv,.txt" | "Choose a CSV file with the columns Size, Fabric, Legs and Visits. Listings that are here get its visits, and new ones are added."
+  backup     | "Open a backup"   | ".json"          | "Choose a backup that this page saved. It takes the place of the range that's open."
+}
+
+// A full range is far smaller than this, and a photo chosen by mistake needn't be read.
+const largest_file = 10_000_000
+
+fn download(name: Str, content_type: Str, text: Str) {
+  Files.download(Files.from_bytes(name, content_type, text))
+}
+
+fn replace_catalog(next: Catalog, news: Str) {
+  store.change(it => it = next)
+  navigation.open_row(none)
+  store.announce(news)
+}
+
+action start_over(next: Catalog, news: Text) {
+  skip if running
+
+  detail =
+    "Undo can bring it back until this page is closed. To keep it for longer, save a backup first."
+  if await dialog.confirm(
+    "Replace {store.catalog.name}?",
+    detail: detail,
+    accept: "Replace",
+    is_destructive: true,
+  ) {
+    replace_catalog(next, news)
+  }
+}
+
+pub view FileMenu() {
+  var opening: Source? = none
+
+  <Menu class="ghost">
+    view label() { "File"<Icon name={icons.chevron_down}/> }
+    <MenuItem on.click={@opening = :sheet}>"Import listings…"</MenuItem>
+    <MenuItem
+      on.click={download("listings.csv", "text/csv", write_sheet(store.catalog, store.audit))}
+    >
+      "Export listings"
+    </MenuItem>
+    <hr/>
+    <MenuItem on.click={@opening = :backup}>"Open a backup…"</MenuItem>
+    <MenuItem
+      on.click={download(
+        "{store.catalog.name}.json",
+        "application/json",
+        json.encode(store.catalog),
+      )}
+    >
+      "Save a backup"
+    </MenuItem>
+    <hr/>
+    <MenuItem on.click={start_over(empty_catalog(), "Started an empty range.")}>
+      "Start an empty range"
+    </MenuItem>
+    <MenuItem on.click={start_over(sample_catalog(), "Loaded the sample.")}>
+      "Load the sample"
+    </MenuItem>
+  </Menu>
+  if @opening is some(source) { <OpenDialog source={source} on.close={@opening = none}/> }
+}
+
+view OpenDialog(source: Source, on.close) {
+  var problem = ""
+
+  action open(file: File) {
+    skip if running
+
+    text = if Files.size(file) > largest_file { none } else { await Files.read_text(file) }
+    load(source, text) catch refused {
+      @problem = refused.message
+      return
+    }
+
+    await on.close()
+  }
+
+  <dialog.Dialog aria-label={source.title} on.close={on.close()}>
+    <div class="stack">
+      <h2>{source.title}</h2>
+      <p class="muted">{source.advice}</p>
+      <uploads.DropZone class="empty" on.files={if value.first() is some(file) { open(file) }}>
+        <uploads.FileButton
+          class="primary"
+          accept={source.accept}
+          multiple={false}
+          on.files={if value.first() is some(file) { open(file) }}
+        >
+          "Choose a file"
+        </uploads.FileButton>
+        <span>"or drop it here"</span>
+      </uploads.DropZone>
+      if not @problem.is_empty() {
+        <p class="alert danger" role="alert">"{@problem} Nothing was changed."</p>
+      }
+      <button type="button" on.click={on.close()}>"Cancel"</button>
+    </div>
+  </dialog.Dialog>
+}
+
+fn load(source: Source, contents: Text?) {
+  text = contents else fail FileProblem { message: "That isn't a UTF-8 text file of up to 10 MB." }
+  match source {
+    :backup => {
+      opened = read_catalog(text)
+        else fail FileProblem { message: "That isn't a backup from this page." }
+      replace_catalog(opened, "Opened {opened.name}.")
+    }
+    :sheet => {
+      rows = read_sheet(text)
+      before = store.audit.findings.size
+      if not store.change(it => apply_sheet(edit it, rows)) { return }
+      store.announce(
+        "Imported {words.listings(rows.size)}, with {store.audit.findings.size - before} new."
+      )
+    }
+  }
+}

@@ -1,0 +1,48 @@
+import test_tabs { BrowserTab, css, role }
+import ./shop { open_shop, opening_totals, totals }
+
+with test_tabs
+
+fn pick(tab: BrowserTab, item: Str) {
+  tab.click("File")
+  tab.click(item)
+}
+
+fn drop(tab: BrowserTab, text: Str) {
+  tab.add_file("chosen.txt", "text/plain", text.bytes)
+  tab.drop_files(css("dialog .drop-zone"), ["chosen.txt"])
+}
+
+test "a bad import changes nothing, and a good one can follow it" {
+  tab = open_shop()
+  pick(tab, "Import listings…")
+  drop(tab, "Size,Fabric,Legs,Visits\nSmall,Moss,Oak,500\nSmall,Teal,Oak,lots")
+  expect tab.has_text(css("dialog .alert"), "Row 3 needs a whole number of visits.")
+  drop(tab, "Size,Fabric,Legs,Visits\nSmall,Moss,Oak,500\nSmall,Teal,Oak,7")
+  expect tab.is_visible("Imported 2 listings, with 1 new.")
+  expect totals(tab) == ["Accurate 2 listings · 700 visits", "Misleading 7 listings · 407 visits"]
+  tab.click("Undo last change")
+  expect totals(tab) == opening_totals
+}
+
+test "the export says whose picture each listing shows" {
+  tab = open_shop()
+  pick(tab, "Export listings")
+  text = tab.downloads()[0].text()
+  expect text.lines()[2]
+    == "Small,Moss,Steel,50,Misleading,Small · Moss · Oak,Small · Moss · Oak (misleading)"
+}
+
+test "a backup brings a range back after starting over" {
+  tab = open_shop()
+  pick(tab, "Save a backup")
+  pick(tab, "Start an empty range")
+  tab.click(role(:button, "Replace"))
+  expect tab.is_visible("There are no listings yet.")
+
+  pick(tab, "Open a backup…")
+  drop(tab, "[]")
+  expect tab.has_text(css("dialog .alert"), "That isn't a backup from this page.")
+  drop(tab, tab.downloads()[0].text())
+  expect totals(tab) == opening_totals
+}

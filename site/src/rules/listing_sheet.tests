@@ -1,0 +1,43 @@
+import ./catalog { empty_catalog }
+import ./sample { sample_catalog }
+
+const heading = "Size,Fabric,Legs,Visits\n"
+
+fn problem_in(text: Str) -> Text {
+  _ = read_sheet(text) catch problem { return problem.message }
+  "none"
+}
+
+test "columns are found by name, whatever the separator and the capitals" {
+  expect read_sheet("SKU; VISITS ;legs;fabric;size\r\n9;1,200;Oak; Moss ;Small\r\n;;;;\r\n")
+    == [SheetRow { size: "Small", fabric: "Moss", legs: "Oak", visits: 1200 }]
+}
+
+test "a bad row is named" {
+  expect problem_in("") == "The first row needs the columns Size, Fabric, Legs and Visits."
+  expect problem_in("{heading}S,,Oak,1") == "Row 2 has nothing under fabric."
+  expect problem_in("{heading}S,Moss,Oak,1\ns,MOSS,Oak,2") == "Row 3 repeats an earlier variant."
+  visits = each("-1", "1.5", "\"1,5\"", "many", "1000000000")
+  expect problem_in("{heading}S,Moss,Oak,{visits}") == "Row 2 needs a whole number of visits."
+}
+
+test "an import updates the listings that it names, adds new ones and leaves the rest" {
+  var catalog = empty_catalog()
+  apply_sheet(edit catalog, read_sheet("{heading}S,Moss,Oak,1\nL,Moss,Oak,2"))
+  apply_sheet(edit catalog, read_sheet("{heading}l,moss,oak,20\nL,Rust,Oak,30"))
+  expect catalog.listings().map(it => (catalog.range.sofa(it.variant).title(), it.visits))
+    == [("S · Moss · Oak", 1), ("L · Moss · Oak", 20), ("L · Rust · Oak", 30)]
+  expect catalog.is_sound()
+}
+
+test "importing what was exported changes nothing" {
+  var catalog = sample_catalog()
+  catalog.rename_option(
+    :fabric,
+    catalog.range.fabrics[0].id,
+    each("=1+1", "Moss, \"deep\"", "'Tis"),
+  )
+  before = copy catalog
+  apply_sheet(edit catalog, read_sheet(write_sheet(before, Audit(before))))
+  expect catalog == before
+}
