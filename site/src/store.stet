@@ -33,6 +33,8 @@ pub fn change(make_change: fn(edit Catalog) fails Refusal) -> ignorable Bool {
     return false
   }
 
+  // A save that couldn't be read back would lose the whole range, and not just this change.
+  if not changed.is_sound() { panic("a change keeps the catalog sound") }
   if changed != @saved.value {
     @history.record(@saved.value)
     @saved.set(changed)

@@ -1,14 +1,10 @@
 // One listing: what it shows in each camera view, and where each picture comes from.
 import icons { Icon }
-import ../navigation
-import ../parts/comparison { Comparison }
 import ../parts/words
 import ../rules/audit { Finding }
-import ../rules/borrowing { Picture, Showing, distance }
-import ../rules/camera { Camera }
-import ../rules/listing { Attachment }
 import ../rules/outline
 import ../store
+import ./view_card { ViewCard }
 
 pub view ListingPanel(finding: Finding) {
   <div class="listing">
@@ -65,54 +61,4 @@ fn diagnosis(finding: Finding) -> Text {
     :misleading => "Shoppers see the wrong {words.in_prose(finding.wrong.map(it => it.name))}."
     :missing => "It has nothing to show in some views."
   }
-}
-
-view ViewCard(finding: Finding, camera: Camera, showing: Showing) {
-  <section class="sheet view" aria-label={camera.name} data-verdict={showing.verdict.name}>
-    <header>
-      <h3>{camera.name}</h3>
-      <span class="pill">{showing.verdict.label}</span>
-    </header>
-    <Comparison finding={finding} camera={camera} picture={showing.picture}/>
-    <footer>
-      <p class="source">
-        if showing.picture is some(picture) {
-          <Source finding={finding} picture={picture}/>
-        } else {
-          "No sofa has been photographed in this view."
-        }
-      </p>
-      <ShotButton finding={finding} camera={camera}/>
-    </footer>
-  </section>
-}
-
-view Source(finding: Finding, picture: Picture) {
-  if picture.owner == finding.id {
-    name = finding.listing.attachment(picture.shot.camera)?.name else ""
-    if name.is_empty() { "Its own shot" } else { "Its own shot, {name}" }
-  } else {
-    "Borrowed from "
-    <button type="button" class="link" on.click={navigation.open_row(picture.owner)}>
-      {store.catalog.range.sofa(picture.shot.variant).title()}
-    </button>
-    ", {distance(finding.trail, picture.trail)} steps away"
-  }
-}
-
-view ShotButton(finding: Finding, camera: Camera) {
-  live has_own = finding.listing.attachment(camera.id) is not none
-  live verb = if @has_own { "Detach" } else { "Attach" }
-
-  fn toggle() {
-    if @has_own {
-      store.change_listing(finding.id, it => it.detach(camera.id))
-    } else {
-      store.change_listing(finding.id, it => it.attach(Attachment { camera: camera.id }))
-    }
-  }
-
-  <button type="button" class="small" aria-label="{@verb} shot: {camera.name}" on.click={toggle()}>
-    "{@verb} shot"
-  </button>
 }

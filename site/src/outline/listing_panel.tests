@@ -6,7 +6,7 @@ with test_tabs
 test "an attached shot fixes the relatives that look alike in its view, until it's detached" {
   tab = open_shop()
   open_listing(tab, "Large · Moss · Steel")
-  tab.click("Attach shot: Side")
+  tab.click("Mark as taken: Side")
   expect tab.texts(css(".diagnosis")) == ["Every picture matches what it sells."]
   expect totals(tab) == ["Accurate 4 listings · 720 visits", "Misleading 4 listings · 280 visits"]
 

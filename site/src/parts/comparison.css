@@ -13,3 +13,7 @@ figcaption { display: grid; margin-top: 0.4rem; font-size: 0.82rem; line-height:
   border-radius: 8px;
   color: var(--muted-foreground);
 }
+
+/* Where there's a real photograph, the sketch shrinks into its corner. */
+.frame { position: relative; }
+.frame:has(> :global(img)) > :global(svg) { position: absolute; right: 4px; bottom: 4px; width: 42%; outline: 2px solid var(--sheet); }

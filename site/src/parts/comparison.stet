@@ -5,6 +5,7 @@ import ../rules/camera { Camera }
 import ../rules/variant { mismatches }
 import ../sketch/sketch { Sketch }
 import ../store
+import ./photos { Photo }
 
 pub view Comparison(finding: Finding, camera: Camera, picture: Picture?) {
   <div class="comparison">
@@ -12,7 +13,10 @@ pub view Comparison(finding: Finding, camera: Camera, picture: Picture?) {
       if picture is some(found) {
         shown = store.catalog.range.sofa(found.shot.variant)
         wrong = mismatches(camera.reveals, found.shot.variant, finding.listing.variant)
-        <Sketch sofa={shown} reveals={camera.reveals} wrong={wrong}/>
+        <div class="frame">
+          <Sketch sofa={shown} reveals={camera.reveals} wrong={wrong}/>
+          <RealPhoto picture={found}/>
+        </div>
         <figcaption>
           <span class="eyebrow">"Shoppers see"</span>
           for feature in camera.reveals.features() key feature {
@@ -34,6 +38,13 @@ pub view Comparison(finding: Finding, camera: Camera, picture: Picture?) {
       </figcaption>
     </figure>
   </div>
+}
+
+view RealPhoto(picture: Picture) {
+  attachment =
+    store.catalog.node(picture.owner)?.listing()?.attachment(picture.shot.camera) else return
+
+  if attachment.file is some(key) { <Photo stored_as={key} name={attachment.name}/> }
 }
 
 // The same for the first of a listing's views that goes wrong.

@@ -169,14 +169,15 @@ pub fn Catalog.nest_by(edit self, levels: [Level]) {
   nesting.file(edit @nodes, edit @next_id, rows, levels, @range)
 }
 
-// Attaches shots that have been taken to the listings of their sofas.
+// Attaches a shot that has been taken to its sofa's listing, if that and its view are still here.
+pub fn Catalog.record_shot(edit self, shot: Shot, name: Str = "", file: Text? = none) {
+  if @camera(shot.camera) is none { return }
+  attachment = Attachment { camera: shot.camera, name, file }
+  @change_listings(listing => if listing.variant == shot.variant { listing.attach(attachment) })
+}
+
 pub fn Catalog.record_shots(edit self, shots: [Shot]) {
-  taken = shots.filter(shot => @camera(shot.camera) is not none)
-  @change_listings(listing => {
-    for shot in taken {
-      if shot.variant == listing.variant { listing.attach(Attachment { camera: shot.camera }) }
-    }
-  })
+  for shot in shots { @record_shot(shot) }
 }
 
 // Whether its parts agree with each other. The changes above keep that so, but a file could have

@@ -1,0 +1,82 @@
+// What a listing shows in one camera view, and the buttons that give it a shot of its own.
+import icons { Icon }
+import uploads
+import ../navigation
+import ../parts/comparison { Comparison }
+import ../parts/photos
+import ../rules/audit { Finding }
+import ../rules/borrowing { Picture, Showing, distance }
+import ../rules/camera { Camera, Shot }
+import ../store
+
+pub view ViewCard(finding: Finding, camera: Camera, showing: Showing) {
+  live shot = Shot { variant: finding.listing.variant, camera: camera.id }
+  live has_own = finding.listing.attachment(camera.id) is not none
+  live command = if @has_own { "Detach shot" } else { "Mark as taken" }
+
+  fn attach(files: [File]) {
+    if files.first() is some(file) { photos.attach_photo(@shot, file) }
+  }
+
+  fn toggle() {
+    own = @shot
+    if @has_own {
+      store.change_listing(finding.id, it => it.detach(own.camera))
+    } else {
+      store.change(it => it.record_shot(own))
+    }
+  }
+
+  <uploads.DropZone
+    class="sheet view"
+    role="group"
+    aria-label={camera.name}
+    data-verdict={showing.verdict.name}
+    on.files={attach(value)}
+  >
+    <header>
+      <h3>{camera.name}</h3>
+      <span class="pill">{showing.verdict.label}</span>
+    </header>
+    <Comparison finding={finding} camera={camera} picture={showing.picture}/>
+    <p class="source">
+      if showing.picture is some(picture) {
+        <Source finding={finding} picture={picture}/>
+      } else {
+        "No sofa has been photographed in this view."
+      }
+    </p>
+    <footer>
+      <uploads.FileButton
+        class="small"
+        accept="image/*"
+        multiple={false}
+        aria-label="Attach a photo: {camera.name}"
+        on.files={attach(value)}
+      >
+        <Icon name={icons.image_plus}/>"Attach a photo"
+      </uploads.FileButton>
+      <button
+        type="button"
+        class="ghost small"
+        aria-label="{@command}: {camera.name}"
+        on.click={toggle()}
+      >
+        {@command}
+      </button>
+    </footer>
+  </uploads.DropZone>
+}
+
+view Source(finding: Finding, picture: Picture) {
+  if picture.owner == finding.id {
+    name = finding.listing.attachment(picture.shot.camera)?.name else ""
+    if name.is_empty() { "Its own shot" } else { "Its own shot, {name}" }
+  } else {
+    "Borrowed from "
+    <button type="button" class="link" on.click={navigation.open_row(picture.owner)}>
+      {store.catalog.range.sofa(picture.shot.variant).title()}
+    </button>
+    ", {distance(finding.trail, picture.trail)} steps away"
+  }
+}
