@@ -62,6 +62,7 @@ pub data Showing { verdict: Verdict, picture: Picture? }
 
 pub fn showing(sold: Variant, trail: [Int], camera: Camera, pictures: [Picture]) -> Showing {
   claim (result.verdict == :accurate) == pictures.any(it => it.shot.suits(camera, sold))
+  claim result.picture == borrow(sold, trail, camera, pictures).map(at => pictures[at])
   claim (result.verdict == :missing) == (result.picture is none)
 
   // The verdict is about the very picture that's shown.
@@ -80,7 +81,7 @@ pub fn showing(sold: Variant, trail: [Int], camera: Camera, pictures: [Picture])
 pub data Gallery { showings: List<Showing>, verdict: Verdict }
 
 pub fn gallery(sold: Variant, trail: [Int], cameras: [Camera], pictures: [Picture]) -> Gallery {
-  claim result.showings.size == cameras.size
+  claim result.showings == cameras.map(camera => showing(sold, trail, camera, pictures))
   claim (result.verdict == :accurate) == is_shown_truly(sold, cameras, pictures.map(it => it.shot))
 
   showings = cameras.map(camera => showing(sold, trail, camera, pictures))
