@@ -21,6 +21,12 @@ main > :global([role="tabpanel"]) { margin: 0; padding: 0; }
   main { padding: 1rem 0.9rem; }
 }
 
+@media (width < 480px) {
+  .screens { justify-content: space-between; gap: 0; }
+  .screens :global([role="tab"]) { padding-inline: 0.15rem; font-size: 0.85rem; }
+  h1 { flex: 1 1 0; gap: 0.5rem; font-size: 0.95rem; line-height: 1.1; }
+}
+
 @media print {
   .top { display: none; }
   main { padding: 0; }

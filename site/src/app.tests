@@ -1,4 +1,5 @@
-import test_tabs { css, open_tab }
+import test_tabs { css, open_tab, role }
+import ./navigation { Screen }
 import ./shop { open_shop }
 
 with test_tabs
@@ -10,6 +11,7 @@ test "the page opens on the sample range" {
 test "the overview totals the verdicts, and sketches the most visited mistakes" {
   tab = open_shop()
   expect tab.texts(css(".headline")) == ["40% of visits see a picture of the wrong sofa."]
+  expect tab.texts(css(".lead"))[0].starts_with("2 of 8 listings have been photographed.")
   expect tab.texts(css(".summary .legend li"))
     == ["Accurate 2 listings · 600 visits", "Misleading 6 listings · 400 visits"]
   expect tab.texts(css(".worst header > :first-child"))
@@ -25,4 +27,41 @@ test "a sketch draws the borrowed sofa, and rings only what it gets wrong" {
   expect tab.attribute(css(".worst li:nth-child(3) .mistake"), "data-feature") == "legs"
   expect tab.count(css(".worst li:nth-child(3) .shown .leg[data-shape=taper]")) == 2
   expect tab.count(css(".worst li:nth-child(3) .sold .leg[data-shape=hairpin]")) == 2
+}
+
+test "every screen fits a phone" {
+  set_time_limit(120s)
+  tab = open_tab("/")
+  tab.resize(360, 740)
+  for screen in Screen.all {
+    tab.click(role(:tab, screen.label))
+    expect not tab.overflows_horizontally(css("html"))
+  }
+}
+
+test "on a phone, a listing that's opened has its title on the screen" {
+  tab = open_shop()
+  tab.resize(360, 740)
+  tab.click("Large · Moss · Steel")
+  expect 0.0 < tab.bounding_box(css(".headline")).y < 700.0
+}
+
+test "the sample's day fits its minutes, and taking it wins what was promised" {
+  set_time_limit(120s)
+  tab = open_tab("/")
+  tab.click("Plan a shoot")
+  expect tab.texts(css(".step .minutes"))
+      .sum(it => it.cut(' ').0.to_int() else panic("it's a number"))
+    <= 480
+  promised = tab.texts(css(".gain strong"))[0]
+  tab.click("Mark all as taken")
+  tab.click("Mark as taken")
+  expect promised == "66% → 83%" and tab.texts(css(".gain strong"))[0].starts_with("83% →")
+}
+
+test "random clicks and keys break nothing, from any screen" {
+  set_time_limit(120s)
+  tab = open_shop()
+  tab.click(role(:tab, each("Outline", "Listings", "Shoot day", "Camera views", "Range")))
+  tab.run_random_steps(40)
 }

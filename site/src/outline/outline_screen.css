@@ -8,6 +8,6 @@
 .crumbs { display: flex; flex-wrap: wrap; align-items: center; gap: 0.45rem; font-size: 0.9rem; color: var(--muted-foreground); }
 
 @media (width < 900px) {
-  .sides { grid-template-columns: minmax(0, 1fr); }
-  .outline { position: static; order: 1; height: 70dvh; }
+  .sides { grid-template-columns: minmax(0, 1fr); gap: 1rem; }
+  .outline { position: static; height: max(17rem, 42dvh); }
 }

@@ -1,5 +1,7 @@
 .overview { display: grid; grid-template-columns: minmax(0, 1fr); gap: 1.5rem; }
 .summary, section { display: grid; grid-template-columns: minmax(0, 1fr); gap: 0.7rem; }
+.summary { flex: 1 1 24rem; gap: 0.45rem; }
+.overview > .caption { row-gap: 0.75rem; }
 h3 { font-size: 1.15rem; }
 
 .worst {

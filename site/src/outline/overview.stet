@@ -12,7 +12,10 @@ pub view Overview(findings: [Finding], tally: Tally) {
 
   <div class="overview">
     <div class="caption">
-      <Headline tally={tally}/>
+      <Headline
+        tally={tally}
+        photographed={findings.count(it => not it.listing.attachments.is_empty())}
+      />
       if not @worst.is_empty() {
         <button type="button" class="primary" on.click={navigation.go_to(:shoot)}>
           "Plan a shoot"<Icon name={icons.arrow_right}/>
@@ -49,7 +52,7 @@ pub view Overview(findings: [Finding], tally: Tally) {
   </div>
 }
 
-view Headline(tally: Tally) {
+view Headline(tally: Tally, photographed: Int) {
   live all = tally.all()
   live astray = 100 - tally.accurate.percent_of(@all)
 
@@ -69,6 +72,10 @@ view Headline(tally: Tally) {
         }
       }
     </h2>
+    <p class="lead muted">
+      "{photographed.with_commas()} of {words.listings(@all.listings)} {if photographed == 1 { "has" } else { "have" }} been photographed."
+      " A view with no shot of its own borrows one from a relative in the outline."
+    </p>
     <ul class="legend">
       for verdict in Verdict.all key verdict {
         if tally.of(verdict).listings == 0 { continue }

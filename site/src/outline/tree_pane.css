@@ -17,3 +17,7 @@
 .commands { display: flex; gap: 0.35rem; padding: 0 0.2rem; }
 .commands button { flex: 1 1 auto; }
 .hint { padding: 0.5rem 0.6rem 0.1rem; border-top: 1px solid var(--border); font-size: 0.76rem; }
+
+@media (width < 900px) {
+  .hint { display: none; }
+}

@@ -84,7 +84,7 @@ fn sample_range() -> Range {
 pub fn sample_catalog() -> Catalog {
   var catalog = Catalog {
     ..empty_catalog(),
-    name: "Marlow sofa",
+    name: "Marlow sofa (sample)",
     range: sample_range(),
     cameras: [room, side, swatch, foot],
     levels: [:weave, :fabric, :size],

@@ -11,3 +11,8 @@ form input { min-width: 0; }
 .title input { flex: 1; width: 0; font-weight: 600; }
 .title input:not(:hover, :focus) { border-color: transparent; box-shadow: none; background: none; }
 .unlisted { position: sticky; top: 0.5rem; z-index: 1; align-items: center; padding: 0.7rem 1rem; border-color: var(--primary); }
+
+@media (width < 600px) {
+  .options { grid-template-columns: repeat(2, minmax(0, 1fr)); gap: 0.5rem; }
+  .title input { padding-inline: 0.2rem; }
+}
