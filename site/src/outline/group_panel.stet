@@ -42,7 +42,7 @@ pub view GroupPanel(id: Int) {
   </div>
   if @is_adding { <AddDialog into={id} on.close={@is_adding = false}/> }
   if store.audit.by_row.get(id) is some(tally) {
-    <Overview findings={@findings} tally={tally}/>
+    <Overview findings={@findings} tally={tally} is_group/>
   } else {
     <p class="empty">
       "This group has no listings. Drag some into it, and they'll borrow from each other first."

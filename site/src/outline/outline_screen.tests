@@ -16,6 +16,12 @@ test "a group's overview counts only what it holds" {
   tab.click(css("[role=treeitem] .name", text: "Large"))
   expect tab.texts(css(".summary .legend li"))
     == ["Accurate 1 listing · 200 visits", "Misleading 3 listings · 200 visits"]
+  expect tab.texts(css(".contact small")) == [
+    "Accurate · 200 visits",
+    "Misleading · 110 visits",
+    "Misleading · 70 visits",
+    "Misleading · 20 visits",
+  ]
   tab.click("All listings")
   expect tab.texts(css(".headline em")) == ["40% of visits"]
 }

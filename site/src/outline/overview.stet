@@ -6,8 +6,13 @@ import ../parts/coverage_map { CoverageMap }
 import ../parts/words
 import ../rules/audit { Finding, Tally }
 import ../rules/borrowing { Verdict }
+import ./contact_sheet { ContactSheet }
 
-pub view Overview(findings: [Finding], tally: Tally) {
+// A group with more listings than this is mapped, and a smaller one has them all sketched.
+const most_sketched = 36
+
+pub view Overview(findings: [Finding], tally: Tally, is_group: Bool = false) {
+  live is_mapped = not is_group or findings.size > most_sketched
   live worst = findings.filter(it => it.gallery.verdict != :accurate).first_items(3).list()
 
   <div class="overview">
@@ -44,10 +49,15 @@ pub view Overview(findings: [Finding], tally: Tally) {
       <header class="caption">
         <h3>"Every listing"</h3>
         <small class="muted">
-          "A larger mark has more visits. Choose one to see its pictures."
+          if @is_mapped { "A larger mark has more visits. " }
+          "Choose one to see its pictures."
         </small>
       </header>
-      <CoverageMap findings={findings}/>
+      if @is_mapped {
+        <CoverageMap findings={findings}/>
+      } else {
+        <ContactSheet findings={findings}/>
+      }
     </section>
   </div>
 }
