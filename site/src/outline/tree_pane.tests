@@ -18,6 +18,15 @@ test "nesting by fabric alone regroups the listings, and leaves the same ones ac
   expect totals(tab) == opening_totals
 }
 
+test "the levels can be put in another order" {
+  tab = open_shop()
+  tab.click("Nest by…")
+  tab.focus(css("dialog li:first-child button"))
+  for key in ["space", "down", "space"] { tab.press(key) }
+  tab.click("Nest")
+  expect rows(tab) == ["Moss", "Small", "Large", "Rust", "Small", "Large"]
+}
+
 test "a canceled nesting changes nothing, and is forgotten" {
   tab = open_shop()
   tab.click("Nest by…")

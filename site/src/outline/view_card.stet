@@ -2,6 +2,7 @@
 import icons { Icon }
 import uploads
 import ../navigation
+import ../parts/clicks { is_first_click }
 import ../parts/comparison { Comparison }
 import ../parts/photos
 import ../rules/audit { Finding }
@@ -60,7 +61,7 @@ pub view ViewCard(finding: Finding, camera: Camera, showing: Showing) {
         type="button"
         class="ghost small"
         aria-label="{@command}: {camera.name}"
-        on.click={toggle()}
+        on.click={if is_first_click(event) { toggle() }}
       >
         {@command}
       </button>

@@ -1,5 +1,6 @@
 // The camera views, and the features that each one reveals.
 import icons { Icon }
+import ../parts/clicks { is_first_click }
 import ../parts/words
 import ../rules/camera { Camera, Lighting }
 import ../rules/variant { Feature, appearance }
@@ -49,7 +50,7 @@ view CameraCard(camera: Camera, at: Int) {
         class="ghost icon"
         aria-label="Remove {camera.name}"
         data-tip="Remove"
-        on.click={remove()}
+        on.click={if is_first_click(event) { remove() }}
       >
         <Icon name={icons.trash_2}/>
       </button>

@@ -1,0 +1,25 @@
+import test_tabs { css, role }
+import ../shop { open_listing, open_shop }
+
+with test_tabs
+
+test "a double click removes one option, and not the next as well" {
+  tab = open_shop()
+  tab.click(role(:tab, "Range"))
+  tab.double_click("Remove Small")
+  expect tab.value("Name of Large") == "Large" and tab.count(css(".option")) == 5
+}
+
+test "a double click marks a shot as taken, and doesn't detach it again" {
+  tab = open_shop()
+  open_listing(tab, "Large · Moss · Steel")
+  tab.double_click("Mark as taken: Side")
+  expect tab.texts(css(".pill")) == ["Accurate", "Accurate"]
+}
+
+test "a double click rules out one sofa, and not its replacement" {
+  tab = open_shop()
+  tab.click(role(:tab, "Shoot day"))
+  tab.double_click("Can't bring Large · Moss · Steel")
+  expect tab.is_visible("1 sofa can't be brought in")
+}
