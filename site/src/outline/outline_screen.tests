@@ -11,6 +11,17 @@ test "each group shows the share of its visits that see accurate pictures" {
     == ["67", "89", "0", "50", "74", "0"]
 }
 
+test "a group's bar and a listing's mark agree with their figures" {
+  tab = open_shop()
+  expect (tab.attribute(
+    css("[role=treeitem][aria-level='1'][aria-posinset='1'] .bar span"),
+    "style",
+  ) else "").contains("67%")
+  tab.click("Large · Moss · Steel")
+  expect tab.texts(css("[role=treeitem]:has([data-verdict=accurate]):has(.own) .figure")) == ["200"]
+  expect tab.texts(css("[role=treeitem]:has([data-verdict=misleading]) .figure")) == ["70"]
+}
+
 test "a group's overview counts only what it holds" {
   tab = open_shop()
   tab.click(css("[role=treeitem] .name", text: "Large"))

@@ -25,6 +25,17 @@ test "hiding a feature makes more borrowed pictures accurate, and revealing one 
   expect totals(tab)[0] == "Accurate 2 listings · 450 visits"
 }
 
+test "a view's sketch shows only what it reveals" {
+  tab = open_cameras()
+  cloth = css("[aria-label=Side] .cloth")
+  moss = tab.attribute(cloth, "style")
+  tab.click("Side reveals fabric")
+  expect tab.attribute(cloth, "style") != moss and tab.attribute(cloth, "data-weave") == "none"
+  expect tab.count(css("[aria-label=Side] .leg")) == 1
+  tab.click("Side reveals legs")
+  expect tab.count(css("[aria-label=Side] .leg")) == 0
+}
+
 test "views that share a lighting need no change between them" {
   tab = open_cameras()
   tab.type("Lighting for Side", "Daylight")

@@ -23,11 +23,15 @@ test "the day goes to the shots that repair the most visits" {
   expect tab.count("Small · Rust · Oak: Repaired, 120 visits") == 1
 }
 
-test "the timeline is drawn to scale" {
+test "the timeline and the gain are drawn to scale" {
   tab = open_shoot(small_catalog())
   whole = tab.bounding_box(css(".timeline .track")).width
   setup = tab.bounding_box(css(".track [data-activity=setup]")).width
   expect (setup / whole * 75.0).round() == 10.0
+  for (verdict, percent) in [("accurate", 60.0), ("repaired", 24.0)] {
+    expect (tab.bounding_box(css(".gain [data-verdict={verdict}]")).width / whole * 100.0).round()
+      == percent
+  }
 }
 
 test "a minute less, or a longer setup, drops what no longer fits" {
