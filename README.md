@@ -26,9 +26,10 @@ It's written in Stet, whose pages are experimental. It has only been tried in Ch
 - **File** imports visits from a CSV file, exports which picture each listing shows, and saves and
   opens backups.
 
-Changes are saved in the browser as they're made, and the last hundred can be undone. A range can
-have up to 2,000 listings. Only a small preview of each photo is kept. It isn't in a backup, and it
-stays in the browser's storage after its shot is detached, so that Undo can bring it back.
+Changes are saved in the browser as they're made, and the last hundred can be undone until the page
+is closed. A range can have up to 2,000 listings. Only a small preview of each photo is kept. It
+isn't in a backup, and it stays in the browser's storage after its shot is detached, so that Undo
+can bring it back.
 
 ## What the brief left open
 
