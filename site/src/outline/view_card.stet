@@ -2,7 +2,6 @@
 import icons { Icon }
 import uploads
 import ../navigation
-import ../parts/clicks { is_first_click }
 import ../parts/comparison { Comparison }
 import ../parts/photos
 import ../rules/audit { Finding }
@@ -19,7 +18,9 @@ pub view ViewCard(finding: Finding, camera: Camera, showing: Showing) {
     if files.first() is some(file) { photos.attach_photo(@shot, file) }
   }
 
-  fn toggle() {
+  fn toggle(click: PointerEvent) {
+    // The second half of a double click would take back what the first did.
+    if click.click_count > 1 { return }
     own = @shot
     if @has_own {
       store.change_listing(finding.id, it => it.detach(own.camera))
@@ -61,7 +62,7 @@ pub view ViewCard(finding: Finding, camera: Camera, showing: Showing) {
         type="button"
         class="ghost small"
         aria-label="{@command}: {camera.name}"
-        on.click={if is_first_click(event) { toggle() }}
+        on.click={toggle(event)}
       >
         {@command}
       </button>

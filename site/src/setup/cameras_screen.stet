@@ -1,6 +1,5 @@
 // The camera views, and the features that each one reveals.
 import icons { Icon }
-import ../parts/clicks { is_first_click }
 import ../parts/words
 import ../rules/camera { Camera, Lighting }
 import ../rules/variant { Feature, appearance }
@@ -50,7 +49,7 @@ view CameraCard(camera: Camera, at: Int) {
         class="ghost icon"
         aria-label="Remove {camera.name}"
         data-tip="Remove"
-        on.click={if is_first_click(event) { remove() }}
+        on.click={remove()}
       >
         <Icon name={icons.trash_2}/>
       </button>

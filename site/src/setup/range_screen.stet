@@ -1,7 +1,6 @@
 // The options that the sofa is sold in.
 import icons { Icon }
 import ../outline/add_dialog { AddDialog }
-import ../parts/clicks { is_first_click }
 import ../parts/words
 import ../rules/catalog { tidy_name }
 import ../rules/range { Choice }
@@ -110,7 +109,7 @@ view OptionCard(feature: Feature, choice: Choice) {
         class="ghost icon"
         aria-label="Remove {choice.name}"
         data-tip="Remove, with its listings"
-        on.click={if is_first_click(event) { remove() }}
+        on.click={remove()}
       >
         <Icon name={icons.trash_2}/>
       </button>

@@ -3,7 +3,6 @@ import icons { Icon }
 import widgets/dialog
 import widgets/menus
 import ../navigation
-import ../parts/clicks { is_first_click }
 import ../parts/words
 import ../rules/agenda { Step, blocks }
 import ../rules/credit { Credit, Repair }
@@ -112,7 +111,7 @@ view RuleOut(variant: Variant) {
     type="button"
     class="ghost small commands"
     aria-label="Can't bring {@title}"
-    on.click={if is_first_click(event) { rule_out() }}
+    on.click={rule_out()}
   >
     "Can't bring it"
   </button>

@@ -1,5 +1,4 @@
 // How long the studio is booked for, and how long its chores take.
-import ../parts/clicks { is_first_click }
 import ../parts/words
 import ../rules/timetable { Minutes }
 import ../store
@@ -92,11 +91,7 @@ view AwaySofas() {
               type="button"
               class="small"
               aria-label="Allow {title}"
-              on.click={
-                if is_first_click(event) {
-                  store.change_listing(finding.id, it => it.is_available = true)
-                }
-              }
+              on.click={store.change_listing(finding.id, it => it.is_available = true)}
             >
               "Allow"
             </button>

@@ -1,5 +1,5 @@
 import test_tabs { css, role }
-import ../shop { open_listing, open_shop }
+import ./shop { open_listing, open_shop }
 
 with test_tabs
 
