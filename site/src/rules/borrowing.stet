@@ -14,10 +14,23 @@ pub table Verdict | label: Str {
   missing         | "No picture"
 }
 
+// The steps of a walk that climbs from one row until it's `depth` rows below the top, and then goes
+// down to the other. It's none if they aren't both under the row where it turns.
+spec fn steps_turning_at(depth: Int, from: [Int], to: [Int]) -> Int? {
+  if not (0 <= depth <= min(from.size, to.size) and from[..depth] == to[..depth]) { return none }
+  from[depth..].size + to[depth..].size
+}
+
 // The number of steps up and then down the outline from one row to another.
 pub fn distance(from: [Int], to: [Int]) -> Int {
   claim result >= 0
   claim (result == 0) == (from == to)
+
+  // Some walk takes just that many steps, and none takes fewer.
+  claim any depth in 0..=from.size { steps_turning_at(depth, from, to) == result }
+  claim every depth in 0..=from.size {
+    if steps_turning_at(depth, from, to) is some(steps) { result <= steps }
+  }
 
   from.size + to.size - 2 * from.common_prefix(to).size
 }

@@ -18,18 +18,42 @@ pub fn Node.group_name(self) -> Text? {
   if @content is :group(name) { name } else { none }
 }
 
+spec fn has_parent(id: Int, parent: Int?, nodes: [Node]) -> Bool {
+  nodes.any(it => it.id == id and it.parent == parent)
+}
+
+// The trail starts at the top, goes from each row to one that it holds, and ends at the row `id`.
+pub spec fn leads_to(trail: [Int], id: Int, nodes: [Node]) -> Bool {
+  trail.last() == id
+    and has_parent(trail[0], none, nodes)
+    and every at in 1..trail.size { has_parent(trail[at], trail[at - 1], nodes) }
+}
+
 // Each row's trail, by its id. It's none if a row is inside itself, or in anything but a group.
 pub fn find_trails(nodes: [Node]) -> Map<Int, Trail>? {
+  claim if result is some(found) {
+    every node in nodes {
+      found.has(node.id) and leads_to(found[node.id], node.id, nodes)
+    }
+  }
+
   groups = Map.of(nodes.filter(it => it.content is :group(_)), it => (it.id, it.parent))
   var trails = Map<Int, Trail>()
-  for node in nodes {
+  for done, node in nodes {
+    invariant every row in nodes[..done] { trails.has(row.id) }
+    invariant every id, found in trails { leads_to(found, id, nodes) }
+
     var trail: Trail = [node.id], above = node.parent
     while above is some(id) {
+      invariant trail.first() == node.id and has_parent(trail[trail.size - 1], above, nodes)
+      invariant every at in 1..trail.size { has_parent(trail[at - 1], trail[at], nodes) }
+
       if trail.size > groups.size { return none }
       trail.push(id)
       above = try groups.get(id)
     }
 
+    prove leads_to(trail.reversed(), node.id, nodes)
     trails[node.id] = trail.reversed()
   }
 

@@ -1,3 +1,4 @@
+import ./borrowing { distance }
 import ./examples { sofa }
 
 fn group(id: Int, parent: Int?) -> Node { Node { id, parent, content: :group("Group {id}") } }
@@ -47,15 +48,42 @@ test "a group goes with its last listing, but one that was already empty stays" 
 type Id = Int where 0 <= it <= 6
 type Step = move(Id, Id?, Id?) | ungroup(Id)
 
+fn take_step(edit nodes: List<Node>, step: Step) {
+  match step {
+    :move(id, into, before) => move(edit nodes, id, into, before)
+    :ungroup(id) => ungroup(edit nodes, id)
+  }
+}
+
 test "rearranging never loses a listing or breaks the nesting" (steps: List<Step>) {
   var nodes = nested()
   for step in steps {
-    match step {
-      :move(id, into, before) => move(edit nodes, id, into, before)
-      :ungroup(id) => ungroup(edit nodes, id)
-    }
-
+    take_step(edit nodes, step)
     expect find_trails(nodes) is not none
     expect nodes.filter_map(it => it.listing()?.variant.size).sorted() == [2, 3, 4]
+  }
+}
+
+// Spreads out from a row, one parent or child at a time, with none standing for the top.
+fn steps_by_walking(nodes: [Node], from: Int, to: Int) -> Int {
+  var reached: List<Int?> = [from], steps = 0
+  while not reached.has(to) {
+    parents = nodes.filter(it => reached.has(it.id)).map(it => it.parent)
+    children = nodes.filter(it => reached.has(it.parent)).map(it => some(it.id))
+    reached = parents + children
+    steps += 1
+  }
+
+  steps
+}
+
+test "the distance between two rows is that of walking the outline" (steps: List<Step>) {
+  var nodes = nested() + [group(6, 1), leaf(7, 6), leaf(8, none)]
+  for step in steps { take_step(edit nodes, step) }
+  found = trails(nodes)
+  for from in nodes {
+    for to in nodes {
+      expect distance(found[from.id], found[to.id]) == steps_by_walking(nodes, from.id, to.id)
+    }
   }
 }
