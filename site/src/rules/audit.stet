@@ -1,9 +1,9 @@
 // What every listing in a catalog shows today, and the totals for each group.
 import ./borrowing { Gallery, Picture, Trail, Verdict, gallery }
-import ./camera { Camera }
+import ./camera { Camera, Shot }
 import ./catalog { Catalog }
-import ./listing { Listing }
-import ./outline
+import ./listing { Listing, is_fully_pictured, their_shots_decide }
+import ./outline { Node, leads_to }
 import ./range { Sofa }
 import ./variant { Feature, mismatches }
 
@@ -62,6 +62,12 @@ fn Tally.add(edit self, finding: Finding) {
   count.visits += finding.listing.visits
 }
 
+pub spec fn is_count_of(count: Count, verdict: Verdict, findings: [Finding]) -> Bool {
+  count.listings == findings.count(it => it.gallery.verdict == verdict)
+    and count.visits
+      == findings.sum(it => if it.gallery.verdict == verdict { Int(it.listing.visits) } else { 0 })
+}
+
 pub data Audit {
   // These are in the same order as the catalog's listings.
   findings: List<Finding>,
@@ -70,17 +76,84 @@ pub data Audit {
   by_row: Map<Int, Tally>,
 }
 
-pub fn Audit.new(catalog: Catalog) -> Audit {
-  trails = outline.trails(catalog.nodes)
-  pictures = catalog.nodes.flat_map(node => {
+// Everything that there is to borrow.
+fn pictures_in(nodes: [Node], trails: Map<Int, Trail>) -> List<Picture> {
+  // Each attached shot is here, at its own row, and nothing else is.
+  claim every picture: Picture {
+    result.has(picture) == any node in nodes {
+      node.content is :listing(listing)
+        and listing.has_shot(picture.shot)
+        and picture.owner == node.id
+        and picture.trail == trails.get(node.id)
+    }
+  }
+
+  nodes.flat_map(node => {
     listing = node.listing() else return []
     listing.shots().map(shot => Picture { shot, owner: node.id, trail: trails[node.id] })
   })
+}
+
+pub fn Audit.new(catalog: Catalog) -> Audit {
+  claim result.findings.map(it => it.listing) == catalog.listings()
+
+  // Each listing borrows from its own place in the outline, and from all the catalog's pictures.
+  claim every finding in result.findings {
+    catalog.nodes.any(it => it.id == finding.id and it.content == :listing(finding.listing))
+      and leads_to(finding.trail, finding.id, catalog.nodes)
+      and finding.gallery == gallery(
+        finding.listing.variant,
+        finding.trail,
+        catalog.cameras,
+        pictures_in(catalog.nodes, outline.trails(catalog.nodes)),
+      )
+  }
+
+  // So it's accurate just when each view has an accurate shot, wherever that's attached.
+  claim every finding in result.findings {
+    (finding.gallery.verdict == :accurate)
+      == is_fully_pictured(finding.listing.variant, catalog.cameras, catalog.listings())
+  }
+
+  // The totals count each listing once, under its own verdict.
+  claim every verdict: Verdict {
+    is_count_of(result.whole.of(verdict), verdict, result.findings)
+  }
+
+  trails = outline.trails(catalog.nodes)
+  pictures = pictures_in(catalog.nodes, trails)
+  spec listings = catalog.listings()
+  prove every shot: Shot {
+    pictures.any(it => it.shot == shot) == listings.any(it => it.has_shot(shot))
+  } by {
+    prove every node in catalog.nodes {
+      if node.content is :listing(listing) and listing.has_shot(shot) {
+        pictures.has(Picture { shot, owner: node.id, trail: trails[node.id] })
+      }
+    }
+  }
 
   var audit = Audit { findings: [], whole: Tally {}, by_row: Map() }
-  for node in catalog.nodes {
+  for done, node in catalog.nodes {
+    invariant audit.findings.map(it => it.listing)
+      == catalog.nodes[..done].filter_map(it => it.listing())
+    invariant every finding in audit.findings {
+      (finding.gallery.verdict == :accurate)
+        == is_fully_pictured(finding.listing.variant, catalog.cameras, listings)
+    }
+
+    invariant is_count_of(audit.whole.accurate, :accurate, audit.findings)
+    invariant is_count_of(audit.whole.misleading, :misleading, audit.findings)
+    invariant is_count_of(audit.whole.missing, :missing, audit.findings)
+
     :listing(listing) = node.content else continue
     shown = gallery(listing.variant, trails[node.id], catalog.cameras, pictures)
+    proof their_shots_decide(
+      listing.variant,
+      catalog.cameras,
+      pictures.map(it => it.shot),
+      listings,
+    )
     finding = Finding {
       id: node.id,
       listing,

@@ -96,6 +96,7 @@ pub data Gallery { showings: List<Showing>, verdict: Verdict }
 pub fn gallery(sold: Variant, trail: [Int], cameras: [Camera], pictures: [Picture]) -> Gallery {
   claim result.showings == cameras.map(camera => showing(sold, trail, camera, pictures))
   claim (result.verdict == :accurate) == is_shown_truly(sold, cameras, pictures.map(it => it.shot))
+  claim (result.verdict == :misleading) == result.showings.any(it => it.verdict == :misleading)
 
   showings = cameras.map(camera => showing(sold, trail, camera, pictures))
   Gallery { verdict: overall(showings), showings }

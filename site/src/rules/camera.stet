@@ -35,5 +35,15 @@ pub fn Shot.suits(self, camera: Camera, sold: Variant) -> Bool {
 
 // Whether these shots can give a listing an accurate picture in every view.
 pub fn is_shown_truly(sold: Variant, cameras: [Camera], shots: [Shot]) -> Bool {
+  // Most other claims lean on this function, so here it's spelled out without any helper.
+  claim result == every camera in cameras {
+    any shot in shots {
+      shot.camera == camera.id
+        and (if camera.reveals.size { shot.variant.size == sold.size })
+        and (if camera.reveals.fabric { shot.variant.fabric == sold.fabric })
+        and (if camera.reveals.legs { shot.variant.legs == sold.legs })
+    }
+  }
+
   cameras.all(camera => shots.any(shot => shot.suits(camera, sold)))
 }

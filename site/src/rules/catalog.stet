@@ -56,7 +56,13 @@ fn Catalog.new_id(edit self) -> Int {
   @next_id - 1
 }
 
-pub fn Catalog.listings(self) -> List<Listing> { @nodes.filter_map(node => node.listing()) }
+pub fn Catalog.listings(self) -> List<Listing> {
+  claim every listing: Listing {
+    result.has(listing) == @nodes.any(it => it.content == :listing(listing))
+  }
+
+  @nodes.filter_map(node => node.listing())
+}
 
 pub fn Catalog.camera(self, id: Int) -> edit Camera? { @cameras.first_where(it => it.id == id) }
 

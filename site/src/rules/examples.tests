@@ -1,8 +1,10 @@
 // Small values that the rules' tests share.
 import ./camera { Camera, Shot }
+import ./catalog { Catalog, empty_catalog }
 import ./listing { Attachment, Listing }
+import ./nesting { Level }
 import ./timetable { Studio }
-import ./variant { Reveals, Variant }
+import ./variant { Feature, Reveals, Variant }
 
 pub const front = Camera {
   id: 1,
@@ -58,6 +60,21 @@ pub fn small_shop(wanted: [SmallListing]) -> List<Listing> {
   }
 
   listings
+}
+
+// The same shop as a whole catalog, nested by these levels.
+pub fn catalog_of(wanted: [SmallListing], levels: [Level]) -> Catalog {
+  var catalog = Catalog { ..empty_catalog(), cameras, levels: Set.of(levels).keys(), next_id: 4 }
+  ids = Feature.all.map(feature => ["A", "B", "C"].map(name => catalog.add_option(feature, name)))
+  for listing in small_shop(wanted) {
+    small = listing.variant
+    variant = sofa(ids[0][small.size], ids[1][small.fabric], ids[2][small.legs])
+    row = catalog.add_listings([variant])[0]
+    catalog.change_listing(row, it => it = Listing { ..listing, variant })
+  }
+
+  expect catalog.is_sound()
+  catalog
 }
 
 pub type Chore = Int where 0 <= it <= 25

@@ -1,7 +1,7 @@
 // A page in the shop, which sells one variant.
 import json { Json }
-import ./camera { Shot }
-import ./variant { Variant }
+import ./camera { Camera, Shot, is_shown_truly }
+import ./variant { Variant, is_accurate }
 
 // The limit keeps every total far from overflowing.
 pub type Visits = Int where 0 <= it <= 999_999_999, "Enter from 0 to 999,999,999 visits."
@@ -17,7 +17,14 @@ pub data Listing is Json {
   attachments: List<Attachment> = [],
 }
 
+// A shot counts whether or not its sofa could be brought in again.
+pub spec fn Listing.has_shot(self, shot: Shot) -> Bool {
+  shot.variant == @variant and @attachments.any(it => it.camera == shot.camera)
+}
+
 pub fn Listing.shots(self) -> List<Shot> {
+  claim every shot: Shot { result.has(shot) == @has_shot(shot) }
+
   @attachments.map(it => Shot { variant: @variant, camera: it.camera })
 }
 
@@ -33,4 +40,28 @@ pub fn Listing.attach(edit self, attachment: Attachment) {
 
 pub fn Listing.detach(edit self, camera: Int) { @attachments.retain(it => it.camera != camera) }
 
-pub fn existing_shots(listings: [Listing]) -> List<Shot> { listings.flat_map(it => it.shots()) }
+pub fn existing_shots(listings: [Listing]) -> List<Shot> {
+  claim every shot: Shot { result.has(shot) == listings.any(it => it.has_shot(shot)) }
+
+  listings.flat_map(it => it.shots())
+}
+
+// Some listing has a shot in this view that tells the truth about `sold`.
+pub spec fn is_pictured(sold: Variant, camera: Camera, listings: [Listing]) -> Bool {
+  any owner in listings {
+    owner.has_shot(Shot { variant: owner.variant, camera: camera.id })
+      and is_accurate(camera.reveals, owner.variant, sold)
+  }
+}
+
+pub spec fn is_fully_pictured(sold: Variant, cameras: [Camera], listings: [Listing]) -> Bool {
+  every camera in cameras { is_pictured(sold, camera, listings) }
+}
+
+// Any list of the listings' shots gives the same verdict, whatever its order.
+pub proof fn their_shots_decide(sold: Variant, cameras: [Camera], shots: [Shot], listings: [Listing]) {
+  require every shot: Shot { shots.has(shot) == listings.any(it => it.has_shot(shot)) }
+  claim is_shown_truly(sold, cameras, shots) == is_fully_pictured(sold, cameras, listings)
+
+  prove every camera in cameras { shots.any(it => it.suits(camera, sold)) == is_pictured(sold, camera, listings) }
+}
