@@ -15,6 +15,20 @@ test "an attached shot fixes the relatives that look alike in its view, until it
   expect totals(tab) == opening_totals
 }
 
+test "a sofa that can't be brought in still takes shots, and lends them" {
+  tab = open_shop()
+  open_listing(tab, "Large · Moss · Steel")
+  tab.click("Can be brought to the studio")
+  expect not tab.is_checked("Can be brought to the studio")
+  tab.click("Mark as taken: Side")
+  open_listing(tab, "Small · Moss · Steel")
+  expect tab.texts(css(".source")) == [
+    "Borrowed from Small · Moss · Oak, 2 steps away",
+    "Borrowed from Large · Moss · Steel, 6 steps away",
+  ]
+  expect totals(tab) == ["Accurate 4 listings · 720 visits", "Misleading 4 listings · 280 visits"]
+}
+
 test "a view that loses its only shot leaves every listing without a picture" {
   tab = open_shop()
   open_listing(tab, "Small · Moss · Oak")

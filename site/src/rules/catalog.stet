@@ -175,15 +175,53 @@ pub fn Catalog.nest_by(edit self, levels: [Level]) {
   nesting.file(edit @nodes, edit @next_id, rows, levels, @range)
 }
 
+// The listing has gained those of the shots that are of its sofa, in a known view. It has lost
+// none, and is otherwise as it was.
+pub spec fn has_gained(before: Listing, after: Listing, shots: [Shot], cameras: [Camera]) -> Bool {
+  after.variant == before.variant
+    and after.visits == before.visits
+    and after.is_available == before.is_available
+    and every shot: Shot {
+      after.has_shot(shot)
+        == (before.has_shot(shot)
+          or (shots.has(shot)
+            and shot.variant == before.variant
+            and cameras.any(it => it.id == shot.camera)))
+    }
+}
+
+// Every listing has gained its shots, and nothing else in the catalog has changed.
+pub spec fn has_recorded(before: Catalog, after: Catalog, shots: [Shot]) -> Bool {
+  after == Catalog { ..before, nodes: after.nodes }
+    and after.nodes.size == before.nodes.size
+    and every at, node in before.nodes {
+      after.nodes[at].id == node.id
+        and after.nodes[at].parent == node.parent
+        and match node.content {
+          :group(_) => after.nodes[at].content == node.content
+          :listing(was) =>
+            after.nodes[at].content is :listing(now) and has_gained(was, now, shots, before.cameras)
+        }
+    }
+}
+
 // Attaches a shot that has been taken to its sofa's listing, if that and its view are still here.
 pub fn Catalog.record_shot(edit self, shot: Shot, name: Str = "", file: Text? = none) {
+  claim has_recorded(old self, self, [shot])
+
   if @camera(shot.camera) is none { return }
   attachment = Attachment { camera: shot.camera, name, file }
   @change_listings(listing => if listing.variant == shot.variant { listing.attach(attachment) })
 }
 
 pub fn Catalog.record_shots(edit self, shots: [Shot]) {
-  for shot in shots { @record_shot(shot) }
+  claim has_recorded(old self, self, shots)
+
+  for done, shot in shots {
+    invariant has_recorded(old self, self, shots[..done])
+
+    @record_shot(shot)
+  }
 }
 
 // Whether its parts agree with each other. The changes above keep that so, but a file could have

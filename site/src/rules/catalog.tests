@@ -44,6 +44,17 @@ test "a name can't be blank or taken, and its groups follow it" {
   expect paths(catalog) == ["Large/MOSS", "Large/Rust", "Small/MOSS", "Small/Rust"]
 }
 
+test "a shot is attached to its own sofa alone, even one that can't be brought in" {
+  var catalog = four_sofas()
+  is_available = each(true, false)
+  catalog.change_listings(it => it.is_available = is_available)
+  shot = Shot { variant: catalog.listings()[1].variant, camera: catalog.cameras[0].id }
+  catalog.record_shot(shot, name: "old.jpg", file: "photo-1")
+  catalog.record_shot(shot, name: "new.jpg", file: "photo-2")
+  expect catalog.listings().map(it => it.attachments)
+    == [[], [Attachment { camera: shot.camera, name: "new.jpg", file: "photo-2" }], [], []]
+}
+
 test "the last camera view stays" {
   var catalog = four_sofas()
   expect catalog.remove_camera(catalog.cameras[0].id) fails Refusal.last_camera

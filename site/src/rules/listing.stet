@@ -34,6 +34,11 @@ pub fn Listing.attachment(self, camera: Int) -> Attachment? {
 
 // A listing has room for one shot in each view, so this replaces any that's there.
 pub fn Listing.attach(edit self, attachment: Attachment) {
+  claim self == Listing { ..old self, attachments: @attachments }
+  claim every kept: Attachment {
+    @attachments.has(kept) == (kept == attachment or (kept.camera != attachment.camera and (old @attachments).has(kept)))
+  }
+
   @detach(attachment.camera)
   @attachments.push(attachment)
 }
