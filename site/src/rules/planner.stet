@@ -10,6 +10,7 @@ import ./credit { Credit, credit }
 import ./draft { Draft }
 import ./listing { Listing, existing_shots }
 import ./running_order { arrange }
+import ./single_repair { single_repair }
 import ./timetable { Job, Studio, Timetable }
 
 const most_rounds = 120
@@ -25,7 +26,14 @@ pub fn plan(listings: [Listing], cameras: [Camera], studio: Studio) -> Plan {
   // Only shots that are in the timetable earn anything.
   claim result.credit == credit(listings, cameras, existing_shots(listings), result.day.shots())
 
-  day = Timetable(studio, choose_jobs(Backlog(listings, cameras), studio))
+  searched = plan_of(choose_jobs(Backlog(listings, cameras), studio), listings, cameras, studio)
+  if not searched.credit.repairs.is_empty() { return searched }
+  jobs = single_repair(listings, cameras, studio) else return searched
+  plan_of(jobs, listings, cameras, studio)
+}
+
+fn plan_of(jobs: [Job], listings: [Listing], cameras: [Camera], studio: Studio) -> Plan {
+  day = Timetable(studio, jobs)
   Plan { credit: credit(listings, cameras, existing_shots(listings), day.shots()), day }
 }
 

@@ -1,7 +1,11 @@
 import ./camera { is_shown_truly }
-import ./examples { SmallListing, SmallStudio, cameras, front, side, small_shop, sofa }
+import ./every_day { every_day, random_shop }
+import ./examples {
+  SmallListing, SmallStudio, cameras, close_up, front, shot, side, small_shop, sofa,
+}
 import ./listing { Attachment }
 import ./timetable { minutes_for }
+import ./variant { Reveals }
 
 // One front shot takes 10 + 15 + 5 + 10 minutes, and each further one takes 25.
 const studio = Studio { available: 40, setup: 10, move: 15, relight: 5 }
@@ -100,4 +104,36 @@ test "on small ranges the search does as well as trying every list" {
   }
 
   expect plan(listings, [front, side], day).credit.visits == best_possible(listings, day, [])
+}
+
+// The greedy search takes the first sofa that would do for each view, and two moves don't fit.
+test "a day that has time for only one stand-in uses the one that serves both views" {
+  feet = Camera { ..close_up, id: 4, reveals: Reveals { legs: true } }
+  width = Camera { ..close_up, id: 5, reveals: Reveals { size: true } }
+  listings = [
+    Listing {
+      variant: sofa(1, 1, 1),
+      visits: 90,
+      is_available: false,
+      attachments: [Attachment { camera: front.id }],
+    },
+    Listing { variant: sofa(2, 2, 1) },
+    Listing { variant: sofa(1, 3, 2) },
+    Listing { variant: sofa(1, 4, 1) },
+  ]
+  made = plan(listings, [front, feet, width], Studio { ..studio, available: 34 })
+  expect made.day.shots() == [shot(sofa(1, 4, 1), feet), shot(sofa(1, 4, 1), width)]
+  expect made.credit.visits == 90
+}
+
+test "a shop whose quickest repair the search misses gets it all the same" {
+  shop = random_shop(1288)
+  least = every_day(shop).map(it => it.minutes).min() else panic("something can be repaired")
+  expect plan(shop.listings, shop.cameras, Studio {
+    ..shop.studio,
+    available: least,
+  }).credit.repairs.size > 0
+
+  expect plan(shop.listings, shop.cameras, Studio { ..shop.studio, available: least - 1 }).day.slots
+    .is_empty()
 }

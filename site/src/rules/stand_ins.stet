@@ -1,0 +1,84 @@
+// The quickest way to picture a sofa that can't be brought in, by photographing others.
+import ./camera { Camera, Lighting }
+import ./listing { Listing }
+import ./timetable { Job, Studio, minutes_for }
+import ./variant { Feature, Variant, is_accurate }
+
+// Some shots in order, and the views that are still left after them.
+data Route { jobs: List<Job>, minutes: Int, left: List<Camera> }
+
+// Shots that picture `sold` in all of these views within the day, if there are any.
+pub fn with_stand_ins(
+  sold: Variant,
+  views: [Camera],
+  listings: [Listing],
+  studio: Studio,
+) -> List<Job>? {
+  sofas = likest_sofas(sold, listings)
+  if not views.all(view => sofas.any(it => is_accurate(view.reveals, it, sold))) { return none }
+
+  // The quickest route is always taken further, so another that leaves the same views, sofa and
+  // lights can't do better.
+  var routes = Heap<Route>(), seen = Set<(List<Int>, Variant?, Lighting?)>()
+  routes.push(Route { jobs: [], minutes: 0, left: views }, is_quicker)
+  while routes.pop(is_quicker) is some(route) {
+    if route.left.is_empty() { return route.jobs }
+    last = route.jobs.last()
+    scene = (route.left.map(it => it.id), last?.shot.variant, last?.lighting)
+    if seen.has(scene) { continue }
+    seen.add(scene)
+    for sofa in sofas {
+      for lighting in Lighting.all {
+        if with_stop(route, sold, sofa, lighting, studio) is some(next) {
+          routes.push(next, is_quicker)
+        }
+      }
+    }
+  }
+
+  none
+}
+
+fn is_quicker(a: Route, b: Route) -> Bool { a.minutes < b.minutes }
+
+// Adds every shot that one sofa can give under one lighting. It's none if there are no such shots,
+// or if they'd leave too little time for the rest.
+fn with_stop(
+  route: Route,
+  sold: Variant,
+  sofa: Variant,
+  lighting: Lighting,
+  studio: Studio,
+) -> Route? {
+  var jobs = copy route.jobs, left = List<Camera>()
+  for view in route.left {
+    if view.lighting == lighting and is_accurate(view.reveals, sofa, sold) {
+      jobs.push(Job(sofa, view))
+    } else {
+      left.push(view)
+    }
+  }
+
+  if left.size == route.left.size { return none }
+  minutes = minutes_for(jobs, studio)
+  if minutes + left.sum(it => Int(it.minutes)) > studio.available { return none }
+  Route { jobs, minutes, left }
+}
+
+// The sofas to hand, less each one that shares no more with `sold` than another does. With three
+// features, that leaves at most three.
+fn likest_sofas(sold: Variant, listings: [Listing]) -> List<Variant> {
+  var sofas = List<Variant>()
+  for listing in listings {
+    sofa = listing.variant
+    if not listing.is_available or sofas.any(it => can_replace(it, sofa, sold)) { continue }
+    sofas.retain(it => not can_replace(sofa, it, sold))
+    sofas.push(sofa)
+  }
+
+  sofas
+}
+
+fn can_replace(sofa: Variant, other: Variant, sold: Variant) -> Bool {
+  Feature.all.all(it => sofa.option(it) == sold.option(it) or other.option(it) != sold.option(it))
+}

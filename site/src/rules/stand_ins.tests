@@ -1,0 +1,42 @@
+import random
+import ./camera { is_shown_truly }
+import ./examples { front, sofa }
+import ./timetable { Timetable }
+import ./variant { Reveals }
+
+const sold = sofa(1, 1, 1)
+
+// Tries every sofa for every view, in every order.
+fn least_minutes(views: [Camera], sofas: [Variant], studio: Studio, so_far: [Job]) -> Int? {
+  if views.is_empty() { return minutes_for(so_far, studio) }
+  views
+    .flat_map(view => sofas.filter(it => is_accurate(view.reveals, it, sold)).filter_map(sofa => {
+      least_minutes(views.filter(it => it != view), sofas, studio, so_far + [Job(sofa, view)])
+    }))
+    .min()
+}
+
+test "stand-ins are found just when some choice and order of them fits" {
+  var rng = random.new(each(0..150))
+  views = List.filled_by(rng.between(2, 4), id => Camera {
+    ..front,
+    id,
+    reveals: Reveals { size: rng.chance(0.4), fabric: rng.chance(0.4), legs: rng.chance(0.4) },
+    lighting: Lighting.all[rng.below(3)],
+  })
+
+  listings = rng.sample([0, 1, 2, 3, 4, 5, 6], 5)
+    .map(n => Listing { variant: sofa(n % 2, n / 2 % 2, n / 4), is_available: rng.chance(0.8) })
+
+  studio = Studio { available: 1440, setup: 5, move: rng.below(15), relight: rng.below(15) }
+  sofas = listings.filter(it => it.is_available).map(it => it.variant)
+  least = least_minutes(views, sofas, studio, []) else {
+    expect with_stand_ins(sold, views, listings, studio) is none
+    return
+  }
+
+  expect with_stand_ins(sold, views, listings, Studio { ..studio, available: least - 1 }) is none
+  shortest = Studio { ..studio, available: least }
+  day = Timetable(shortest, with_stand_ins(sold, views, listings, shortest) else [])
+  expect is_shown_truly(sold, views, day.shots())
+}
