@@ -106,6 +106,17 @@ test "on small ranges the search does as well as trying every list" {
   expect plan(listings, [front, side], day).credit.visits == best_possible(listings, day, [])
 }
 
+// The search is a heuristic. Of these shops it falls short only on number 336, where it repairs 178
+// visits and the best day has 201.
+test "with up to four views and some sofas away, the search finds the best day in all but one shop" {
+  seed = each(0..400)
+  shop = random_shop(seed)
+  made = plan(shop.listings, shop.cameras, shop.studio)
+  best = every_day(shop).map(it => (it.visits, it.listings)).max() else (0, 0)
+  found = (made.credit.visits, made.credit.repairs.size)
+  if seed == 336 { expect (found.0, best.0) == (178, 201) } else { expect found == best }
+}
+
 // The greedy search takes the first sofa that would do for each view, and two moves don't fit.
 test "a day that has time for only one stand-in uses the one that serves both views" {
   feet = Camera { ..close_up, id: 4, reveals: Reveals { legs: true } }
