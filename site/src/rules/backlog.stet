@@ -2,6 +2,7 @@
 // Listings and needs are known here by their positions, and a sofa by that of its listing.
 import ./camera { Camera }
 import ./listing { Listing, existing_shots }
+import ./timetable { Job }
 import ./variant { Variant, appearance }
 
 // One picture that's lacking. All of `listings` look alike in this view, so a shot of any would do,
@@ -19,7 +20,24 @@ pub data Backlog {
   repairable: List<Int>,
 }
 
+pub spec fn Need.has_sofas_to_hand(self, listings: [Listing]) -> Bool {
+  every sofa in @sofas { 0 <= sofa < listings.size and listings[sofa].is_available }
+}
+
+pub spec fn Backlog.offers(self, job: Job) -> Bool {
+  any need in @needs {
+    any sofa in need.sofas {
+      0 <= sofa < @variants.size and job == Job(@variants[sofa], need.camera)
+    }
+  }
+}
+
 pub fn Backlog.new(listings: [Listing], cameras: [Camera]) -> Backlog {
+  claim result.variants == listings.map(it => it.variant)
+  claim every need in result.needs {
+    cameras.has(need.camera) and need.has_sofas_to_hand(listings)
+  }
+
   needs = cameras.flat_map(camera => needs_in(camera, listings))
   var needs_of = List.filled(listings.size, List<Int>())
   for at, need in needs {
@@ -43,6 +61,8 @@ pub fn Backlog.new(listings: [Listing], cameras: [Camera]) -> Backlog {
 }
 
 fn needs_in(camera: Camera, listings: [Listing]) -> List<Need> {
+  claim every need in result { need.camera == camera and need.has_sofas_to_hand(listings) }
+
   taken = existing_shots(listings).filter(shot => shot.camera == camera.id)
   pictured = Set.of(taken.map(shot => appearance(camera.reveals, shot.variant)))
   var needs = Map<Variant, Need>()

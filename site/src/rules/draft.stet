@@ -35,7 +35,16 @@ const lighting_count = Lighting.all.size
 
 fn stop_number(sofa: Int, lighting: Lighting) -> Int { sofa * lighting_count + Int(lighting) }
 
+// Each need that it meets is met by one of the sofas that the backlog offers for it.
+pub spec fn Draft.keeps_to(self, backlog: Backlog) -> Bool {
+  @sofa_for.size == backlog.needs.size and every at, chosen in @sofa_for {
+    if chosen is some(sofa) { backlog.needs[at].sofas.has(sofa) }
+  }
+}
+
 pub fn Draft.new(backlog: Backlog) -> Draft {
+  claim result.keeps_to(backlog)
+
   Draft {
     sofa_for: backlog.needs.map(_ => none),
     unmet: backlog.needs_of.map(needs => needs.size),
@@ -51,6 +60,8 @@ pub fn Draft.sofas_on_set(self) -> List<Int> { Set.of(@sofa_for.filter_map(it =>
 
 // Adds the shots that a repairable listing still lacks, and returns the needs that they meet.
 pub fn Draft.repair(edit self, backlog: Backlog, listing: Int) -> List<Int> {
+  claim if (old self).keeps_to(backlog) { @keeps_to(backlog) }
+
   lacking = backlog.needs_of[listing].filter(need => @sofa_for[need] is none)
   for need in lacking {
     sofa = @handiest_sofa(backlog, need, listing)
@@ -74,12 +85,16 @@ fn Draft.handiest_sofa(self, backlog: Backlog, need: Int, listing: Int) -> Int {
 }
 
 pub fn Draft.drop(edit self, backlog: Backlog, need: Int) {
+  claim if (old self).keeps_to(backlog) { @keeps_to(backlog) }
+
   sofa = @sofa_for[need].take() else return
   @tally(backlog, need, sofa, -1)
 }
 
 // Drops a sofa's shots, and then any others that no longer help to repair a listing.
 pub fn Draft.send_back(edit self, backlog: Backlog, sofa: Int) {
+  claim if (old self).keeps_to(backlog) { @keeps_to(backlog) }
+
   for need in backlog.needs_of[sofa] {
     if @sofa_for[need] == sofa { @drop(backlog, need) }
   }
@@ -106,6 +121,10 @@ fn Draft.tally(edit self, backlog: Backlog, need: Int, sofa: Int, by: Int) {
 }
 
 pub fn Draft.jobs(self, backlog: Backlog) -> List<Job> {
+  claim if @keeps_to(backlog) {
+    every job in result { backlog.offers(job) }
+  }
+
   var jobs = List<Job>()
   for at, need in backlog.needs {
     if @sofa_for[at] is some(sofa) { jobs.push(Job(backlog.variants[sofa], need.camera)) }

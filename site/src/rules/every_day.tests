@@ -61,7 +61,14 @@ data Scene { accurate: Int, sofa: Variant? = none, lighting: Lighting? = none }
 
 // The first minute by which each scene can be reached, found by going through the day in order.
 fn earliest_times(shop: Shop, today: Int) -> Map<Scene, Int> {
-  shots = shop.listings.filter(it => it.is_available).flat_map(it => List.filled_by(shop.cameras.size, view => (it.variant, view, views_served(shop, it.variant, view))))
+  shots = shop.listings
+    .filter(it => it.is_available)
+    .flat_map(
+      it => List.filled_by(
+        shop.cameras.size,
+        view => (it.variant, view, views_served(shop, it.variant, view)),
+      )
+    )
   var earliest = Map<Scene, Int>(), reached_at = Map<Int, Set<Scene>>()
   reached_at[shop.studio.setup] = Set.of([Scene { accurate: today }])
   for clock in 0..=shop.studio.available {
@@ -75,7 +82,8 @@ fn earliest_times(shop: Shop, today: Int) -> Map<Scene, Int> {
         if scene.lighting != camera.lighting { end += shop.studio.relight }
         accurate = scene.accurate | served
         if end > shop.studio.available or accurate == scene.accurate { continue }
-        reached_at.get_or_insert(end, Set()).add(Scene { accurate, sofa, lighting: camera.lighting })
+        reached_at.get_or_insert(end, Set())
+          .add(Scene { accurate, sofa, lighting: camera.lighting })
       }
     }
   }

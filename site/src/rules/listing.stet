@@ -36,7 +36,8 @@ pub fn Listing.attachment(self, camera: Int) -> Attachment? {
 pub fn Listing.attach(edit self, attachment: Attachment) {
   claim self == Listing { ..old self, attachments: @attachments }
   claim every kept: Attachment {
-    @attachments.has(kept) == (kept == attachment or (kept.camera != attachment.camera and (old @attachments).has(kept)))
+    @attachments.has(kept)
+      == (kept == attachment or (kept.camera != attachment.camera and (old @attachments).has(kept)))
   }
 
   @detach(attachment.camera)
@@ -64,9 +65,16 @@ pub spec fn is_fully_pictured(sold: Variant, cameras: [Camera], listings: [Listi
 }
 
 // Any list of the listings' shots gives the same verdict, whatever its order.
-pub proof fn their_shots_decide(sold: Variant, cameras: [Camera], shots: [Shot], listings: [Listing]) {
+pub proof fn their_shots_decide(
+  sold: Variant,
+  cameras: [Camera],
+  shots: [Shot],
+  listings: [Listing],
+) {
   require every shot: Shot { shots.has(shot) == listings.any(it => it.has_shot(shot)) }
   claim is_shown_truly(sold, cameras, shots) == is_fully_pictured(sold, cameras, listings)
 
-  prove every camera in cameras { shots.any(it => it.suits(camera, sold)) == is_pictured(sold, camera, listings) }
+  prove every camera in cameras {
+    shots.any(it => it.suits(camera, sold)) == is_pictured(sold, camera, listings)
+  }
 }

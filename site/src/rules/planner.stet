@@ -23,6 +23,9 @@ pub data Plan { day: Timetable, credit: Credit }
 pub fn plan(listings: [Listing], cameras: [Camera], studio: Studio) -> Plan {
   claim result.day.studio == studio and result.day.minutes() <= studio.available
 
+  // No sofa that's ruled out is on the list, and each shot is given its own view's time and lights.
+  claim every slot in result.day.slots { slot.job.is_doable(listings, cameras) }
+
   // Only shots that are in the timetable earn anything.
   claim result.credit == credit(listings, cameras, existing_shots(listings), result.day.shots())
 
@@ -38,6 +41,8 @@ fn plan_of(jobs: [Job], listings: [Listing], cameras: [Camera], studio: Studio) 
 }
 
 fn choose_jobs(backlog: Backlog, studio: Studio) -> List<Job> {
+  claim every job in result { backlog.offers(job) }
+
   if backlog.repairable.is_empty() { return [] }
 
   // The seed is fixed, so the same range and day always get the same list.
@@ -45,6 +50,8 @@ fn choose_jobs(backlog: Backlog, studio: Studio) -> List<Job> {
   var best = Draft(backlog)
   fill(edit best, backlog, studio)
   for _ in 0..min(most_rounds, effort / backlog.repairable.size) {
+    invariant best.keeps_to(backlog)
+
     var trial = copy best
     shake(edit trial, backlog, studio, edit rng)
     fill(edit trial, backlog, studio)
@@ -64,6 +71,8 @@ fn merit(draft: Draft, backlog: Backlog, studio: Studio) -> (Int, Int, Int) {
 
 // Sends back a few sofas, and sometimes repairs a listing that greed wouldn't have begun with.
 fn shake(edit draft: Draft, backlog: Backlog, studio: Studio, edit rng: random.Rng) {
+  claim if (old draft).keeps_to(backlog) { draft.keeps_to(backlog) }
+
   for sofa in rng.sample(draft.sofas_on_set(), 1 + rng.below(3)) { draft.send_back(backlog, sofa) }
   if rng.chance(0.5) and rng.choice(backlog.repairable) is some(listing) {
     _ = repair_if_time(edit draft, backlog, studio, listing)
@@ -72,6 +81,8 @@ fn shake(edit draft: Draft, backlog: Backlog, studio: Studio, edit rng: random.R
 
 // Keeps repairing whichever listing wins the most for its minutes, until no more fit.
 fn fill(edit draft: Draft, backlog: Backlog, studio: Studio) {
+  claim if (old draft).keeps_to(backlog) { draft.keeps_to(backlog) }
+
   var limit: Int = studio.available
   while best_offer(edit draft, backlog, studio, limit) is some(offer) {
     // An offer's minutes are a low estimate. If it doesn't fit, others as long seldom will.
@@ -80,6 +91,8 @@ fn fill(edit draft: Draft, backlog: Backlog, studio: Studio) {
 }
 
 fn repair_if_time(edit draft: Draft, backlog: Backlog, studio: Studio, listing: Int) -> Bool {
+  claim if (old draft).keeps_to(backlog) { draft.keeps_to(backlog) }
+
   added = draft.repair(backlog, listing)
   if draft.fits(backlog, studio) { return true }
   for need in added { draft.drop(backlog, need) }
@@ -91,6 +104,8 @@ data Offer { listing: Int, minutes: Int, worth_per_minute: F64 }
 
 // Tries each listing in turn, and leaves the draft as it was.
 fn best_offer(edit draft: Draft, backlog: Backlog, studio: Studio, limit: Int) -> Offer? {
+  claim if (old draft).keeps_to(backlog) { draft.keeps_to(backlog) }
+
   worth_before = draft.worth
   minutes_before = max(draft.least_minutes(studio), studio.setup)
   var best: Offer? = none

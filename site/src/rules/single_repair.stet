@@ -7,6 +7,10 @@ import ./timetable { Job, Studio, minutes_for }
 import ./variant { Variant }
 
 pub fn single_repair(listings: [Listing], cameras: [Camera], studio: Studio) -> List<Job>? {
+  claim if result is some(jobs) {
+    every job in jobs { job.is_doable(listings, cameras) }
+  }
+
   existing = existing_shots(listings)
 
   // Stand-ins are never quicker than a listing's own sofa would be.

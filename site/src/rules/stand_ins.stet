@@ -7,6 +7,10 @@ import ./variant { Feature, Variant, is_accurate }
 // Some shots in order, and the views that are still left after them.
 data Route { jobs: List<Job>, minutes: Int, left: List<Camera> }
 
+spec fn Route.keeps_to(self, listings: [Listing], views: [Camera]) -> Bool {
+  @jobs.all(it => it.is_doable(listings, views)) and @left.all(it => views.has(it))
+}
+
 // Shots that picture `sold` in all of these views within the day, if there are any.
 pub fn with_stand_ins(
   sold: Variant,
@@ -14,6 +18,10 @@ pub fn with_stand_ins(
   listings: [Listing],
   studio: Studio,
 ) -> List<Job>? {
+  claim if result is some(jobs) {
+    every job in jobs { job.is_doable(listings, views) }
+  }
+
   sofas = likest_sofas(sold, listings)
   if not views.all(view => sofas.any(it => is_accurate(view.reveals, it, sold))) { return none }
 
@@ -22,13 +30,19 @@ pub fn with_stand_ins(
   var routes = Heap<Route>(), seen = Set<(List<Int>, Variant?, Lighting?)>()
   routes.push(Route { jobs: [], minutes: 0, left: views }, is_quicker)
   while routes.pop(is_quicker) is some(route) {
+    invariant every waiting in routes.items() { waiting.keeps_to(listings, views) }
+
     if route.left.is_empty() { return route.jobs }
     last = route.jobs.last()
     scene = (route.left.map(it => it.id), last?.shot.variant, last?.lighting)
     if seen.has(scene) { continue }
     seen.add(scene)
     for sofa in sofas {
+      invariant every waiting in routes.items() { waiting.keeps_to(listings, views) }
+
       for lighting in Lighting.all {
+        invariant every waiting in routes.items() { waiting.keeps_to(listings, views) }
+
         if with_stop(route, sold, sofa, lighting, studio) is some(next) {
           routes.push(next, is_quicker)
         }
@@ -50,6 +64,11 @@ fn with_stop(
   lighting: Lighting,
   studio: Studio,
 ) -> Route? {
+  claim if result is some(next) {
+    next.left.all(it => route.left.has(it))
+      and next.jobs.all(job => route.jobs.has(job) or route.left.any(it => job == Job(sofa, it)))
+  }
+
   var jobs = copy route.jobs, left = List<Camera>()
   for view in route.left {
     if view.lighting == lighting and is_accurate(view.reveals, sofa, sold) {
@@ -68,6 +87,8 @@ fn with_stop(
 // The sofas to hand, less each one that shares no more with `sold` than another does. With three
 // features, that leaves at most three.
 fn likest_sofas(sold: Variant, listings: [Listing]) -> List<Variant> {
+  claim every sofa in result { listings.any(it => it.variant == sofa and it.is_available) }
+
   var sofas = List<Variant>()
   for listing in listings {
     sofa = listing.variant

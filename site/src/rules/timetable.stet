@@ -1,6 +1,7 @@
 // The clock of a studio day. A Timetable can't be made to run over, whatever is put in it.
 import json { Json }
 import ./camera { Camera, Lighting, Shot, ShotMinutes, minutes_in_a_day }
+import ./listing { Listing }
 import ./variant { Variant }
 
 pub type Minutes = Int where 0 <= it <= minutes_in_a_day, "Enter from 0 to 1,440 minutes."
@@ -18,6 +19,14 @@ pub fn Job.new(variant: Variant, camera: Camera) -> Job {
     lighting: camera.lighting,
     minutes: camera.minutes,
   }
+}
+
+// The job is of a sofa that can be brought in, and has the lighting and the minutes of its view.
+pub spec fn Job.is_doable(self, listings: [Listing], cameras: [Camera]) -> Bool {
+  listings.any(it => it.variant == @shot.variant and it.is_available)
+    and cameras.any(
+      it => it.id == @shot.camera and it.lighting == @lighting and it.minutes == @minutes
+    )
 }
 
 // A job's part of the day, which begins with any move and change of lights that it needs.
