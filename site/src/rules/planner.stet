@@ -8,10 +8,10 @@ import ./backlog { Backlog }
 import ./camera { Camera }
 import ./credit { Credit, credit }
 import ./draft { Draft }
-import ./listing { Listing, existing_shots }
+import ./listing { Listing, existing_shots, is_pictured }
 import ./running_order { arrange }
-import ./single_repair { single_repair }
-import ./timetable { Job, Studio, Timetable }
+import ./single_repair { fits_alone, single_repair, would_repair }
+import ./timetable { Job, Studio, Timetable, end_of }
 
 const most_rounds = 120
 
@@ -29,6 +29,11 @@ pub fn plan(listings: [Listing], cameras: [Camera], studio: Studio) -> Plan {
   // Only shots that are in the timetable earn anything.
   claim result.credit == credit(listings, cameras, existing_shots(listings), result.day.shots())
 
+  // The day isn't wasted while there's time to repair some listing with its own sofa.
+  claim if listings.any(it => fits_alone(it, listings, cameras, studio)) {
+    not result.day.slots.is_empty() and not result.credit.repairs.is_empty()
+  }
+
   searched = plan_of(choose_jobs(Backlog(listings, cameras), studio), listings, cameras, studio)
   if not searched.credit.repairs.is_empty() { return searched }
   jobs = single_repair(listings, cameras, studio) else return searched
@@ -36,8 +41,25 @@ pub fn plan(listings: [Listing], cameras: [Camera], studio: Studio) -> Plan {
 }
 
 fn plan_of(jobs: [Job], listings: [Listing], cameras: [Camera], studio: Studio) -> Plan {
+  claim if end_of(jobs, studio) <= studio.available
+      and listings.any(it => would_repair(jobs, it.variant, listings, cameras)) {
+    not result.credit.repairs.is_empty()
+  }
+
   day = Timetable(studio, jobs)
-  Plan { credit: credit(listings, cameras, existing_shots(listings), day.shots()), day }
+  (existing, proposed) = (existing_shots(listings), day.shots())
+  prove if end_of(jobs, studio) <= studio.available {
+    every job in jobs { proposed.has(job.shot) }
+  }
+
+  prove every listing in listings {
+    every camera in cameras {
+      existing.any(it => it.suits(camera, listing.variant))
+        == is_pictured(listing.variant, camera, listings)
+    }
+  }
+
+  Plan { credit: credit(listings, cameras, existing, proposed), day }
 }
 
 fn choose_jobs(backlog: Backlog, studio: Studio) -> List<Job> {

@@ -1,30 +1,86 @@
 // Shots that repair one listing, for a day so short that the planner's search came back with none.
 // That search cuts corners, and this one doesn't, so an empty day means that nothing would fit.
 import ./camera { Camera, Lighting, Shot }
-import ./listing { Listing, existing_shots }
+import ./listing { Listing, existing_shots, is_fully_pictured, is_pictured }
 import ./stand_ins { with_stand_ins }
-import ./timetable { Job, Studio, minutes_for }
+import ./timetable { Job, Studio, end_of, minutes_for }
 import ./variant { Variant }
+
+// The setup, one move, each of the views' lightings once, and a shot in each view.
+pub spec fn minutes_alone(views: [Camera], studio: Studio) -> Int {
+  studio.setup
+    + studio.move
+    + Lighting.all.sum(lighting => if views.any(it => it.lighting == lighting) {
+      Int(studio.relight)
+    } else {
+      0
+    })
+    + views.sum(it => Int(it.minutes))
+}
+
+// The listing lacks some views, and there's time to bring its own sofa in and take them all.
+pub spec fn fits_alone(
+  listing: Listing,
+  listings: [Listing],
+  cameras: [Camera],
+  studio: Studio,
+) -> Bool {
+  lacking = cameras.filter(it => not is_pictured(listing.variant, it, listings))
+  listing.is_available
+    and not lacking.is_empty()
+    and minutes_alone(lacking, studio) <= studio.available
+}
+
+pub spec fn would_repair(
+  jobs: [Job],
+  sold: Variant,
+  listings: [Listing],
+  cameras: [Camera],
+) -> Bool {
+  not is_fully_pictured(sold, cameras, listings) and every camera in cameras {
+    is_pictured(sold, camera, listings) or jobs.any(it => it.shot.suits(camera, sold))
+  }
+}
 
 pub fn single_repair(listings: [Listing], cameras: [Camera], studio: Studio) -> List<Job>? {
   claim if result is some(jobs) {
     every job in jobs { job.is_doable(listings, cameras) }
   }
 
-  existing = existing_shots(listings)
-
-  // Stand-ins are never quicker than a listing's own sofa would be.
-  hopeful = listings.filter(listing => {
-    jobs = own_jobs(listing.variant, lacking_views(listing.variant, cameras, existing))
-    not jobs.is_empty() and minutes_for(jobs, studio) <= studio.available
-  })
-
-  if hopeful.filter(it => it.is_available).max_by(it => it.visits) is some(listing) {
-    return own_jobs(listing.variant, lacking_views(listing.variant, cameras, existing))
+  claim if listings.any(it => fits_alone(it, listings, cameras, studio)) {
+    result is some(jobs)
+      and end_of(jobs, studio) <= studio.available
+      and listings.any(it => would_repair(jobs, it.variant, listings, cameras))
   }
 
-  for listing in hopeful.sorted_by(it => -it.visits) {
+  existing = existing_shots(listings)
+  by_visits = listings.sorted_by(it => -it.visits)
+  for done, listing in by_visits {
+    invariant every passed in by_visits[..done] {
+      not fits_alone(passed, listings, cameras, studio)
+    }
+
+    if not listing.is_available { continue }
     lacking = lacking_views(listing.variant, cameras, existing)
+    prove every camera in cameras {
+      existing.any(it => it.suits(camera, listing.variant))
+        == is_pictured(listing.variant, camera, listings)
+    }
+
+    prove lacking == cameras.filter(it => not is_pictured(listing.variant, it, listings))
+    if own_jobs(listing.variant, lacking, studio) is some(jobs) {
+      prove would_repair(jobs, listing.variant, listings, cameras)
+      return jobs
+    }
+  }
+
+  prove not listings.any(it => fits_alone(it, listings, cameras, studio))
+  for listing in by_visits {
+    if listing.is_available { continue }
+    lacking = lacking_views(listing.variant, cameras, existing)
+
+    // Stand-ins are never quicker than the listing's own sofa would be.
+    if own_jobs(listing.variant, lacking, studio) is none { continue }
     if with_stand_ins(listing.variant, lacking, listings, studio) is some(jobs) { return jobs }
   }
 
@@ -35,14 +91,67 @@ fn lacking_views(sold: Variant, cameras: [Camera], existing: [Shot]) -> List<Cam
   cameras.filter(camera => not existing.any(it => it.suits(camera, sold)))
 }
 
-// One sofa in all of these views, with each lighting set once.
-fn own_jobs(sofa: Variant, views: [Camera]) -> List<Job> {
+// One sofa in all of these views, with each lighting set once. It's none if there are no views, or
+// there isn't time for them.
+fn own_jobs(sofa: Variant, views: [Camera], studio: Studio) -> List<Job>? {
+  claim (result is not none)
+    == (not views.is_empty() and minutes_alone(views, studio) <= studio.available)
+  claim if result is some(jobs) {
+    end_of(jobs, studio) <= studio.available
+      and views.all(view => jobs.has(Job(sofa, view)))
+      and jobs.all(job => views.any(view => job == Job(sofa, view)))
+  }
+
   var jobs = List<Job>()
-  for lighting in Lighting.all {
-    for camera in views {
-      if camera.lighting == lighting { jobs.push(Job(sofa, camera)) }
+  for done, lighting in Lighting.all {
+    invariant every job in jobs { job.shot.variant == sofa and Int(job.lighting) < done }
+    invariant every job in jobs { views.any(view => job == Job(sofa, view)) }
+    invariant every view in views {
+      if Int(view.lighting) < done { jobs.has(Job(sofa, view)) }
+    }
+
+    invariant end_of(jobs, studio)
+      == studio.setup
+        + (if jobs.is_empty() { 0 } else { studio.move })
+        + Lighting.all[..done].sum(lit => minutes_under(lit, views, studio))
+
+    spec before = jobs
+    for at, view in views {
+      invariant jobs.size >= before.size and jobs[..before.size] == before
+      invariant (jobs.size > before.size) == views[..at].any(it => it.lighting == lighting)
+      invariant every job in jobs[before.size..] {
+        job.lighting == lighting and views.any(it => job == Job(sofa, it))
+      }
+
+      invariant every seen in views[..at] {
+        if seen.lighting == lighting { jobs.has(Job(sofa, seen)) }
+      }
+
+      invariant end_of(jobs, studio)
+        == end_of(before, studio)
+          + (if before.is_empty() and not jobs.is_empty() { studio.move } else { 0 })
+          + minutes_under(lighting, views[..at], studio)
+
+      if view.lighting == lighting { jobs.push(Job(sofa, view)) }
     }
   }
 
-  jobs
+  proof lightings_share_the_views(views, studio)
+  if jobs.is_empty() or minutes_for(jobs, studio) > studio.available { none } else { jobs }
+}
+
+spec fn shooting_under(lighting: Lighting, views: [Camera]) -> Int {
+  views.sum(it => if it.lighting == lighting { Int(it.minutes) } else { 0 })
+}
+
+spec fn minutes_under(lighting: Lighting, views: [Camera], studio: Studio) -> Int {
+  shooting_under(lighting, views)
+    + (if views.any(it => it.lighting == lighting) { studio.relight } else { 0 })
+}
+
+proof fn lightings_share_the_views(views: [Camera], studio: Studio) {
+  claim studio.setup + studio.move + Lighting.all.sum(it => minutes_under(it, views, studio))
+    == minutes_alone(views, studio)
+
+  prove Lighting.all.sum(it => shooting_under(it, views)) == views.sum(it => Int(it.minutes))
 }

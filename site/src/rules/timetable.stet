@@ -56,6 +56,23 @@ spec fn work_in(slot: Slot, studio: Studio) -> Int {
     + slot.job.minutes
 }
 
+// The minute at which the last of these jobs would end, however long the day is.
+pub spec fn end_of(jobs: [Job], studio: Studio) -> Int {
+  job = jobs.last() else return studio.setup
+  earlier = jobs[..jobs.size - 1]
+  end_of(earlier, studio)
+    + (if earlier.last()?.shot.variant == job.shot.variant { 0 } else { studio.move })
+    + (if earlier.last()?.lighting == job.lighting { 0 } else { studio.relight })
+    + job.minutes
+}
+
+proof fn more_jobs_end_later(jobs: [Job], count: Int, studio: Studio) {
+  require 0 <= count <= jobs.size
+  claim end_of(jobs[..count], studio) <= end_of(jobs, studio)
+
+  if count < jobs.size { more_jobs_end_later(jobs[..jobs.size - 1], count, studio) }
+}
+
 // Takes the jobs in order, and stops at the first that there's no time for.
 pub fn Timetable.new(studio: Studio, jobs: [Job]) -> Timetable {
   claim result.studio == studio
@@ -63,10 +80,16 @@ pub fn Timetable.new(studio: Studio, jobs: [Job]) -> Timetable {
   claim every i, slot in result.slots { slot.job == jobs[i] }
   claim result.slots.size == jobs.size
     or slot_after(result.slots.last(), jobs[result.slots.size], studio).end > studio.available
+  claim if end_of(jobs, studio) <= studio.available { result.slots.size == jobs.size }
 
   var slots = List<Slot>()
-  for job in jobs {
+  for done, job in jobs {
+    invariant slots.size == done
+      and (slots.last()?.end else studio.setup) == end_of(jobs[..done], studio)
+
     slot = slot_after(slots.last(), job, studio)
+    prove slot.end == end_of(jobs[..done + 1], studio)
+    proof more_jobs_end_later(jobs, done + 1, studio)
     if slot.end > studio.available { break }
     slots.push(slot)
   }
@@ -104,7 +127,15 @@ pub fn Timetable.shots(self) -> List<Shot> { @slots.map(slot => slot.job.shot) }
 
 // How long these jobs would take in this order, whether or not the day is long enough.
 pub fn minutes_for(jobs: [Job], studio: Studio) -> Int {
+  claim result == if jobs.is_empty() { 0 } else { end_of(jobs, studio) }
+
   var last: Slot? = none
-  for job in jobs { last = slot_after(last, job, studio) }
+  for done, job in jobs {
+    invariant last?.job == jobs[..done].last()
+      and (last?.end else studio.setup) == end_of(jobs[..done], studio)
+
+    last = slot_after(last, job, studio)
+  }
+
   last?.end else 0
 }
