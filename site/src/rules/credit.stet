@@ -10,6 +10,11 @@ spec fn is_repaired(sold: Variant, cameras: [Camera], existing: [Shot], proposed
   }
 }
 
+// The listing isn't repaired before the shot at this position is taken, and it is afterward.
+spec fn finishes(at: Int, sold: Variant, cameras: [Camera], existing: [Shot], proposed: [Shot]) -> Bool {
+  not is_repaired(sold, cameras, existing, proposed[..at]) and is_repaired(sold, cameras, existing, proposed[..at + 1])
+}
+
 // The position of the proposed shot that completes a listing's repair, if they do repair it.
 fn finishing_shot(sold: Variant, cameras: [Camera], existing: [Shot], proposed: [Shot]) -> Int? {
   claim (result is not none) == is_repaired(sold, cameras, existing, proposed)
@@ -17,8 +22,19 @@ fn finishing_shot(sold: Variant, cameras: [Camera], existing: [Shot], proposed: 
     0 <= at < proposed.size and cameras.any(camera => proposed[at].suits(camera, sold))
   }
 
+  claim if result is some(at) { finishes(at, sold, cameras, existing, proposed) }
+
   var latest: Int? = none
-  for camera in cameras {
+  for done, camera in cameras {
+    invariant every seen in cameras[..done] {
+      existing.any(it => it.suits(seen, sold)) or (latest is some(at) and proposed[..at + 1].any(it => it.suits(seen, sold)))
+    }
+    invariant if latest is some(at) {
+      0 <= at < proposed.size and any seen in cameras {
+        not existing.any(it => it.suits(seen, sold)) and not proposed[..at].any(it => it.suits(seen, sold))
+      }
+    }
+
     if existing.any(it => it.suits(camera, sold)) { continue }
     first = try proposed.find_where(it => it.suits(camera, sold))
     latest = max(first, latest else 0)
@@ -55,6 +71,11 @@ pub fn credit(
     every earlier in 0..later {
       result.repairs[earlier].listing < result.repairs[later].listing
     }
+  }
+
+  // The credit goes to the shot that finishes the repair.
+  claim every repair in result.repairs {
+    finishes(repair.shot, listings[repair.listing].variant, cameras, existing, proposed)
   }
 
   claim result.visits == result.repairs.sum(it => it.visits)
