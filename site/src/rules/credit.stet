@@ -4,15 +4,27 @@ import ./listing { Listing }
 import ./variant { Variant }
 
 // Some view of the listing is wrong or missing today, and with the proposed shots none would be.
-spec fn is_repaired(sold: Variant, cameras: [Camera], existing: [Shot], proposed: [Shot]) -> Bool {
+pub spec fn is_repaired(
+  sold: Variant,
+  cameras: [Camera],
+  existing: [Shot],
+  proposed: [Shot],
+) -> Bool {
   not is_shown_truly(sold, cameras, existing) and every camera in cameras {
     existing.any(it => it.suits(camera, sold)) or proposed.any(it => it.suits(camera, sold))
   }
 }
 
 // The listing isn't repaired before the shot at this position is taken, and it is afterward.
-spec fn finishes(at: Int, sold: Variant, cameras: [Camera], existing: [Shot], proposed: [Shot]) -> Bool {
-  not is_repaired(sold, cameras, existing, proposed[..at]) and is_repaired(sold, cameras, existing, proposed[..at + 1])
+spec fn finishes(
+  at: Int,
+  sold: Variant,
+  cameras: [Camera],
+  existing: [Shot],
+  proposed: [Shot],
+) -> Bool {
+  not is_repaired(sold, cameras, existing, proposed[..at])
+    and is_repaired(sold, cameras, existing, proposed[..at + 1])
 }
 
 // The position of the proposed shot that completes a listing's repair, if they do repair it.
@@ -27,11 +39,14 @@ fn finishing_shot(sold: Variant, cameras: [Camera], existing: [Shot], proposed: 
   var latest: Int? = none
   for done, camera in cameras {
     invariant every seen in cameras[..done] {
-      existing.any(it => it.suits(seen, sold)) or (latest is some(at) and proposed[..at + 1].any(it => it.suits(seen, sold)))
+      existing.any(it => it.suits(seen, sold))
+        or (latest is some(at) and proposed[..at + 1].any(it => it.suits(seen, sold)))
     }
+
     invariant if latest is some(at) {
       0 <= at < proposed.size and any seen in cameras {
-        not existing.any(it => it.suits(seen, sold)) and not proposed[..at].any(it => it.suits(seen, sold))
+        not existing.any(it => it.suits(seen, sold))
+          and not proposed[..at].any(it => it.suits(seen, sold))
       }
     }
 
@@ -79,6 +94,15 @@ pub fn credit(
   }
 
   claim result.visits == result.repairs.sum(it => it.visits)
+  claim result.visits
+    == listings.sum(it => if is_repaired(it.variant, cameras, existing, proposed) {
+      Int(it.visits)
+    } else {
+      0
+    })
+
+  claim result.repairs.size
+    == listings.count(it => is_repaired(it.variant, cameras, existing, proposed))
 
   // A shoot never promises to win back more visits than go wrong today.
   claim result.visits <= listings.sum(it => if is_shown_truly(it.variant, cameras, existing) {

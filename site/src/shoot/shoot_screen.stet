@@ -2,14 +2,15 @@
 import widgets/tabs
 import ../parts/coverage_map { CoverageMap }
 import ../rules/backlog { Backlog }
-import ../rules/planner { Plan, plan }
+import ../rules/planner { Plan }
+import ../rules/promise { plan_for }
 import ../store
 import ./outcome { Outcome }
 import ./shoot_list { ShootList }
 import ./studio_form { StudioForm }
 
 pub view ShootScreen() {
-  live proposal = plan(store.catalog.listings(), store.catalog.cameras, store.catalog.studio)
+  live proposal = plan_for(store.catalog)
 
   <div class="sides">
     <div class="controls"><StudioForm/></div>

@@ -1,0 +1,150 @@
+// What the page promises of a shoot, set against what the audit finds once it has been taken.
+import ./audit { Audit, Finding, is_count_of }
+import ./camera { Camera, Shot }
+import ./catalog { Catalog, has_gained, listings_gain_their_shots }
+import ./credit { Credit, credit, is_repaired }
+import ./listing { Listing, existing_shots, is_fully_pictured, is_pictured, their_shots_decide }
+import ./planner { Plan, plan }
+import ./variant { Variant }
+
+pub fn plan_for(catalog: Catalog) -> Plan {
+  plan(catalog.listings(), catalog.cameras, catalog.studio)
+}
+
+pub data Rehearsal { promised: Credit, before: Audit, after: Audit }
+
+spec fn is_right(finding: Finding) -> Bool { finding.gallery.verdict == :accurate }
+
+// Does what "Mark all as taken" does, to a copy. The page never calls this, which is here for its
+// claims.
+pub fn rehearse(catalog: Catalog) -> Rehearsal {
+  spec was = result.before.findings
+  spec now = result.after.findings
+  claim now.size == was.size
+    and every at in 0..was.size { now[at].listing.variant == was[at].listing.variant }
+
+  // The listings that are credited are just those that turn accurate, and none turns the other way.
+  claim every at in 0..was.size {
+    result.promised.repairs.any(it => it.listing == at)
+      == (not is_right(was[at]) and is_right(now[at]))
+  }
+
+  claim every at in 0..was.size {
+    if is_right(was[at]) { is_right(now[at]) }
+  }
+
+  // The totals grow by just what was promised.
+  claim result.after.whole.accurate.visits
+    == result.before.whole.accurate.visits + result.promised.visits
+  claim result.after.whole.accurate.listings
+    == result.before.whole.accurate.listings + result.promised.repairs.size
+
+  proposal = plan_for(catalog)
+  shots = proposal.day.shots()
+  var later = copy catalog
+  later.record_shots(shots)
+  (before, after) = (Audit(catalog), Audit(later))
+  (listings, cameras) = (catalog.listings(), catalog.cameras)
+  existing = existing_shots(listings)
+  proof listings_gain_their_shots(catalog, later, shots)
+  prove every shot in shots { listings.any(it => it.variant == shot.variant) }
+  prove before.findings.size == listings.size and after.findings.size == listings.size
+  prove every at, listing in listings {
+    before.findings[at].listing == listing
+      and after.findings[at].listing.visits == listing.visits
+      and after.findings[at].listing.variant == listing.variant
+  }
+
+  prove every at, listing in listings {
+    is_repaired(listing.variant, cameras, existing, shots)
+        == (not is_right(before.findings[at]) and is_right(after.findings[at]))
+      and if is_right(before.findings[at]) { is_right(after.findings[at]) }
+  } by {
+    repaired_is_newly_pictured(
+      listing.variant,
+      cameras,
+      listings,
+      later.listings(),
+      existing,
+      shots,
+    )
+    prove is_right(before.findings[at]) == is_fully_pictured(listing.variant, cameras, listings)
+    prove is_right(after.findings[at])
+      == is_fully_pictured(listing.variant, cameras, later.listings())
+  }
+
+  proof totals_follow(before.findings, after.findings, listings, cameras, existing, shots)
+  prove is_count_of(before.whole.of(:accurate), :accurate, before.findings)
+  prove is_count_of(after.whole.of(:accurate), :accurate, after.findings)
+  Rehearsal { promised: proposal.credit, before, after }
+}
+
+proof fn repaired_is_newly_pictured(
+  sold: Variant,
+  cameras: [Camera],
+  before: [Listing],
+  after: [Listing],
+  existing: [Shot],
+  shots: [Shot],
+) {
+  require every shot: Shot { existing.has(shot) == before.any(it => it.has_shot(shot)) }
+  require every shot in shots { before.any(it => it.variant == shot.variant) }
+  require after.size == before.size
+  require every at, listing in before { has_gained(listing, after[at], shots, cameras) }
+  claim is_repaired(sold, cameras, existing, shots)
+    == (not is_fully_pictured(sold, cameras, before) and is_fully_pictured(sold, cameras, after))
+  claim if is_fully_pictured(sold, cameras, before) { is_fully_pictured(sold, cameras, after) }
+
+  their_shots_decide(sold, cameras, existing, before)
+  prove every camera in cameras {
+    existing.any(it => it.suits(camera, sold)) == is_pictured(sold, camera, before)
+  }
+
+  prove every camera in cameras {
+    if is_pictured(sold, camera, before) { is_pictured(sold, camera, after) }
+  }
+
+  prove every camera in cameras {
+    if shots.any(it => it.suits(camera, sold)) { is_pictured(sold, camera, after) }
+  }
+
+  prove every camera in cameras {
+    if is_pictured(sold, camera, after) {
+      is_pictured(sold, camera, before) or shots.any(it => it.suits(camera, sold))
+    }
+  }
+}
+
+proof fn totals_follow(
+  was: [Finding],
+  now: [Finding],
+  listings: [Listing],
+  cameras: [Camera],
+  existing: [Shot],
+  shots: [Shot],
+) {
+  require was.size == listings.size and now.size == listings.size
+  require every at, listing in listings {
+    was[at].listing.visits == listing.visits
+      and now[at].listing.visits == listing.visits
+      and is_repaired(listing.variant, cameras, existing, shots)
+        == (not is_right(was[at]) and is_right(now[at]))
+      and if is_right(was[at]) { is_right(now[at]) }
+  }
+
+  claim now.count(it => it.gallery.verdict == :accurate)
+    == was.count(it => it.gallery.verdict == :accurate)
+      + listings.count(it => is_repaired(it.variant, cameras, existing, shots))
+  claim now.sum(it => if it.gallery.verdict == :accurate { Int(it.listing.visits) } else { 0 })
+    == was.sum(it => if it.gallery.verdict == :accurate { Int(it.listing.visits) } else { 0 })
+      + listings.sum(it => if is_repaired(it.variant, cameras, existing, shots) {
+        Int(it.visits)
+      } else {
+        0
+      })
+
+  if listings.size > 0 {
+    rest = listings.size - 1
+    totals_follow(was[..rest], now[..rest], listings[..rest], cameras, existing, shots)
+  }
+}

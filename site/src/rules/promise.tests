@@ -1,0 +1,19 @@
+import ./examples { SmallListing, SmallStudio, catalog_of }
+import ./nesting { Level }
+
+test "a shoot leaves a sound catalog, and the next day's plan promises none of its repairs again" (
+  wanted: List<SmallListing>,
+  levels: List<Level>,
+  small: SmallStudio,
+) {
+  var catalog = Catalog { ..catalog_of(wanted, levels), studio: small.studio() }
+  first = plan_for(catalog)
+  catalog.record_shots(first.day.shots())
+  expect catalog.is_sound()
+
+  second = rehearse(catalog)
+  for repair in first.credit.repairs {
+    expect second.before.findings[repair.listing].gallery.verdict == :accurate
+    expect not second.promised.repairs.any(it => it.listing == repair.listing)
+  }
+}
