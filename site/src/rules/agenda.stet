@@ -12,8 +12,46 @@ pub table Activity | label: Str {
 // `job` is the shot that the step takes or prepares for, and `slot` is its place in the timetable.
 pub data Step { activity: Activity, start: Int, minutes: Int, job: Job, slot: Int }
 
+// The job that the latest chore of this kind prepared for.
+spec fn latest(chore: Activity, steps: [Step]) -> Job? {
+  step = try steps.last()
+  if step.activity == chore { step.job } else { latest(chore, steps[..steps.size - 1]) }
+}
+
+// A crew that has done the earlier steps can do this one when it says, and needs to.
+spec fn can_follow(step: Step, earlier: [Step], studio: Studio) -> Bool {
+  has_sofa = latest(:move, earlier)?.shot.variant == step.job.shot.variant
+  has_lights = latest(:relight, earlier)?.lighting == step.job.lighting
+  step.start == earlier.sum(it => it.minutes)
+    and (step.activity == :setup) == earlier.is_empty()
+    and match step.activity {
+      :setup => step.minutes == studio.setup
+      :move => step.minutes == studio.move and not has_sofa
+      :relight => step.minutes == studio.relight and not has_lights
+      :shoot => step.minutes == step.job.minutes and has_sofa and has_lights
+    }
+}
+
+spec fn can_be_followed(steps: [Step], studio: Studio) -> Bool {
+  every at, step in steps { can_follow(step, steps[..at], studio) }
+}
+
+spec fn shots_in(steps: [Step]) -> [Int] {
+  steps.filter(it => it.activity == :shoot).map(it => it.slot)
+}
+
 pub fn agenda(day: Timetable) -> List<Step> {
   claim result.sum(step => step.minutes) == day.minutes()
+  claim can_be_followed(result, day.studio)
+
+  // The timetable's shots are each taken once, in its order.
+  claim shots_in(result) == range_list(0, day.slots.size)
+  claim every step in result { day.slots.get(step.slot)?.job == step.job }
+
+  // No step runs past the end of the booking.
+  claim every step in result {
+    0 <= step.start <= step.start + step.minutes <= day.studio.available
+  }
 
   first = day.slots.first() else return []
   var steps: List<Step> = [
@@ -22,8 +60,19 @@ pub fn agenda(day: Timetable) -> List<Step> {
   for at, slot in day.slots {
     invariant steps.sum(step => step.minutes)
       == if at == 0 { day.studio.setup } else { day.slots[at - 1].end }
+    invariant steps.last() is some(last)
+      and last.start + last.minutes == steps.sum(it => it.minutes)
+    invariant not steps.is_empty() and can_be_followed(steps, day.studio)
+    invariant latest(:move, steps)?.shot.variant == day.slots.get(at - 1)?.job.shot.variant
+    invariant latest(:relight, steps)?.lighting == day.slots.get(at - 1)?.job.lighting
+    invariant shots_in(steps) == range_list(0, at)
+    invariant every step in steps { day.slots.get(step.slot)?.job == step.job }
+    invariant every step in steps {
+      0 <= step.start <= step.start + step.minutes <= day.studio.available
+    }
 
-    steps.append(steps_in(slot, at, day.studio))
+    add_steps(edit steps, slot, at, day.studio)
+    prove range_list(0, at + 1) == range_list(0, at) + [at]
   }
 
   steps
@@ -34,8 +83,7 @@ pub fn leading_chore(studio: Studio) -> Activity {
   if groups_by_sofa(studio) { :move } else { :relight }
 }
 
-fn steps_in(slot: Slot, at: Int, studio: Studio) -> List<Step> {
-  var steps = List<Step>()
+fn add_steps(edit steps: List<Step>, slot: Slot, at: Int, studio: Studio) {
   lights_go_first = not groups_by_sofa(studio)
   if slot.changes_lights and lights_go_first {
     add_step(edit steps, :relight, studio.relight, slot, at)
@@ -47,20 +95,52 @@ fn steps_in(slot: Slot, at: Int, studio: Studio) -> List<Step> {
   }
 
   add_step(edit steps, :shoot, slot.job.minutes, slot, at)
-  steps
 }
 
 fn add_step(edit steps: List<Step>, activity: Activity, minutes: Int, slot: Slot, at: Int) {
-  start = slot.start + steps.sum(step => step.minutes)
+  claim steps
+    == old steps
+      + [Step { activity, start: steps[steps.size - 1].start, minutes, job: slot.job, slot: at }]
+  claim if (old steps).last() is some(previous) {
+    steps[steps.size - 1].start == previous.start + previous.minutes
+  }
+
+  claim shots_in(steps)
+    == if activity == :shoot { shots_in(old steps) + [at] } else { shots_in(old steps) }
+  claim every studio: Studio {
+    if can_be_followed(old steps, studio) and can_follow(steps[steps.size - 1], old steps, studio) {
+      can_be_followed(steps, studio)
+    }
+  }
+
+  claim every chore: Activity {
+    latest(chore, steps)
+      == if chore == activity { some(slot.job) } else { latest(chore, old steps) }
+  }
+
+  start = steps.last().map(it => it.start + it.minutes) else 0
   steps.push(Step { activity, start, minutes, job: slot.job, slot: at })
 }
 
 // The setup by itself, and then each leading chore with all that follows it.
 pub fn blocks(day: Timetable) -> List<List<Step>> {
+  claim result.flat_map(block => block) == agenda(day)
+  claim every block in result { not block.is_empty() }
+
   var found = List<List<Step>>()
-  for step in agenda(day) {
+  steps = agenda(day)
+  for done, step in steps {
+    invariant found.flat_map(block => block) == steps[..done]
+
+    spec earlier = found
     if found.is_empty() or step.activity == leading_chore(day.studio) { found.push([]) }
+    spec opened = found
+    prove opened.flat_map(block => block) == earlier.flat_map(block => block)
     found[found.size - 1].push(step)
+    spec last = found.size - 1
+    prove found[..last] == opened[..last]
+    prove opened.flat_map(block => block) == opened[..last].flat_map(block => block) + opened[last]
+    prove found.flat_map(block => block) == found[..last].flat_map(block => block) + found[last]
   }
 
   found
