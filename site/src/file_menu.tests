@@ -1,5 +1,6 @@
+import json
 import test_tabs { BrowserTab, css, role }
-import ./shop { open_shop, opening_totals, totals }
+import ./shop { open_shop, opening_totals, small_catalog, totals }
 
 with test_tabs
 
@@ -44,5 +45,14 @@ test "a backup brings a range back after starting over" {
   drop(tab, "[]")
   expect tab.has_text(css("dialog .alert"), "That isn't a backup from this page.")
   drop(tab, tab.downloads()[0].text())
+  expect totals(tab) == opening_totals
+}
+
+test "a backup whose parts disagree is refused, and the range stays" {
+  tab = open_shop()
+  pick(tab, "Open a backup…")
+  drop(tab, json.encode(Catalog { ..small_catalog(), cameras: [] }))
+  expect tab.has_text(css("dialog .alert"), "That isn't a backup from this page.")
+  tab.click("Cancel")
   expect totals(tab) == opening_totals
 }

@@ -1,5 +1,5 @@
 import test_tabs { BrowserTab, open_blank_tab, open_tab, role }
-import ./shop { enter, open_listing, open_shop, opening_totals, totals }
+import ./shop { enter, open_listing, open_shop, open_with, opening_totals, small_catalog, totals }
 
 with test_tabs
 
@@ -44,4 +44,9 @@ test "a damaged save is reported" {
   tab.store(:local, "catalog", "not a catalog")
   tab.visit("/")
   expect tab.has_text(role(:alert), "couldn't be read")
+}
+
+test "a save that's well formed, but whose parts disagree, is reported too" {
+  expect open_with(Catalog { ..small_catalog(), cameras: [] })
+    .has_text(role(:alert), "couldn't be read")
 }

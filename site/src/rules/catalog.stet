@@ -256,6 +256,14 @@ pub fn Catalog.record_shots(edit self, shots: [Shot]) {
 // Whether its parts agree with each other. The changes above keep that so, but a file could have
 // been written by anyone.
 pub fn Catalog.is_sound(self) -> Bool {
+  // These are what the other rules take for granted.
+  claim if result {
+    @nodes.all_distinct(it => it.id)
+      and @cameras.all_distinct(it => it.id)
+      and @listings().all_distinct(it => it.variant)
+      and not @cameras.is_empty()
+  }
+
   listings = @listings()
   ids = @nodes.map(it => it.id)
     + @cameras.map(it => it.id)
@@ -278,6 +286,8 @@ fn Catalog.can_hold(self, listing: Listing) -> Bool {
 }
 
 pub fn read_catalog(text: Str) -> Catalog? {
+  claim if result is some(catalog) { catalog.is_sound() }
+
   catalog = try json.try_decode<Catalog>(text)
   if catalog.is_sound() { catalog } else { none }
 }

@@ -67,6 +67,12 @@ test "a range can be filled to its limit and no further" {
   legs = [catalog.add_option(:legs, "Oak")]
   expect catalog.add_listings(combinations(sizes[..20], fabrics, legs)).size == max_listings
   expect catalog.add_listings(catalog.range.variants()) fails Refusal.too_many_listings
+  expect catalog.is_sound()
+
+  // A file can't hold one more either.
+  extra = Listing { variant: Variant { size: sizes[20], fabric: fabrics[0], legs: legs[0] } }
+  catalog.nodes.push(Node { id: catalog.new_id(), content: :listing(extra) })
+  expect not catalog.is_sound()
 }
 
 test "a file whose parts disagree isn't read" {
@@ -78,6 +84,30 @@ test "a file whose parts disagree isn't read" {
     Catalog { ..good, next_id: 3 },
     Catalog { ..good, nodes: good.nodes[1..] },
     Catalog { ..good, nodes: good.nodes + [twin], next_id: good.next_id + 1 },
+  ] {
+    expect read_catalog(json.encode(bad)) is none
+  }
+}
+
+fn with_attachments(good: Catalog, cameras: [Int]) -> Catalog {
+  var catalog = copy good
+  catalog.change_listings(it => it.attachments = cameras.map(camera => Attachment { camera }))
+  catalog
+}
+
+test "a file with a repeated id, a stray shot or a loop isn't read" {
+  good = four_sofas()
+  front = good.cameras[0]
+  (first, rest) = (good.nodes[0], good.nodes[1..])
+  expect read_catalog(json.encode(with_attachments(good, [front.id]))) is not none
+  for bad in [
+    Catalog { ..good, cameras: [front, Camera { ..front, minutes: 1 }] },
+    Catalog { ..good, nodes: good.nodes + [first] },
+    Catalog { ..good, nodes: [Node { ..first, parent: first.id }] + rest },
+    Catalog { ..good, levels: [:size, :size] },
+    Catalog { ..good, next_id: Int.max_value() },
+    with_attachments(good, [front.id, front.id]),
+    with_attachments(good, [good.next_id]),
   ] {
     expect read_catalog(json.encode(bad)) is none
   }

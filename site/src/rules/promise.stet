@@ -5,9 +5,27 @@ import ./catalog { Catalog, has_gained, listings_gain_their_shots }
 import ./credit { Credit, credit, is_repaired }
 import ./listing { Listing, existing_shots, is_fully_pictured, is_pictured, their_shots_decide }
 import ./planner { Plan, plan }
+import ./single_repair { fits_alone }
 import ./variant { Variant }
 
 pub fn plan_for(catalog: Catalog) -> Plan {
+  claim result.day.studio == catalog.studio and result.day.minutes() <= catalog.studio.available
+  claim every slot in result.day.slots { slot.job.is_doable(catalog.listings(), catalog.cameras) }
+  claim if catalog.listings()
+      .any(it => fits_alone(it, catalog.listings(), catalog.cameras, catalog.studio)) {
+    not result.credit.repairs.is_empty()
+  }
+
+  // The crew is never sent for a sofa that was ruled out, or given less time than a view takes.
+  claim if catalog.is_sound() {
+    every slot in result.day.slots {
+      catalog.listings().all(it => it.variant != slot.job.shot.variant or it.is_available)
+        and catalog.cameras.all(
+          it => it.id != slot.job.shot.camera or it.minutes <= slot.job.minutes
+        )
+    }
+  }
+
   plan(catalog.listings(), catalog.cameras, catalog.studio)
 }
 
