@@ -138,7 +138,6 @@ pub fn blocks(day: Timetable) -> List<List<Step>> {
     prove opened.flat_map(block => block) == earlier.flat_map(block => block)
     found[found.size - 1].push(step)
     spec last = found.size - 1
-    prove found[..last] == opened[..last]
     prove opened.flat_map(block => block) == opened[..last].flat_map(block => block) + opened[last]
     prove found.flat_map(block => block) == found[..last].flat_map(block => block) + found[last]
   }

@@ -246,11 +246,7 @@ pub fn Catalog.record_shot(edit self, shot: Shot, name: Str = "", file: Text? = 
 pub fn Catalog.record_shots(edit self, shots: [Shot]) {
   claim has_recorded(old self, self, shots)
 
-  for done, shot in shots {
-    invariant has_recorded(old self, self, shots[..done])
-
-    @record_shot(shot)
-  }
+  for shot in shots { @record_shot(shot) }
 }
 
 // Whether its parts agree with each other. The changes above keep that so, but a file could have

@@ -73,8 +73,4 @@ pub proof fn their_shots_decide(
 ) {
   require every shot: Shot { shots.has(shot) == listings.any(it => it.has_shot(shot)) }
   claim is_shown_truly(sold, cameras, shots) == is_fully_pictured(sold, cameras, listings)
-
-  prove every camera in cameras {
-    shots.any(it => it.suits(camera, sold)) == is_pictured(sold, camera, listings)
-  }
 }

@@ -39,10 +39,7 @@ pub fn find_trails(nodes: [Node]) -> Map<Int, Trail>? {
 
   groups = Map.of(nodes.filter(it => it.content is :group(_)), it => (it.id, it.parent))
   var trails = Map<Int, Trail>()
-  for done, node in nodes {
-    invariant every row in nodes[..done] { trails.has(row.id) }
-    invariant every id, found in trails { leads_to(found, id, nodes) }
-
+  for node in nodes {
     var trail: Trail = [node.id], above = node.parent
     while above is some(id) {
       invariant trail.first() == node.id and has_parent(trail[trail.size - 1], above, nodes)

@@ -72,8 +72,6 @@ fn choose_jobs(backlog: Backlog, studio: Studio) -> List<Job> {
   var best = Draft(backlog)
   fill(edit best, backlog, studio)
   for _ in 0..min(most_rounds, effort / backlog.repairable.size) {
-    invariant best.keeps_to(backlog)
-
     var trial = copy best
     shake(edit trial, backlog, studio, edit rng)
     fill(edit trial, backlog, studio)

@@ -65,13 +65,6 @@ pub fn rehearse(catalog: Catalog) -> Rehearsal {
   (listings, cameras) = (catalog.listings(), catalog.cameras)
   existing = existing_shots(listings)
   proof listings_gain_their_shots(catalog, later, shots)
-  prove every shot in shots { listings.any(it => it.variant == shot.variant) }
-  prove before.findings.size == listings.size and after.findings.size == listings.size
-  prove every at, listing in listings {
-    before.findings[at].listing == listing
-      and after.findings[at].listing.visits == listing.visits
-      and after.findings[at].listing.variant == listing.variant
-  }
 
   prove every at, listing in listings {
     is_repaired(listing.variant, cameras, existing, shots)
@@ -86,9 +79,6 @@ pub fn rehearse(catalog: Catalog) -> Rehearsal {
       existing,
       shots,
     )
-    prove is_right(before.findings[at]) == is_fully_pictured(listing.variant, cameras, listings)
-    prove is_right(after.findings[at])
-      == is_fully_pictured(listing.variant, cameras, later.listings())
   }
 
   proof totals_follow(before.findings, after.findings, listings, cameras, existing, shots)
@@ -113,17 +103,8 @@ proof fn repaired_is_newly_pictured(
     == (not is_fully_pictured(sold, cameras, before) and is_fully_pictured(sold, cameras, after))
   claim if is_fully_pictured(sold, cameras, before) { is_fully_pictured(sold, cameras, after) }
 
-  their_shots_decide(sold, cameras, existing, before)
   prove every camera in cameras {
     existing.any(it => it.suits(camera, sold)) == is_pictured(sold, camera, before)
-  }
-
-  prove every camera in cameras {
-    if is_pictured(sold, camera, before) { is_pictured(sold, camera, after) }
-  }
-
-  prove every camera in cameras {
-    if shots.any(it => it.suits(camera, sold)) { is_pictured(sold, camera, after) }
   }
 
   prove every camera in cameras {

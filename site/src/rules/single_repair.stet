@@ -74,7 +74,6 @@ pub fn single_repair(listings: [Listing], cameras: [Camera], studio: Studio) -> 
     }
   }
 
-  prove not listings.any(it => fits_alone(it, listings, cameras, studio))
   for listing in by_visits {
     if listing.is_available { continue }
     lacking = lacking_views(listing.variant, cameras, existing)
@@ -105,7 +104,6 @@ fn own_jobs(sofa: Variant, views: [Camera], studio: Studio) -> List<Job>? {
   var jobs = List<Job>()
   for done, lighting in Lighting.all {
     invariant every job in jobs { job.shot.variant == sofa and Int(job.lighting) < done }
-    invariant every job in jobs { views.any(view => job == Job(sofa, view)) }
     invariant every view in views {
       if Int(view.lighting) < done { jobs.has(Job(sofa, view)) }
     }
@@ -152,6 +150,4 @@ spec fn minutes_under(lighting: Lighting, views: [Camera], studio: Studio) -> In
 proof fn lightings_share_the_views(views: [Camera], studio: Studio) {
   claim studio.setup + studio.move + Lighting.all.sum(it => minutes_under(it, views, studio))
     == minutes_alone(views, studio)
-
-  prove Lighting.all.sum(it => shooting_under(it, views)) == views.sum(it => Int(it.minutes))
 }

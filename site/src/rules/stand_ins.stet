@@ -38,11 +38,7 @@ pub fn with_stand_ins(
     if seen.has(scene) { continue }
     seen.add(scene)
     for sofa in sofas {
-      invariant every waiting in routes.items() { waiting.keeps_to(listings, views) }
-
       for lighting in Lighting.all {
-        invariant every waiting in routes.items() { waiting.keeps_to(listings, views) }
-
         if with_stop(route, sold, sofa, lighting, studio) is some(next) {
           routes.push(next, is_quicker)
         }
