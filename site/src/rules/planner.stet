@@ -2,7 +2,8 @@
 //
 // Finding the very best list is too slow, so the search fills the day greedily, and then keeps
 // sending a few sofas back and refilling, in case that does better. It only proposes: the timetable
-// decides what fits, and the credit is counted afresh from what's left.
+// decides what fits, and the credit is counted afresh from what's left. If it repairs nothing, an
+// exact search for a single repair has the last word.
 import random
 import ./backlog { Backlog }
 import ./camera { Camera }

@@ -8,6 +8,8 @@ import ./planner { Plan, plan }
 import ./single_repair { fits_alone }
 import ./variant { Variant }
 
+part lemmas/promise
+
 pub fn plan_for(catalog: Catalog) -> Plan {
   claim result.day.studio == catalog.studio and result.day.minutes() <= catalog.studio.available
   claim every slot in result.day.slots { slot.job.is_doable(catalog.listings(), catalog.cameras) }
@@ -33,8 +35,8 @@ pub data Rehearsal { promised: Credit, before: Audit, after: Audit }
 
 spec fn is_right(finding: Finding) -> Bool { finding.gallery.verdict == :accurate }
 
-// Does what "Mark all as taken" does, to a copy. The page never calls this, which is here for its
-// claims.
+// Does to a copy what "Mark all as taken" does. It's here for its claims, and the page never calls
+// it.
 pub fn rehearse(catalog: Catalog) -> Rehearsal {
   spec was = result.before.findings
   spec now = result.after.findings
@@ -85,65 +87,4 @@ pub fn rehearse(catalog: Catalog) -> Rehearsal {
   prove is_count_of(before.whole.of(:accurate), :accurate, before.findings)
   prove is_count_of(after.whole.of(:accurate), :accurate, after.findings)
   Rehearsal { promised: proposal.credit, before, after }
-}
-
-proof fn repaired_is_newly_pictured(
-  sold: Variant,
-  cameras: [Camera],
-  before: [Listing],
-  after: [Listing],
-  existing: [Shot],
-  shots: [Shot],
-) {
-  require every shot: Shot { existing.has(shot) == before.any(it => it.has_shot(shot)) }
-  require every shot in shots { before.any(it => it.variant == shot.variant) }
-  require after.size == before.size
-  require every at, listing in before { has_gained(listing, after[at], shots, cameras) }
-  claim is_repaired(sold, cameras, existing, shots)
-    == (not is_fully_pictured(sold, cameras, before) and is_fully_pictured(sold, cameras, after))
-  claim if is_fully_pictured(sold, cameras, before) { is_fully_pictured(sold, cameras, after) }
-
-  prove every camera in cameras {
-    existing.any(it => it.suits(camera, sold)) == is_pictured(sold, camera, before)
-  }
-
-  prove every camera in cameras {
-    if is_pictured(sold, camera, after) {
-      is_pictured(sold, camera, before) or shots.any(it => it.suits(camera, sold))
-    }
-  }
-}
-
-proof fn totals_follow(
-  was: [Finding],
-  now: [Finding],
-  listings: [Listing],
-  cameras: [Camera],
-  existing: [Shot],
-  shots: [Shot],
-) {
-  require was.size == listings.size and now.size == listings.size
-  require every at, listing in listings {
-    was[at].listing.visits == listing.visits
-      and now[at].listing.visits == listing.visits
-      and is_repaired(listing.variant, cameras, existing, shots)
-        == (not is_right(was[at]) and is_right(now[at]))
-      and if is_right(was[at]) { is_right(now[at]) }
-  }
-
-  claim now.count(it => it.gallery.verdict == :accurate)
-    == was.count(it => it.gallery.verdict == :accurate)
-      + listings.count(it => is_repaired(it.variant, cameras, existing, shots))
-  claim now.sum(it => if it.gallery.verdict == :accurate { Int(it.listing.visits) } else { 0 })
-    == was.sum(it => if it.gallery.verdict == :accurate { Int(it.listing.visits) } else { 0 })
-      + listings.sum(it => if is_repaired(it.variant, cameras, existing, shots) {
-        Int(it.visits)
-      } else {
-        0
-      })
-
-  if listings.size > 0 {
-    rest = listings.size - 1
-    totals_follow(was[..rest], now[..rest], listings[..rest], cameras, existing, shots)
-  }
 }

@@ -6,6 +6,8 @@ import ./stand_ins { with_stand_ins }
 import ./timetable { Job, Studio, end_of, minutes_for }
 import ./variant { Variant }
 
+part lemmas/single_repair
+
 // The setup, one move, each of the views' lightings once, and a shot in each view.
 pub spec fn minutes_alone(views: [Camera], studio: Studio) -> Int {
   studio.setup
@@ -136,18 +138,4 @@ fn own_jobs(sofa: Variant, views: [Camera], studio: Studio) -> List<Job>? {
 
   proof lightings_share_the_views(views, studio)
   if jobs.is_empty() or minutes_for(jobs, studio) > studio.available { none } else { jobs }
-}
-
-spec fn shooting_under(lighting: Lighting, views: [Camera]) -> Int {
-  views.sum(it => if it.lighting == lighting { Int(it.minutes) } else { 0 })
-}
-
-spec fn minutes_under(lighting: Lighting, views: [Camera], studio: Studio) -> Int {
-  shooting_under(lighting, views)
-    + (if views.any(it => it.lighting == lighting) { studio.relight } else { 0 })
-}
-
-proof fn lightings_share_the_views(views: [Camera], studio: Studio) {
-  claim studio.setup + studio.move + Lighting.all.sum(it => minutes_under(it, views, studio))
-    == minutes_alone(views, studio)
 }
