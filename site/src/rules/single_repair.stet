@@ -1,10 +1,10 @@
 // Shots that repair one listing, for a day so short that the planner's search came back with none.
 // That search cuts corners, and this one doesn't, so an empty day means that nothing would fit.
-import ./camera { Camera, Lighting, Shot }
-import ./listing { Listing, existing_shots, is_fully_pictured, is_pictured }
-import ./stand_ins { with_stand_ins }
+import ./camera { Camera, Lighting }
+import ./listing { Listing, is_fully_pictured, is_pictured }
+import ./stand_ins { Puzzle, with_stand_ins }
 import ./timetable { Job, Studio, end_of, minutes_for }
-import ./variant { Variant }
+import ./variant { Reveals, Variant, appearance }
 
 part lemmas/single_repair
 
@@ -55,7 +55,7 @@ pub fn single_repair(listings: [Listing], cameras: [Camera], studio: Studio) -> 
       and listings.any(it => would_repair(jobs, it.variant, listings, cameras))
   }
 
-  existing = existing_shots(listings)
+  pictured = pictured_looks(listings, cameras)
   by_visits = listings.sorted_by(it => -it.visits)
   for done, listing in by_visits {
     invariant every passed in by_visits[..done] {
@@ -63,12 +63,7 @@ pub fn single_repair(listings: [Listing], cameras: [Camera], studio: Studio) -> 
     }
 
     if not listing.is_available { continue }
-    lacking = lacking_views(listing.variant, cameras, existing)
-    prove every camera in cameras {
-      existing.any(it => it.suits(camera, listing.variant))
-        == is_pictured(listing.variant, camera, listings)
-    }
-
+    lacking = lacking_views(listing.variant, cameras, pictured)
     prove lacking == cameras.filter(it => not is_pictured(listing.variant, it, listings))
     if own_jobs(listing.variant, lacking, studio) is some(jobs) {
       prove would_repair(jobs, listing.variant, listings, cameras)
@@ -76,20 +71,53 @@ pub fn single_repair(listings: [Listing], cameras: [Camera], studio: Studio) -> 
     }
   }
 
+  var unsolvable = Set<Puzzle>()
   for listing in by_visits {
     if listing.is_available { continue }
-    lacking = lacking_views(listing.variant, cameras, existing)
+    lacking = lacking_views(listing.variant, cameras, pictured)
 
     // Stand-ins are never quicker than the listing's own sofa would be.
     if own_jobs(listing.variant, lacking, studio) is none { continue }
-    if with_stand_ins(listing.variant, lacking, listings, studio) is some(jobs) { return jobs }
+    if with_stand_ins(listing.variant, lacking, listings, studio, edit unsolvable) is some(jobs) {
+      return jobs
+    }
   }
 
   none
 }
 
-fn lacking_views(sold: Variant, cameras: [Camera], existing: [Shot]) -> List<Camera> {
-  cameras.filter(camera => not existing.any(it => it.suits(camera, sold)))
+// How a sofa looks in one view.
+data Look { camera: Int, reveals: Reveals, appearance: Variant }
+
+fn look(sofa: Variant, camera: Camera) -> Look {
+  Look { camera: camera.id, reveals: camera.reveals, appearance: appearance(camera.reveals, sofa) }
+}
+
+fn pictured_looks(listings: [Listing], cameras: [Camera]) -> Set<Look> {
+  claim every camera in cameras {
+    every sold: Variant {
+      result.has(look(sold, camera)) == is_pictured(sold, camera, listings)
+    }
+  }
+
+  looks = listings.flat_map(
+    listing => cameras
+      .filter(camera => listing.attachments.any(it => it.camera == camera.id))
+      .map(camera => look(listing.variant, camera))
+  )
+  prove every camera in cameras {
+    every owner in listings {
+      if owner.attachments.any(it => it.camera == camera.id) {
+        looks.has(look(owner.variant, camera))
+      }
+    }
+  }
+
+  Set.of(looks)
+}
+
+fn lacking_views(sold: Variant, cameras: [Camera], pictured: Set<Look>) -> List<Camera> {
+  cameras.filter(camera => not pictured.has(look(sold, camera)))
 }
 
 // One sofa in all of these views, with each lighting set once. It's none if there are no views, or

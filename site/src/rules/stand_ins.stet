@@ -11,12 +11,18 @@ spec fn Route.keeps_to(self, listings: [Listing], views: [Camera]) -> Bool {
   @jobs.all(it => it.is_doable(listings, views)) and @left.all(it => views.has(it))
 }
 
-// Shots that picture `sold` in all of these views within the day, if there are any.
+// All that the search depends on, for one day: the views, and the features that each stand-in
+// shares.
+pub type Puzzle { views: List<Int>, likenesses: List<List<Bool>> }
+
+// Shots that picture `sold` in all of these views within the day, if there are any. Many listings
+// pose the same puzzle, so those that have no answer are kept in `unsolvable`, and not tried again.
 pub fn with_stand_ins(
   sold: Variant,
   views: [Camera],
   listings: [Listing],
   studio: Studio,
+  edit unsolvable: Set<Puzzle>,
 ) -> List<Job>? {
   claim if result is some(jobs) {
     every job in jobs { job.is_doable(listings, views) }
@@ -24,6 +30,14 @@ pub fn with_stand_ins(
 
   sofas = likest_sofas(sold, listings)
   if not views.all(view => sofas.any(it => is_accurate(view.reveals, it, sold))) { return none }
+  puzzle = Puzzle {
+    views: views.map(it => it.id),
+    likenesses: sofas
+      .map(sofa => Feature.all.map(it => sofa.option(it) == sold.option(it)))
+      .sorted(),
+  }
+
+  if unsolvable.has(puzzle) { return none }
 
   // The quickest route is always taken further, so another that leaves the same views, sofa and
   // lights can't do better.
@@ -46,6 +60,7 @@ pub fn with_stand_ins(
     }
   }
 
+  unsolvable.add(puzzle)
   none
 }
 
@@ -76,7 +91,9 @@ fn with_stop(
 
   if left.size == route.left.size { return none }
   minutes = minutes_for(jobs, studio)
-  if minutes + left.sum(it => Int(it.minutes)) > studio.available { return none }
+  relights = Lighting.all.count(other => other != lighting and left.any(it => it.lighting == other))
+  least_left = left.sum(it => Int(it.minutes)) + relights * studio.relight
+  if minutes + least_left > studio.available { return none }
   Route { jobs, minutes, left }
 }
 

@@ -1,10 +1,16 @@
 import random
 import ./camera { is_shown_truly }
+import ./every_day { random_shop }
 import ./examples { front, sofa }
 import ./timetable { Timetable }
 import ./variant { Reveals }
 
 const sold = sofa(1, 1, 1)
+
+fn first_try(views: [Camera], listings: [Listing], studio: Studio) -> List<Job>? {
+  var unsolvable = Set<Puzzle>()
+  with_stand_ins(sold, views, listings, studio, edit unsolvable)
+}
 
 // Tries every sofa for every view, in every order.
 fn least_minutes(views: [Camera], sofas: [Variant], studio: Studio, so_far: [Job]) -> Int? {
@@ -31,12 +37,25 @@ test "stand-ins are found just when some choice and order of them fits" {
   studio = Studio { available: 1440, setup: 5, move: rng.below(15), relight: rng.below(15) }
   sofas = listings.filter(it => it.is_available).map(it => it.variant)
   least = least_minutes(views, sofas, studio, []) else {
-    expect with_stand_ins(sold, views, listings, studio) is none
+    expect first_try(views, listings, studio) is none
     return
   }
 
-  expect with_stand_ins(sold, views, listings, Studio { ..studio, available: least - 1 }) is none
+  expect first_try(views, listings, Studio { ..studio, available: least - 1 }) is none
   shortest = Studio { ..studio, available: least }
-  day = Timetable(shortest, with_stand_ins(sold, views, listings, shortest) else [])
+  day = Timetable(shortest, first_try(views, listings, shortest) else [])
   expect is_shown_truly(sold, views, day.shots())
+}
+
+test "remembering the puzzles that have no answer changes no answer" {
+  shop = random_shop(each(0..150))
+  var remembered = Set<Puzzle>()
+  for listing in shop.listings {
+    for skipped in 0..shop.cameras.size {
+      var forgotten = Set<Puzzle>()
+      views = shop.cameras[skipped..]
+      expect with_stand_ins(listing.variant, views, shop.listings, shop.studio, edit remembered)
+        == with_stand_ins(listing.variant, views, shop.listings, shop.studio, edit forgotten)
+    }
+  }
 }
