@@ -59,3 +59,16 @@ test "remembering the puzzles that have no answer changes no answer" {
     }
   }
 }
+
+test "a sofa that one stand-in can't serve doesn't rule out another that it can" {
+  width = Camera { ..front, reveals: Reveals { size: true } }
+  feet = Camera { ..front, id: 2, reveals: Reveals { legs: true } }
+  listings = [Listing { variant: sofa(1, 0, 1) }, Listing { variant: sofa(2, 0, 2) }]
+  one_move = Studio { available: 35, setup: 0, move: 15, relight: 0 }
+  var unsolvable = Set<Puzzle>()
+  expect with_stand_ins(sofa(1, 1, 2), [width, feet], listings, one_move, edit unsolvable) is none
+  expect with_stand_ins(sofa(2, 1, 2), [width, feet], listings, one_move, edit unsolvable)
+    == [Job(sofa(2, 0, 2), width), Job(sofa(2, 0, 2), feet)]
+  expect with_stand_ins(sofa(1, 1, 2), [feet], listings, one_move, edit unsolvable)
+    == [Job(sofa(2, 0, 2), feet)]
+}
