@@ -55,6 +55,20 @@ test "a shot is attached to its own sofa alone, even one that can't be brought i
     == [[], [Attachment { camera: shot.camera, name: "new.jpg", file: "photo-2" }], [], []]
 }
 
+test "recording a day's shots leaves the photos that were there" {
+  var catalog = four_sofas()
+  catalog.add_camera()
+  (front, other) = (catalog.cameras[0].id, catalog.cameras[1].id)
+  (first, second) = (catalog.listings()[0].variant, catalog.listings()[1].variant)
+  catalog.record_shot(Shot { variant: first, camera: front }, name: "a.jpg", file: "photo-1")
+  catalog.record_shots([
+    Shot { variant: first, camera: other },
+    Shot { variant: second, camera: front },
+  ])
+  expect catalog.listings()[0].attachments
+    == [Attachment { camera: front, name: "a.jpg", file: "photo-1" }, Attachment { camera: other }]
+}
+
 test "the last camera view stays" {
   var catalog = four_sofas()
   expect catalog.remove_camera(catalog.cameras[0].id) fails Refusal.last_camera
