@@ -44,29 +44,65 @@ can bring it back.
 
 ## The rules, and how they're checked
 
-The rules are in site/src/rules, which has no vars or views. These are proved:
+The rules are in site/src/rules, which has no vars or views. A proof covers every input, but says
+nothing of a call that panics or never ends, and nothing of what's drawn.
+
+### Proved
 
 - **A borrowed picture is accurate just when every feature that its view reveals matches,** and a
-  listing is accurate just when all of its views are (variant.stet, borrowing.stet).
-- **No listing shows a misleading picture while an accurate one exists,** and no picture that's as
-  suitable is nearer (borrowing.stet). Counting the steps between two rows is only tested.
-- **Each listing that a shoot repairs is credited exactly once, and no other is.** The visits that
-  are promised are theirs, and never more than go wrong today. Only shots that are in the timetable
-  earn credit (credit.stet, planner.stet). Which of the shots gets the credit is only tested.
-- **The shoot list fits the available minutes,** with its setup, every move and every change of
-  lights, and the steps that are listed add up to its total (timetable.stet, agenda.stet). The
-  search only proposes. The timetable takes its shots in order, and would stop at one that didn't
-  fit. Giving each shot its view's minutes and lighting is only tested.
+  listing is accurate just when all of its views are (variant.stet, camera.stet, borrowing.stet).
+- **No listing shows a misleading picture while an accurate one is attached anywhere in the
+  catalog,** even to a sofa that can't be brought in. It never shows one that isn't attached
+  (audit.stet, borrowing.stet).
+- **No picture that's as suitable is nearer,** by the shortest walk up and down the outline
+  (borrowing.stet, outline.stet). Which of two that are as near is chosen is only tested.
+- **The whole range's totals count each listing once,** under its own verdict (audit.stet).
+- **A recorded shot is attached to its sofa's listing,** if that and its view are still there. No
+  listing loses a shot, and none gains another (catalog.stet). That the shots keep their file names
+  and photos is only tested.
+- **Each listing that a shoot repairs is credited exactly once,** to the shot that finishes the
+  repair, and no other listing is. The visits that are promised are theirs, and only shots that are
+  in the timetable earn credit (credit.stet, planner.stet).
+- **A shoot wins just what it promised.** Once its shots are recorded, the listings that turn
+  accurate are those that were credited, none turns the other way, and the accurate visits grow by
+  the promised number (promise.stet).
+- **The shoot list fits the available minutes,** with its setup, every move, every change of lights,
+  and for each shot the minutes and lighting of its own view (timetable.stet, planner.stet).
+- **A sofa that's ruled out is never on the list** (planner.stet, promise.stet).
+- **The listed steps can be followed.** The setup comes first, and each step starts as the one
+  before it ends. Each shot is taken once, with its sofa and its lights in place, and no chore
+  brings what's already there (agenda.stet).
+- **The day repairs something** whenever there's time to set up, bring in one listing's own sofa,
+  and take the views that it lacks, setting each lighting once (single_repair.stet, planner.stet).
+  A listing whose sofa is ruled out needs stand-ins, and finding those is only tested.
 
-These are only tested:
+### Checked at run time
 
-- **How good the plan is.** The search is a heuristic, and may miss the best day. It matches a
-  search of every possible list on 60 small ranges. Generated tests check that it wastes no shot and
-  uses no sofa that's ruled out.
+**That a catalog is sound isn't proved.** It's sound if its ids and variants are distinct, it has a
+camera view and at most 2,000 listings, every row leads up to the top, and its listings name only
+options and views that exist. `Catalog.is_sound` checks that after every change, and a change that
+fails it panics and isn't saved. A save or a backup that fails it isn't opened. Undo brings back an
+earlier catalog with no new check.
+
+The proofs that a ruled-out sofa stays off the list, that a shot has its own view's minutes, and
+that a picture is nearest rely on variants and ids being distinct. The check is proved to ensure it.
+
+### Only tested
+
+- **How good the plan is.** The search is a heuristic, and can miss the best day even in a small
+  range. A model that tries every possible list (every_day.tests) is run on 400 shops of up to ten
+  listings and four views, with about a third of the sofas ruled out. The search finds the best day
+  in all but one, where it repairs 178 visits of a possible 201. It also does on 60 shops of six
+  listings. Generated tests check that it wastes no shot.
+- **That the day is empty only if no list at all could repair a listing,** with stand-ins too. It's
+  compared with trying every list, on the shortest day that would do and on one a minute shorter.
 - **The grouping.** Whichever is slower to change, the sofa or the lights, is set up once, and the
-  other is left in place where the order allows. That may not be the very quickest order.
-- **Editing, saving, importing, the totals for each group, and all that's drawn.** Page tests read
-  these back from a shop of eight listings that was worked out by hand (site/src/shop.tests).
+  other is left in place where the order allows. That may not be the very quickest order. A day
+  that only just has time for one repair by stand-ins takes their quickest order instead.
+- **The totals for each group, the percentages, and the features that a listing is said to get
+  wrong.**
+- **Editing, saving, importing, and all that's drawn, printed or downloaded.** Page tests read these
+  back from a shop of eight listings that was worked out by hand (site/src/shop.tests).
 
 ## Stet's parts
 
