@@ -1,18 +1,8 @@
 import json
-import test_tabs { BrowserTab, css, role }
-import ./shop { open_shop, opening_totals, small_catalog, totals }
+import test_tabs { css, role }
+import ./shop { drop, open_shop, opening_totals, pick, small_catalog, totals }
 
 with test_tabs
-
-fn pick(tab: BrowserTab, item: Str) {
-  tab.click("File")
-  tab.click(item)
-}
-
-fn drop(tab: BrowserTab, text: Str) {
-  tab.add_file("chosen.txt", "text/plain", text.bytes)
-  tab.drop_files(css("dialog .drop-zone"), ["chosen.txt"])
-}
 
 test "a bad import changes nothing, and a good one can follow it" {
   tab = open_shop()

@@ -80,3 +80,15 @@ pub fn open_shoot(catalog: Catalog) -> BrowserTab {
   tab.click(role(:tab, "Shoot day"))
   tab
 }
+
+// Chooses from the File menu.
+pub fn pick(tab: BrowserTab, item: Str) {
+  tab.click("File")
+  tab.click(item)
+}
+
+// Gives a file to the dialog that asks for one.
+pub fn drop(tab: BrowserTab, text: Str) {
+  tab.add_file("chosen.txt", "text/plain", text.bytes)
+  tab.drop_files(css("dialog .drop-zone"), ["chosen.txt"])
+}

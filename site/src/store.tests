@@ -1,5 +1,7 @@
 import test_tabs { BrowserTab, open_blank_tab, open_tab, role }
-import ./shop { enter, open_listing, open_shop, open_with, opening_totals, small_catalog, totals }
+import ./shop {
+  drop, enter, open_listing, open_shop, open_with, opening_totals, pick, small_catalog, totals,
+}
 
 with test_tabs
 
@@ -26,6 +28,16 @@ test "a toast's Undo doesn't take back a later change" {
   set_visits(tab, "Small · Moss · Oak", "401")
   tab.click("Undo")
   expect totals(tab) == ["Accurate 2 listings · 601 visits", "Misleading 5 listings · 380 visits"]
+}
+
+test "an import that changes nothing doesn't offer to take back the change before it" {
+  tab = open_shop()
+  set_visits(tab, "Small · Moss · Oak", "401")
+  pick(tab, "Import listings…")
+  drop(tab, "Size,Fabric,Legs,Visits\nLarge,Moss,Oak,200")
+  expect tab.is_visible("Imported 1 listing, with 0 new.")
+  if tab.is_visible("Undo") { tab.click("Undo") }
+  expect totals(tab)[0] == "Accurate 2 listings · 601 visits"
 }
 
 test "two tabs that are both being edited keep each other's changes" {
