@@ -1,3 +1,4 @@
+import json
 import test_tabs { BrowserTab, open_blank_tab, open_tab, role }
 import ./shop {
   drop, enter, open_listing, open_shop, open_with, opening_totals, pick, small_catalog, totals,
@@ -38,6 +39,47 @@ test "an import that changes nothing doesn't offer to take back the change befor
   expect tab.is_visible("Imported 1 listing, with 0 new.")
   if tab.is_visible("Undo") { tab.click("Undo") }
   expect totals(tab)[0] == "Accurate 2 listings · 601 visits"
+}
+
+fn saved_text(tab: BrowserTab) -> Text { tab.stored(:local, "catalog") else panic("it's saved") }
+
+type Told = same_visits | new_visits | same_backup | old_backup | removal
+type Later = nothing | edited | edited_back | edit_undone
+
+fn make_told_change(tab: BrowserTab, told: Told) {
+  match told {
+    :same_visits | :new_visits => {
+      pick(tab, "Import listings…")
+      visits = if told == :same_visits { 200 } else { 9 }
+      drop(tab, "Size,Fabric,Legs,Visits\nLarge,Moss,Oak,{visits}")
+    }
+    :same_backup | :old_backup => {
+      pick(tab, "Open a backup…")
+      drop(tab, if told == :same_backup { saved_text(tab) } else { json.encode(small_catalog()) })
+    }
+    :removal => {
+      open_listing(tab, "Large · Rust · Steel")
+      tab.click("Remove listing")
+    }
+  }
+}
+
+test "a toast's Undo takes back the change that it told of, or else nothing" {
+  set_time_limit(120s)
+  (told, later) = (Told.all[each(0..Told.all.size)], Later.all[each(0..Later.all.size)])
+  tab = open_shop()
+  set_visits(tab, "Small · Moss · Oak", "401")
+  before = saved_text(tab)
+  make_told_change(tab, told)
+  has_changed = saved_text(tab) != before
+  if later != :nothing { set_visits(tab, "Small · Rust · Oak", "121") }
+  if later == :edited_back { enter(tab, "Visits", "120") }
+  if later == :edit_undone { tab.click("Undo last change") }
+
+  latest = saved_text(tab)
+  if has_changed or tab.is_visible("Undo") { tab.click("Undo") }
+  is_last_step = later is :nothing | :edit_undone
+  expect saved_text(tab) == if is_last_step { before } else { latest }
 }
 
 test "two tabs that are both being edited keep each other's changes" {
