@@ -7,7 +7,7 @@ import widgets/menus { Menu, MenuItem }
 import ./navigation
 import ./parts/words
 import ./rules/catalog { Catalog, empty_catalog, read_catalog }
-import ./rules/listing_sheet { FileProblem, apply_sheet, read_sheet, write_sheet }
+import ./rules/listing_sheet { FileProblem, apply_sheet, count_unlisted, read_sheet, write_sheet }
 import ./rules/sample { sample_catalog }
 import ./store
 
@@ -24,9 +24,8 @@ fn download(name: Str, content_type: Str, text: Str) {
 }
 
 fn replace_catalog(next: Catalog, news: Str) {
-  store.change(it => it = next)
+  store.change_and_tell(news, it => it = next)
   navigation.open_row(none)
-  store.announce(news)
 }
 
 action start_over(next: Catalog, news: Text) {
@@ -125,11 +124,8 @@ fn load(source: Source, contents: Text?) {
     }
     :sheet => {
       rows = read_sheet(text)
-      before = store.audit.findings.size
-      if not store.change(it => apply_sheet(edit it, rows)) { return }
-      store.announce(
-        "Imported {words.listings(rows.size)}, with {store.audit.findings.size - before} new."
-      )
+      news = "Imported {words.listings(rows.size)}, with {count_unlisted(store.catalog, rows)} new."
+      store.change_and_tell(news, it => apply_sheet(edit it, rows))
     }
   }
 }

@@ -59,15 +59,28 @@ pub fn redo_change() {
   if @history.redo(edit restored) { @saved.set(restored) }
 }
 
-// Tells of the change that has just been made, and offers to take it back.
-pub action announce(news: Text) {
+// Makes a change, tells of it, and offers to take it back if it changed anything.
+pub fn change_and_tell(news: Str, make_change: fn(edit Catalog) fails Refusal) -> ignorable Bool {
+  @saved.read_again()
+  before = copy @saved.value
+  if not change(make_change) { return false }
+  if @saved.value == before { toasts.show(news) } else { offer_undo(news, before, @saved.value) }
+  true
+}
+
+action offer_undo(news: Text, before: Catalog, after: Catalog) {
   overlap if running
 
-  just_after = copy @catalog
   if not await toasts.show_with_button(news, "Undo", duration: 6s) { return }
-  if @catalog == just_after and @can_undo {
+  if @catalog == after and one_step_back() == before {
     undo_change()
   } else {
     toasts.show("Things have changed since then. Use the arrows at the top to step back.")
   }
+}
+
+// What Undo would bring back.
+fn one_step_back() -> Catalog? {
+  var trial = copy @history, restored = copy @catalog
+  if trial.undo(edit restored) { restored } else { none }
 }

@@ -18,9 +18,8 @@ pub view AddDialog(into: Int? = none, on.close) {
   fn add() {
     variants = copy @fresh
     if variants.is_empty() { return }
-    if not store.change(it => _ = it.add_listings(variants, into: into)) { return }
-    store.announce("Added {words.listings(variants.size)}.")
-    on.close()
+    news = "Added {words.listings(variants.size)}."
+    if store.change_and_tell(news, it => _ = it.add_listings(variants, into: into)) { on.close() }
   }
 
   <dialog.Dialog aria-label="Add variants" on.close={on.close()}>

@@ -12,15 +12,12 @@ pub view GroupPanel(id: Int) {
   live findings = store.audit.under(id)
 
   fn ungroup() {
-    news = "Ungrouped {@name}."
-    store.change(it => outline.ungroup(edit it.nodes, id))
-    store.announce(news)
+    store.change_and_tell("Ungrouped {@name}.", it => outline.ungroup(edit it.nodes, id))
   }
 
   fn remove() {
     news = "Removed {@name} and its {words.listings(@findings.size)}."
-    store.change(it => outline.remove(edit it.nodes, id))
-    store.announce(news)
+    store.change_and_tell(news, it => outline.remove(edit it.nodes, id))
   }
 
   <div class="row group">

@@ -27,8 +27,7 @@ pub view ListingPanel(finding: Finding) {
 view Settings(finding: Finding) {
   fn remove() {
     (id, title) = (finding.id, finding.sofa.title())
-    store.change(it => outline.remove(edit it.nodes, id))
-    store.announce("Removed {title}.")
+    store.change_and_tell("Removed {title}.", it => outline.remove(edit it.nodes, id))
   }
 
   <div class="settings">

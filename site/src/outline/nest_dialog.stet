@@ -13,8 +13,7 @@ pub view NestDialog(on.close) {
 
   fn nest() {
     chosen = copy @levels
-    store.change(it => it.nest_by(chosen))
-    store.announce("Nested the listings again.")
+    store.change_and_tell("Nested the listings again.", it => it.nest_by(chosen))
     on.close()
   }
 

@@ -32,7 +32,7 @@ fn read_rows(text: Str) -> List<SheetRow> {
   while reader.next() {
     if reader.row.all(it => it.is_blank()) { continue }
     row = read_row(reader)
-    names = [row.size, row.fabric, row.legs].map(it => unicode.name_key(it))
+    names = name_keys(row.size, row.fabric, row.legs)
     if seen.has(names) { fail problem_at(reader, "repeats an earlier variant") }
     if rows.size == max_listings {
       fail FileProblem { message: Refusal.too_many_listings.message }
@@ -43,6 +43,11 @@ fn read_rows(text: Str) -> List<SheetRow> {
   }
 
   rows
+}
+
+// What tells one variant from another in a sheet.
+fn name_keys(size: Str, fabric: Str, legs: Str) -> List<Text> {
+  [size, fabric, legs].map(it => unicode.name_key(it))
 }
 
 fn read_row(reader: csv.Reader) -> SheetRow {
@@ -71,6 +76,13 @@ fn read_visits(text: Str) -> Visits? {
   number = try text.replace(",", "").parse_digits(10)
   if text.has(',') and number.with_commas() != text { return none }
   Visits.of(number)
+}
+
+// How many listings the rows would add.
+pub fn count_unlisted(catalog: Catalog, rows: [SheetRow]) -> Int {
+  sofas = catalog.listings().map(it => catalog.range.sofa(it.variant))
+  listed = Set.of(sofas.map(it => name_keys(it.size.name, it.fabric.name, it.legs.name)))
+  rows.count(row => not listed.has(name_keys(row.size, row.fabric, row.legs)))
 }
 
 // Sets each row's visits, after adding its options and its listing if they're new.

@@ -24,7 +24,9 @@ test "a bad row is named" {
 test "an import updates the listings that it names, adds new ones and leaves the rest" {
   var catalog = empty_catalog()
   apply_sheet(edit catalog, read_sheet("{heading}S,Moss,Oak,1\nL,Moss,Oak,2"))
-  apply_sheet(edit catalog, read_sheet("{heading}l,moss,oak,20\nL,Rust,Oak,30"))
+  rows = read_sheet("{heading}l,moss,oak,20\nL,Rust,Oak,30")
+  expect count_unlisted(catalog, rows) == 1
+  apply_sheet(edit catalog, rows)
   expect catalog.listings().map(it => (catalog.range.sofa(it.variant).title(), it.visits))
     == [("S · Moss · Oak", 1), ("L · Moss · Oak", 20), ("L · Rust · Oak", 30)]
   expect catalog.is_sound()

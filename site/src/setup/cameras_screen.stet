@@ -32,8 +32,7 @@ view CameraCard(camera: Camera, at: Int) {
   }
 
   fn remove() {
-    news = "Removed {camera.name} and its shots."
-    if store.change(it => it.remove_camera(camera.id)) { store.announce(news) }
+    store.change_and_tell("Removed {camera.name} and its shots.", it => it.remove_camera(camera.id))
   }
 
   <section class="sheet camera" aria-label={camera.name}>

@@ -93,8 +93,7 @@ view OptionCard(feature: Feature, choice: Choice) {
   fn remove() {
     count = store.audit.findings.count(it => it.listing.variant.option(feature) == choice.id)
     news = "Removed {choice.name} and its {words.listings(count)}."
-    store.change(it => it.remove_option(feature, choice.id))
-    store.announce(news)
+    store.change_and_tell(news, it => it.remove_option(feature, choice.id))
   }
 
   <li class="sheet option">

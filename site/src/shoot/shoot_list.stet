@@ -27,8 +27,7 @@ pub view ShootList(plan: Plan) {
       return
     }
 
-    store.change(it => it.record_shots(shots))
-    store.announce("Attached {words.shots(shots.size)}.")
+    store.change_and_tell("Attached {words.shots(shots.size)}.", it => it.record_shots(shots))
   }
 
   fn download() {
@@ -103,8 +102,7 @@ view RuleOut(variant: Variant) {
   fn rule_out() {
     id = store.audit.findings.first_where(it => it.listing.variant == variant)?.id else return
     news = "Planned again without {@title}."
-    store.change_listing(id, it => it.is_available = false)
-    store.announce(news)
+    store.change_and_tell(news, it => it.change_listing(id, away => away.is_available = false))
   }
 
   <button
