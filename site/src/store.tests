@@ -93,6 +93,36 @@ test "two tabs that are both being edited keep each other's changes" {
   expect second.is_disabled("Undo last change")
 }
 
+test "a tab that couldn't save doesn't erase what another tab saved since" {
+  (first, second) = (open_shop(), open_tab("/"))
+  first.set_storage_full(true)
+  for visits in ["401", "402"] { set_visits(first, "Small · Moss · Oak", visits) }
+  first.click("Undo last change")
+  first.set_storage_full(false)
+  set_visits(second, "Large · Moss · Oak", "210")
+
+  match each("edit", "undo", "redo") {
+    "edit" => enter(first, "Visits", "403")
+    "undo" => first.click("Undo last change")
+    else => first.click("Redo")
+  }
+
+  second.reload()
+  expect totals(second)[0] == "Accurate 2 listings · 610 visits"
+  expect first.has_text(role(:alert), "couldn't be saved")
+}
+
+test "changes that couldn't be saved go with the next one that can" {
+  tab = open_shop()
+  tab.set_storage_full(true)
+  set_visits(tab, "Small · Moss · Oak", "401")
+  expect tab.has_text(role(:alert), "couldn't be saved")
+  tab.set_storage_full(false)
+  set_visits(tab, "Large · Moss · Oak", "210")
+  tab.reload()
+  expect totals(tab)[0] == "Accurate 2 listings · 611 visits"
+}
+
 test "a damaged save is reported" {
   tab = open_blank_tab()
   tab.store(:local, "catalog", "not a catalog")
