@@ -23,6 +23,9 @@ pub live is_unreadable = @saved.is_unreadable
 pub live can_undo = @history.can_undo()
 pub live can_redo = @history.can_redo()
 
+// After a failed save, this tab doesn't hear of the others. `set` would then erase their work.
+fn save(next: Catalog) { @saved.change(it => it = next) }
+
 // Makes a change as one step that can be undone. If it's refused, none of it is made, and the
 // person is told why.
 pub fn change(make_change: fn(edit Catalog) fails Refusal) -> ignorable Bool {
@@ -37,7 +40,7 @@ pub fn change(make_change: fn(edit Catalog) fails Refusal) -> ignorable Bool {
   if not changed.is_sound() { panic("a change keeps the catalog sound") }
   if changed != @saved.value {
     @history.record(@saved.value)
-    @saved.set(changed)
+    save(changed)
   }
 
   true
@@ -50,13 +53,13 @@ pub fn change_listing(id: Int, make_change: fn(edit Listing)) {
 pub fn undo_change() {
   @saved.read_again()
   var restored = copy @saved.value
-  if @history.undo(edit restored) { @saved.set(restored) }
+  if @history.undo(edit restored) { save(restored) }
 }
 
 pub fn redo_change() {
   @saved.read_again()
   var restored = copy @saved.value
-  if @history.redo(edit restored) { @saved.set(restored) }
+  if @history.redo(edit restored) { save(restored) }
 }
 
 // Makes a change, tells of it, and offers to take it back if it changed anything.

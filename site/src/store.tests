@@ -96,13 +96,14 @@ test "two tabs that are both being edited keep each other's changes" {
 test "a tab that couldn't save doesn't erase what another tab saved since" {
   (first, second) = (open_shop(), open_tab("/"))
   first.set_storage_full(true)
-  for visits in ["401", "402"] { set_visits(first, "Small · Moss · Oak", visits) }
+  open_listing(first, "Small · Moss · Oak")
+  for visits in ["401", "402", "403"] { enter(first, "Visits", visits) }
   first.click("Undo last change")
   first.set_storage_full(false)
   set_visits(second, "Large · Moss · Oak", "210")
 
   match each("edit", "undo", "redo") {
-    "edit" => enter(first, "Visits", "403")
+    "edit" => enter(first, "Visits", "404")
     "undo" => first.click("Undo last change")
     else => first.click("Redo")
   }
