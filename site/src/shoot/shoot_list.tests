@@ -1,5 +1,8 @@
+import json
 import test_tabs { BrowserTab, css }
-import ../shop { enter, open_shoot, opening_totals, small_catalog, totals }
+import ../rules/camera { Shot }
+import ../rules/examples { side }
+import ../shop { enter, open_listing, open_shoot, opening_totals, small_catalog, totals }
 
 with test_tabs
 
@@ -56,6 +59,23 @@ test "taking the shots repairs just what was promised, but only once it's confir
   expect totals(tab) == ["Accurate 5 listings · 840 visits", "Misleading 3 listings · 160 visits"]
   tab.click("Undo last change")
   expect totals(tab) == opening_totals
+}
+
+test "marking the shots as taken keeps a photo that was attached while the question was open" {
+  var catalog = small_catalog()
+  tab = open_shoot(catalog)
+  tab.click("Mark all as taken")
+  steel = catalog.listings().first_where(it => it.visits == 70) else panic("it's in the shop")
+  catalog.record_shot(
+    Shot { variant: steel.variant, camera: side.id },
+    name: "d.jpg",
+    file: "photo-1",
+  )
+  tab.store(:local, "catalog", json.encode(catalog))
+  tab.click("Mark as taken")
+  open_listing(tab, "Large · Moss · Steel")
+  expect tab.texts(css(".source"))[1] == "Its own shot, d.jpg"
+  expect totals(tab)[0] == "Accurate 5 listings · 840 visits"
 }
 
 test "the download has the same steps" {
