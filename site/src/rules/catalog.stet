@@ -207,9 +207,20 @@ pub spec fn has_recorded(before: Catalog, after: Catalog, shots: [Shot]) -> Bool
     }
 }
 
+// Each listing still has every shot that it had, with the same file name and photo.
+spec fn keeps_photos(before: Catalog, after: Catalog) -> Bool {
+  every at, node in before.nodes {
+    if node.content is :listing(was) {
+      after.nodes.get(at)?.content is some(:listing(now))
+        and every kept in was.attachments { now.attachments.has(kept) }
+    }
+  }
+}
+
 // Attaches a shot that has been taken to its sofa's listing, if that and its view are still here.
 pub fn Catalog.record_shot(edit self, shot: Shot, name: Str = "", file: Text? = none) {
   claim has_recorded(old self, self, [shot])
+  claim if file is none { keeps_photos(old self, self) }
 
   if @camera(shot.camera) is none { return }
   attachment = Attachment { camera: shot.camera, name, file }
@@ -218,6 +229,7 @@ pub fn Catalog.record_shot(edit self, shot: Shot, name: Str = "", file: Text? = 
 
 pub fn Catalog.record_shots(edit self, shots: [Shot]) {
   claim has_recorded(old self, self, shots)
+  claim keeps_photos(old self, self)
 
   for shot in shots { @record_shot(shot) }
 }
