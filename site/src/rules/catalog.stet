@@ -218,13 +218,17 @@ spec fn keeps_photos(before: Catalog, after: Catalog) -> Bool {
 }
 
 // Attaches a shot that has been taken to its sofa's listing, if that and its view are still here.
+// Only a new photo takes the place of a shot that's already there.
 pub fn Catalog.record_shot(edit self, shot: Shot, name: Str = "", file: Text? = none) {
   claim has_recorded(old self, self, [shot])
   claim if file is none { keeps_photos(old self, self) }
 
   if @camera(shot.camera) is none { return }
   attachment = Attachment { camera: shot.camera, name, file }
-  @change_listings(listing => if listing.variant == shot.variant { listing.attach(attachment) })
+  @change_listings(listing => {
+    is_wanted = file is not none or listing.attachment(shot.camera) is none
+    if listing.variant == shot.variant and is_wanted { listing.attach(attachment) }
+  })
 }
 
 pub fn Catalog.record_shots(edit self, shots: [Shot]) {
