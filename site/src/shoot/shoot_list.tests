@@ -1,6 +1,7 @@
 import json
 import test_tabs { BrowserTab, css }
 import ../rules/camera { Shot }
+import ../rules/catalog { Catalog }
 import ../rules/examples { side }
 import ../shop { enter, open_listing, open_shoot, opening_totals, small_catalog, totals }
 
@@ -76,6 +77,21 @@ test "marking the shots as taken keeps a photo that was attached while the quest
   open_listing(tab, "Large · Moss · Steel")
   expect tab.texts(css(".source"))[1] == "Its own shot, d.jpg"
   expect totals(tab)[0] == "Accurate 5 listings · 840 visits"
+}
+
+// Ids start afresh in each range, so this one has all the shop's ids, for other fabrics.
+fn other_range() -> Catalog {
+  var catalog = Catalog { ..small_catalog(), name: "Other sofa" }
+  for at, name in ["Teal", "Plum"] { catalog.range.fabrics[at].name = name }
+  catalog
+}
+
+test "shots aren't marked in another range that was opened while the question was open" {
+  tab = open_shoot(small_catalog())
+  tab.click("Mark all as taken")
+  tab.store(:local, "catalog", json.encode(other_range()))
+  tab.click("Mark as taken")
+  expect totals(tab) == opening_totals
 }
 
 test "the download has the same steps" {
