@@ -1,8 +1,9 @@
 import json
 import test_tabs { BrowserTab, css }
 import ../rules/camera { Shot }
-import ../rules/catalog { Catalog }
+import ../rules/catalog { Catalog, read_catalog }
 import ../rules/examples { side }
+import ../rules/listing { existing_shots }
 import ../shop { enter, open_listing, open_shoot, opening_totals, small_catalog, totals }
 
 with test_tabs
@@ -92,6 +93,43 @@ test "shots aren't marked in another range that was opened while the question wa
   tab.store(:local, "catalog", json.encode(other_range()))
   tab.click("Mark as taken")
   expect totals(tab) == opening_totals
+}
+
+// Each attached shot, by the names of its sofa and its view.
+fn shots_by_name(catalog: Catalog) -> List<Text> {
+  existing_shots(catalog.listings())
+    .map(
+      it => "{catalog.range.sofa(it.variant).title()}: {catalog.camera(it.camera)?.name else ""}"
+    )
+    .sorted()
+}
+
+test "whatever another tab does meanwhile, just the listed shots are marked, or else none is" {
+  set_time_limit(120s)
+  var catalog = small_catalog()
+  tab = open_shoot(catalog)
+  tab.click("Mark all as taken")
+  meanwhile = each("visits", "other sofas", "other views", "no sofa", "no listing", "no view")
+  match meanwhile {
+    "visits" => catalog.change_listings(it => it.visits = 1)
+    "other sofas" => catalog = other_range()
+    "other views" => catalog.rename_camera(side.id, "Back")
+    "no sofa" => catalog.remove_option(:legs, catalog.range.legs[1].id)
+    "no listing" => catalog.nodes.retain(it => it.listing()?.visits != 70)
+    else => catalog.remove_camera(side.id)
+  }
+
+  tab.store(:local, "catalog", json.encode(catalog))
+  tab.click("Mark as taken")
+  saved = read_catalog(tab.stored(:local, "catalog") else "") else panic("it's sound")
+  if meanwhile == "visits" {
+    expect tab.is_visible("Attached 3 shots.")
+    expect shots_by_name(saved).filter(it => not shots_by_name(catalog).has(it))
+      == ["Large · Moss · Steel: Side", "Small · Rust · Oak: Front", "Small · Rust · Oak: Side"]
+  } else {
+    expect saved == catalog
+    expect tab.has_text(css(".toast"), "nothing was attached")
+  }
 }
 
 test "the download has the same steps" {
