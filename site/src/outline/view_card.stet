@@ -15,7 +15,7 @@ pub view ViewCard(finding: Finding, camera: Camera, showing: Showing) {
   live command = if @has_own { "Detach shot" } else { "Mark as taken" }
 
   fn attach(files: [File]) {
-    if files.first() is some(file) { photos.attach_photo(@shot, file) }
+    if files.first() is some(file) { photos.attach_photo(@shot, store.catalog, file) }
   }
 
   fn toggle(click: PointerEvent) {

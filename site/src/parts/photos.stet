@@ -3,12 +3,14 @@ import browser
 import uuid
 import widgets/toasts
 import ../rules/camera { Shot }
+import ../rules/catalog { Catalog }
 import ../store
 
 const longest_side = 720
 
-// Attaches a file as this shot, unless it isn't a picture or there's no room for it.
-pub action attach_photo(shot: Shot, file: File) {
+// Attaches a file as this shot, unless it isn't a picture or there's no room for it. `seen`
+// is the catalog in which the shot was chosen.
+pub action attach_photo(shot: Shot, seen: Catalog, file: File) {
   queue if running
 
   name = Files.name(file)
@@ -23,7 +25,10 @@ pub action attach_photo(shot: Shot, file: File) {
     return
   }
 
-  store.change(it => it.record_shot(shot, name: name, file: key))
+  store.change(it => {
+    it.check_shots(seen, [shot])
+    it.record_shot(shot, name: name, file: key)
+  })
 }
 
 fn preview_of(file: File) -> File? {

@@ -34,6 +34,7 @@ pub table Refusal   | message: Str {
   name_taken        | "That name is already in use."
   last_camera       | "Listings need at least one camera view."
   too_many_listings | "A range can have up to 2,000 listings."
+  range_changed     | "The range changed in the meantime, so nothing was attached."
 }
 
 pub fn empty_catalog() -> Catalog {
@@ -236,6 +237,21 @@ pub fn Catalog.record_shots(edit self, shots: [Shot]) {
   claim keeps_photos(old self, self)
 
   for shot in shots { @record_shot(shot) }
+}
+
+// Refuses shots that were chosen in `seen`, unless they're still of the same sofas and views. Their
+// ids alone can't tell, since another range uses the same ones.
+pub fn Catalog.check_shots(self, seen: Catalog, shots: [Shot]) {
+  for shot in shots {
+    names = @names_of(shot)
+    if names is none or names != seen.names_of(shot) { fail Refusal.range_changed }
+  }
+}
+
+// What the page calls a shot's sofa and its view, if that sofa is listed and the view is here.
+fn Catalog.names_of(self, shot: Shot) -> (Text, Text)? {
+  if not @nodes.any(it => it.listing()?.variant == shot.variant) { return none }
+  (@range.sofa(shot.variant).title(), try @camera(shot.camera)?.name)
 }
 
 // Whether its parts agree with each other. The changes above keep that so, but a file could have

@@ -17,7 +17,7 @@ pub view ShootList(plan: Plan) {
   live by_sofa = groups_by_sofa(plan.day.studio)
 
   fn record() {
-    shots = plan.day.shots()
+    (shots, seen) = (plan.day.shots(), copy store.catalog)
     detail = "They'll be attached to their sofas' listings, and the next day will be planned."
     if not await dialog.confirm(
       "Mark {words.shots(shots.size)} as taken?",
@@ -27,7 +27,10 @@ pub view ShootList(plan: Plan) {
       return
     }
 
-    store.change_and_tell("Attached {words.shots(shots.size)}.", it => it.record_shots(shots))
+    store.change_and_tell("Attached {words.shots(shots.size)}.", it => {
+      it.check_shots(seen, shots)
+      it.record_shots(shots)
+    })
   }
 
   fn download() {
