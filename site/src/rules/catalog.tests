@@ -44,6 +44,15 @@ test "a name can't be blank or taken, and its groups follow it" {
   expect paths(catalog) == ["Large/MOSS", "Large/Rust", "Small/MOSS", "Small/Rust"]
 }
 
+test "renaming a fabric leaves the groups of a leg style that has the same name" {
+  var catalog = four_sofas()
+  catalog.rename_option(:fabric, catalog.range.fabrics[0].id, "Black")
+  catalog.rename_option(:legs, catalog.range.legs[0].id, "Black")
+  catalog.nest_by([:fabric, :legs])
+  catalog.rename_option(:fabric, catalog.range.fabrics[0].id, "Jet")
+  expect paths(catalog) == ["Jet/Black", "Jet/Black", "Rust/Black", "Rust/Black"]
+}
+
 test "a shot is attached to its own sofa alone, even one that can't be brought in" {
   var catalog = four_sofas()
   is_available = each(true, false)
