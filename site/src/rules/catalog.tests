@@ -1,3 +1,4 @@
+import ./examples { Few, SmallListing, catalog_of }
 import ./range { combinations }
 
 // Two sizes in two fabrics, on one kind of legs.
@@ -51,6 +52,40 @@ test "renaming a fabric leaves the groups of a leg style that has the same name"
   catalog.nest_by([:fabric, :legs])
   catalog.rename_option(:fabric, catalog.range.fabrics[0].id, "Jet")
   expect paths(catalog) == ["Jet/Black", "Jet/Black", "Rust/Black", "Rust/Black"]
+}
+
+// Every feature has options called A and B, and one that's called after the fabrics' weave.
+test "renaming an option gives the groups that nesting afresh would" (
+  wanted: List<SmallListing>,
+  levels: List<Level>,
+  renamed: Feature,
+  at: Few,
+) {
+  var catalog = catalog_of(wanted, levels)
+  for feature in Feature.all {
+    catalog.rename_option(feature, catalog.range.ids(feature)[2], "Linen")
+  }
+
+  catalog.nest_by(copy catalog.levels)
+
+  catalog.rename_option(renamed, catalog.range.ids(renamed)[at], "New")
+  var afresh = copy catalog
+  afresh.nest_by(catalog.levels)
+  expect paths(catalog) == paths(afresh)
+}
+
+test "a group follows its option after rows have been moved, and so does one that's empty" {
+  var catalog = four_sofas()
+  catalog.nest_by([:fabric])
+  (moss, rust) = (catalog.range.fabrics[0].id, catalog.range.fabrics[1].id)
+  stray = catalog.nodes.first_where(it => it.listing()?.variant.fabric == rust)?.id
+    else panic("it's listed")
+  outline.move(edit catalog.nodes, stray, catalog.nodes[0].id, none)
+  outline.move(edit catalog.nodes, catalog.nodes[0].id, catalog.add_group("Outlet", none), none)
+  _ = catalog.add_group("Moss", none)
+  catalog.rename_option(:fabric, moss, "Fern")
+  expect catalog.nodes.filter_map(it => it.group_name()).sorted()
+    == ["Fern", "Fern", "Outlet", "Rust"]
 }
 
 test "a shot is attached to its own sofa alone, even one that can't be brought in" {
