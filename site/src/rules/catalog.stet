@@ -101,9 +101,10 @@ pub fn Catalog.rename_option(edit self, feature: Feature, id: Int, typed: Str) {
   name = tidy_name(typed)
   if (@range.find(feature, name) else id) != id { fail Refusal.name_taken }
   before = @range.choices(feature).first_where(it => it.id == id)?.name else return
+  followers = nesting.groups_named_after(feature, before, @nodes, @levels, @range)
   @range.rename(feature, id, name)
   for edit node in @nodes {
-    if node.group_name() == before { node.content = :group(name) }
+    if followers.has(node.id) { node.content = :group(name) }
   }
 }
 

@@ -2,6 +2,7 @@
 import json { Json }
 import ./outline { Node }
 import ./range { Range, Sofa }
+import ./variant { Feature }
 
 pub table Level | label: Str {
   size          | "Size"
@@ -11,6 +12,12 @@ pub table Level | label: Str {
 }
 
 pub Level is Json
+
+table level_for(feature: Feature) -> Level {
+  :size   => :size
+  :fabric => :fabric
+  :legs   => :legs
+}
 
 fn Level.group_name(self, sofa: Sofa) -> Text {
   match self {
@@ -51,6 +58,29 @@ pub fn file(
 
     nodes.push(Node { ..row, parent })
   }
+}
+
+// The ids of the groups that take their name from this feature's option. A fabric may share its name
+// with a leg style or a weave, so a group is named after whichever more of its listings have, or
+// else after the level that's filed at its depth.
+pub fn groups_named_after(
+  feature: Feature,
+  name: Str,
+  nodes: [Node],
+  levels: [Level],
+  range: Range,
+) -> List<Int> {
+  trails = outline.trails(nodes)
+  nodes.filter(it => it.group_name() == name).map(it => it.id).filter(group => {
+    held = nodes.filter(it => trails[it.id].has(group)).filter_map(it => it.listing())
+    sofas = held.map(it => range.sofa(it.variant))
+    filed_by = levels.get(trails[group].size - 1)
+    namesake = Level.all.max_by(level => {
+      count = sofas.count(it => level.group_name(it) == name)
+      (count, count > 0 and level == filed_by, level == level_for(feature))
+    })
+    namesake == level_for(feature)
+  })
 }
 
 fn place_in(range: Range, row: Node) -> (Int, Int, Int)? {
