@@ -43,3 +43,9 @@ test "importing what was exported changes nothing" {
   apply_sheet(edit catalog, read_sheet(write_sheet(before, Audit(before))))
   expect catalog == before
 }
+
+test "an export can be imported when two views' names differ only in their capitals" {
+  var catalog = sample_catalog()
+  catalog.rename_camera(catalog.cameras[1].id, "room view")
+  expect read_sheet(write_sheet(catalog, Audit(catalog))).size == 360
+}
