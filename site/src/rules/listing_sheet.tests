@@ -1,4 +1,5 @@
 import ./catalog { empty_catalog }
+import ./examples { SmallListing, catalog_of }
 import ./sample { sample_catalog }
 
 const heading = "Size,Fabric,Legs,Visits\n"
@@ -48,4 +49,39 @@ test "an export can be imported when two views' names differ only in their capit
   var catalog = sample_catalog()
   catalog.rename_camera(catalog.cameras[1].id, "room view")
   expect read_sheet(write_sheet(catalog, Audit(catalog))).size == 360
+}
+
+// Names are made of these, so that they're often alike, and have what a spreadsheet finds special.
+table Piece  | text: Str {
+  small      | "a"
+  capital    | "A"
+  accent     | "É"
+  space      | " "
+  comma      | ","
+  semicolon  | ";"
+  bar        | "|"
+  tab        | "\t"
+  quote      | "\""
+  apostrophe | "'"
+  equals     | "="
+  minus      | "-"
+  digit      | "1"
+}
+
+test "whatever the options and views are called, an export brings back every listing's visits" (
+  wanted: List<SmallListing>,
+  names: List<(Piece, Piece?, Piece?)>,
+) {
+  var catalog = catalog_of(wanted, [])
+  for at, (first, second, third) in names {
+    name = "{first.text}{second?.text else ""}{third?.text else ""}"
+    feature = Feature.all[at % 3]
+    catalog.rename_option(feature, catalog.range.ids(feature)[at / 3 % 3], name) catch _ {}
+    catalog.rename_camera(catalog.cameras[at % 3].id, name) catch _ {}
+  }
+
+  var restored = copy catalog
+  restored.change_listings(it => it.visits = 1000)
+  apply_sheet(edit restored, read_sheet(write_sheet(catalog, Audit(catalog))))
+  expect restored == catalog
 }
