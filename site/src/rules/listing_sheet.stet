@@ -12,6 +12,8 @@ pub data SheetRow { size: Text, fabric: Text, legs: Text, visits: Visits }
 // Why a file can't be imported, in words for the person who chose it.
 pub data FileProblem { message: Text }
 
+const columns = ["size", "fabric", "legs", "visits"]
+
 // Reads the columns Size, Fabric, Legs and Visits, in any order, and ignores the rest.
 pub fn read_sheet(text: Str) -> List<SheetRow> {
   read_rows(text) catch csv.ParseError(error) {
@@ -23,8 +25,8 @@ fn read_rows(text: Str) -> List<SheetRow> {
   separator = csv.guess_separator(text)
   repaired = csv.repair(text, separator)
   var reader = csv.named_reader(repaired, separator)
-  reader.rename_columns(name => name.trim().lower_ascii())
-  if not ["size", "fabric", "legs", "visits"].all(name => reader.names.has(name)) {
+  reader.rename_columns(column_name)
+  if not columns.all(name => reader.names.has(name)) {
     fail FileProblem { message: "The first row needs the columns Size, Fabric, Legs and Visits." }
   }
 
@@ -43,6 +45,12 @@ fn read_rows(text: Str) -> List<SheetRow> {
   }
 
   rows
+}
+
+// The other columns are left without a name, so that two of them can't clash.
+fn column_name(heading: Str) -> Text {
+  name = heading.trim().lower_ascii()
+  if columns.has(name) { name } else { "" }
 }
 
 // What tells one variant from another in a sheet.
