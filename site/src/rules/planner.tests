@@ -148,3 +148,31 @@ test "a shop whose quickest repair the search misses gets it all the same" {
   expect plan(shop.listings, shop.cameras, Studio { ..shop.studio, available: least - 1 }).day.slots
     .is_empty()
 }
+
+// The quick repair wins more for each minute, and leaves too little of the day for the other.
+test "a quick repair doesn't crowd out the most visited listing of a large range" {
+  reveals = Reveals { size: true, fabric: true, legs: true }
+  (quick, slow) = (Camera { ..front, reveals, minutes: 5 }, Camera { ..side, reveals, minutes: 60 })
+  var listings =
+    List.filled_by(360, n => Listing { variant: sofa(n % 4, n / 12, n / 4 % 3), visits: 1 })
+  listings[3].visits = 400
+  listings[3].attach(Attachment { camera: slow.id })
+  listings[7].visits = 1000
+  day = Studio { available: 130, setup: 30, move: 15, relight: 10 }
+  expect plan(listings, [quick, slow], day).credit.visits == 1000
+}
+
+test "a listing with one visit doesn't take the day from a busy one that a stand-in would repair" {
+  feet = Camera { ..close_up, id: 4, reveals: Reveals { legs: true } }
+  width = Camera { ..close_up, id: 5, reveals: Reveals { size: true } }
+  attachments = [Attachment { camera: front.id }]
+  listings = [
+    Listing { variant: sofa(1, 1, 1), visits: 9000, is_available: false, attachments },
+    Listing { variant: sofa(2, 2, 1) },
+    Listing { variant: sofa(1, 3, 2) },
+    Listing { variant: sofa(1, 4, 1) },
+    Listing { variant: sofa(5, 5, 5), visits: 1, attachments },
+  ]
+  expect plan(listings, [front, feet, width], Studio { ..studio, available: 34 }).credit.visits
+    == 9000
+}
