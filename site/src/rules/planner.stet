@@ -35,6 +35,11 @@ pub fn plan(listings: [Listing], cameras: [Camera], studio: Studio) -> Plan {
     not result.day.slots.is_empty() and not result.credit.repairs.is_empty()
   }
 
+  // Nor does it win fewer visits than that one listing has.
+  claim every listing in listings {
+    if fits_alone(listing, listings, cameras, studio) { result.credit.visits >= listing.visits }
+  }
+
   searched = plan_of(choose_jobs(Backlog(listings, cameras), studio), listings, cameras, studio)
   if not searched.credit.repairs.is_empty() { return searched }
   jobs = single_repair(listings, cameras, studio) else return searched

@@ -1,5 +1,5 @@
 import ./camera { is_shown_truly }
-import ./every_day { every_day, random_shop }
+import ./every_day { Shop, every_day, random_shop }
 import ./examples {
   SmallListing, SmallStudio, cameras, close_up, front, shot, side, small_shop, sofa,
 }
@@ -175,4 +175,24 @@ test "a listing with one visit doesn't take the day from a busy one that a stand
   ]
   expect plan(listings, [front, feet, width], Studio { ..studio, available: 34 }).credit.visits
     == 9000
+}
+
+// A shop in which one sofa, which may be away, has more visits than all the rest. A further view
+// takes longer than any day, so only it and one rival, which have that already, can be repaired.
+fn lopsided_shop(seed: Int) -> Shop {
+  var shop = random_shop(seed)
+  reveals = Reveals { size: true, fabric: true, legs: true }
+  shop.cameras.push(Camera { ..front, id: 9, reveals, minutes: 1000 })
+  for at in 0..2 { shop.listings[at].attach(Attachment { camera: 9 }) }
+  shop.listings[0].visits = 10_000
+  shop.listings[0].is_available = seed % 4 == 0
+  shop
+}
+
+test "the most visited listing is repaired on the shortest day that has time for it" {
+  set_time_limit(120s)
+  var shop = lopsided_shop(each(0..500))
+  days = every_day(shop).filter(it => it.visits >= 10_000)
+  shop.studio.available = days.map(it => it.minutes).min() else return
+  expect plan(shop.listings, shop.cameras, shop.studio).credit.visits >= 10_000
 }
