@@ -60,9 +60,9 @@ pub fn file(
   }
 }
 
-// The ids of the groups that take their name from this feature's option. A fabric may share its name
-// with a leg style or a weave, so a group is named after whichever more of its listings have, or
-// else after the level that's filed at its depth.
+// The ids of the groups that take their name from this feature's option. A fabric may share its
+// name with a leg style or a weave, so a group is named after whichever more of its listings have,
+// or else after the level that's filed at its depth.
 pub fn groups_named_after(
   feature: Feature,
   name: Str,
@@ -79,6 +79,7 @@ pub fn groups_named_after(
       count = sofas.count(it => level.group_name(it) == name)
       (count, count > 0 and level == filed_by, level == level_for(feature))
     })
+
     namesake == level_for(feature)
   })
 }
