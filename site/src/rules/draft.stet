@@ -54,6 +54,17 @@ pub fn Draft.new(backlog: Backlog) -> Draft {
   }
 }
 
+// Adds a job that was chosen elsewhere, which has to be for a need that's still unmet.
+pub fn Draft.add(edit self, backlog: Backlog, job: Job) {
+  claim if (old self).keeps_to(backlog) { @keeps_to(backlog) }
+
+  sofa = backlog.variants.find(job.shot.variant) else panic("a job is of a listed sofa")
+  need = backlog.needs.find_where(it => it.camera.id == job.shot.camera and it.sofas.has(sofa))
+    else panic("a job meets a need")
+  @sofa_for[need] = sofa
+  @tally(backlog, need, sofa, 1)
+}
+
 pub fn Draft.repairs(self, listing: Int) -> Bool { @unmet[listing] == 0 }
 
 pub fn Draft.sofas_on_set(self) -> List<Int> { Set.of(@sofa_for.filter_map(it => it)).keys() }

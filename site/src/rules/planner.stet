@@ -2,8 +2,8 @@
 //
 // Finding the very best list is too slow, so the search fills the day greedily, and then keeps
 // sending a few sofas back and refilling, in case that does better. It only proposes: the timetable
-// decides what fits, and the credit is counted afresh from what's left. If it repairs nothing, an
-// exact search for a single repair has the last word.
+// decides what fits, and the credit is counted afresh from what's left. If an exact search then
+// finds one listing that would win more by itself, the day is planned again around that.
 import random
 import ./backlog { Backlog }
 import ./camera { Camera }
@@ -40,16 +40,37 @@ pub fn plan(listings: [Listing], cameras: [Camera], studio: Studio) -> Plan {
     if fits_alone(listing, listings, cameras, studio) { result.credit.visits >= listing.visits }
   }
 
-  searched = plan_of(choose_jobs(Backlog(listings, cameras), studio), listings, cameras, studio)
-  if not searched.credit.repairs.is_empty() { return searched }
-  jobs = single_repair(listings, cameras, studio) else return searched
-  plan_of(jobs, listings, cameras, studio)
+  backlog = Backlog(listings, cameras)
+  prove every job: Job {
+    if backlog.offers(job) { job.is_doable(listings, cameras) }
+  }
+
+  searched = plan_of(choose_jobs(backlog, studio), listings, cameras, studio)
+  to_beat = if searched.credit.repairs.is_empty() { 0 } else { searched.credit.visits + 1 }
+  jobs = single_repair(listings, cameras, studio, least_visits: to_beat) else return searched
+
+  // The running order may be slower than the one that these jobs came in, and cut some of them off.
+  alone = plan_of(jobs, listings, cameras, studio)
+  filled = plan_of(choose_jobs(backlog, studio, first: jobs), listings, cameras, studio)
+  if filled.winnings() >= alone.winnings() { filled } else { alone }
 }
 
+fn Plan.winnings(self) -> (Int, Int) { (@credit.visits, @credit.repairs.size) }
+
 fn plan_of(jobs: [Job], listings: [Listing], cameras: [Camera], studio: Studio) -> Plan {
-  claim if end_of(jobs, studio) <= studio.available
-      and listings.any(it => would_repair(jobs, it.variant, listings, cameras)) {
-    not result.credit.repairs.is_empty()
+  claim every listing in listings {
+    if end_of(jobs, studio) <= studio.available
+        and would_repair(jobs, listing.variant, listings, cameras) {
+      not result.credit.repairs.is_empty() and result.credit.visits >= listing.visits
+    }
+  }
+
+  claim every slot in result.day.slots { jobs.has(slot.job) }
+  claim result.credit.visits >= 0
+  claim if result.credit.repairs.is_empty() {
+    result.credit.visits == 0
+  } else {
+    not result.day.slots.is_empty()
   }
 
   day = Timetable(studio, jobs)
@@ -68,7 +89,8 @@ fn plan_of(jobs: [Job], listings: [Listing], cameras: [Camera], studio: Studio) 
   Plan { credit: credit(listings, cameras, existing, proposed), day }
 }
 
-fn choose_jobs(backlog: Backlog, studio: Studio) -> List<Job> {
+// The search begins from the jobs in `first`, and only gives them up for something better.
+fn choose_jobs(backlog: Backlog, studio: Studio, first: [Job] = []) -> List<Job> {
   claim every job in result { backlog.offers(job) }
 
   if backlog.repairable.is_empty() { return [] }
@@ -76,6 +98,7 @@ fn choose_jobs(backlog: Backlog, studio: Studio) -> List<Job> {
   // The seed is fixed, so the same range and day always get the same list.
   var rng = random.new(1)
   var best = Draft(backlog)
+  for job in first { best.add(backlog, job) }
   fill(edit best, backlog, studio)
   for _ in 0..min(most_rounds, effort / backlog.repairable.size) {
     var trial = copy best

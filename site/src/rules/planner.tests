@@ -160,6 +160,11 @@ test "a quick repair doesn't crowd out the most visited listing of a large range
   listings[7].visits = 1000
   day = Studio { available: 130, setup: 30, move: 15, relight: 10 }
   expect plan(listings, [quick, slow], day).credit.visits == 1000
+
+  // Time that's left over after it is still used.
+  listings[4].attach(Attachment { camera: slow.id })
+  listings[4].visits = 399
+  expect plan(listings, [quick, slow], Studio { ..day, available: 150 }).credit.visits == 1400
 }
 
 test "a listing with one visit doesn't take the day from a busy one that a stand-in would repair" {

@@ -13,9 +13,10 @@ part lemmas/promise
 pub fn plan_for(catalog: Catalog) -> Plan {
   claim result.day.studio == catalog.studio and result.day.minutes() <= catalog.studio.available
   claim every slot in result.day.slots { slot.job.is_doable(catalog.listings(), catalog.cameras) }
-  claim if catalog.listings()
-      .any(it => fits_alone(it, catalog.listings(), catalog.cameras, catalog.studio)) {
-    not result.credit.repairs.is_empty()
+  claim every listing in catalog.listings() {
+    if fits_alone(listing, catalog.listings(), catalog.cameras, catalog.studio) {
+      not result.credit.repairs.is_empty() and result.credit.visits >= listing.visits
+    }
   }
 
   // The crew is never sent for a sofa that was ruled out, or given less time than a view takes.

@@ -1,5 +1,5 @@
-// Shots that repair one listing, for a day so short that the planner's search came back with none.
-// That search cuts corners, and this one doesn't, so an empty day means that nothing would fit.
+// Shots that repair one listing. The planner's search cuts corners, and this one doesn't, so it
+// finds any listing that the planner passed over, and would win more than its whole day.
 import ./camera { Camera, Lighting }
 import ./listing { Listing, is_fully_pictured, is_pictured }
 import ./stand_ins { Puzzle, with_stand_ins }
@@ -44,43 +44,56 @@ pub spec fn would_repair(
   }
 }
 
-pub fn single_repair(listings: [Listing], cameras: [Camera], studio: Studio) -> List<Job>? {
+// The shots for the most visited listing that there's time to repair, of those with at least
+// `least_visits`.
+pub fn single_repair(
+  listings: [Listing],
+  cameras: [Camera],
+  studio: Studio,
+  least_visits: Int = 0,
+) -> List<Job>? {
   claim if result is some(jobs) {
     every job in jobs { job.is_doable(listings, cameras) }
   }
 
-  claim if listings.any(it => fits_alone(it, listings, cameras, studio)) {
-    result is some(jobs)
-      and end_of(jobs, studio) <= studio.available
-      and listings.any(it => would_repair(jobs, it.variant, listings, cameras))
+  claim if result is some(jobs) {
+    end_of(jobs, studio) <= studio.available
+      and listings.any(
+        it => it.visits >= least_visits and would_repair(jobs, it.variant, listings, cameras)
+      )
+  }
+
+  claim every listing in listings {
+    if listing.visits >= least_visits and fits_alone(listing, listings, cameras, studio) {
+      result is some(jobs)
+        and listings.any(
+          it => it.visits >= listing.visits and would_repair(jobs, it.variant, listings, cameras)
+        )
+    }
   }
 
   pictured = pictured_looks(listings, cameras)
   by_visits = listings.sorted_by(it => -it.visits)
+  var unsolvable = Set<Puzzle>()
   for done, listing in by_visits {
     invariant every passed in by_visits[..done] {
       not fits_alone(passed, listings, cameras, studio)
     }
 
-    if not listing.is_available { continue }
+    if listing.visits < least_visits { break }
     lacking = lacking_views(listing.variant, cameras, pictured)
     prove lacking == cameras.filter(it => not is_pictured(listing.variant, it, listings))
-    if own_jobs(listing.variant, lacking, studio) is some(jobs) {
-      prove would_repair(jobs, listing.variant, listings, cameras)
-      return jobs
-    }
-  }
-
-  var unsolvable = Set<Puzzle>()
-  for listing in by_visits {
-    if listing.is_available { continue }
-    lacking = lacking_views(listing.variant, cameras, pictured)
 
     // Stand-ins are never quicker than the listing's own sofa would be.
-    if own_jobs(listing.variant, lacking, studio) is none { continue }
-    if with_stand_ins(listing.variant, lacking, listings, studio, edit unsolvable) is some(jobs) {
-      return jobs
+    own = own_jobs(listing.variant, lacking, studio) else continue
+    jobs = if listing.is_available {
+      own
+    } else {
+      with_stand_ins(listing.variant, lacking, listings, studio, edit unsolvable) else continue
     }
+
+    prove would_repair(jobs, listing.variant, listings, cameras)
+    return jobs
   }
 
   none

@@ -1,7 +1,7 @@
 // The quickest way to picture a sofa that can't be brought in, by photographing others.
 import ./camera { Camera, Lighting }
 import ./listing { Listing }
-import ./timetable { Job, Studio, minutes_for }
+import ./timetable { Job, Studio, end_of, minutes_for }
 import ./variant { Feature, Variant, is_accurate }
 
 // Some shots in order, and the views that are still left after them.
@@ -9,6 +9,12 @@ data Route { jobs: List<Job>, minutes: Int, left: List<Camera> }
 
 spec fn Route.keeps_to(self, listings: [Listing], views: [Camera]) -> Bool {
   @jobs.all(it => it.is_doable(listings, views)) and @left.all(it => views.has(it))
+}
+
+// The route fits in the day, and each view is either pictured by it or still left.
+spec fn Route.is_on_course(self, sold: Variant, views: [Camera], studio: Studio) -> Bool {
+  (@jobs.is_empty() or end_of(@jobs, studio) <= studio.available)
+    and views.all(view => @left.has(view) or @jobs.any(it => it.shot.suits(view, sold)))
 }
 
 // All that the search depends on, for one day: the views, and the features that each stand-in
@@ -28,6 +34,11 @@ pub fn with_stand_ins(
     every job in jobs { job.is_doable(listings, views) }
   }
 
+  claim if result is some(jobs) {
+    (jobs.is_empty() or end_of(jobs, studio) <= studio.available)
+      and views.all(view => jobs.any(it => it.shot.suits(view, sold)))
+  }
+
   sofas = likest_sofas(sold, listings)
   if not views.all(view => sofas.any(it => is_accurate(view.reveals, it, sold))) { return none }
   puzzle = Puzzle {
@@ -45,6 +56,7 @@ pub fn with_stand_ins(
   routes.push(Route { jobs: [], minutes: 0, left: views }, is_quicker)
   while routes.pop(is_quicker) is some(route) {
     invariant every waiting in routes.items() { waiting.keeps_to(listings, views) }
+    invariant every waiting in routes.items() { waiting.is_on_course(sold, views, studio) }
 
     if route.left.is_empty() { return route.jobs }
     last = route.jobs.last()
@@ -80,8 +92,23 @@ fn with_stop(
       and next.jobs.all(job => route.jobs.has(job) or route.left.any(it => job == Job(sofa, it)))
   }
 
+  claim if result is some(next) {
+    end_of(next.jobs, studio) <= studio.available
+      and route.jobs.all(job => next.jobs.has(job))
+      and route.left.all(
+        view => next.left.has(view) or next.jobs.any(it => it.shot.suits(view, sold))
+      )
+  }
+
   var jobs = copy route.jobs, left = List<Camera>()
-  for view in route.left {
+  for done, view in route.left {
+    invariant every job in route.jobs { jobs.has(job) }
+    invariant every seen in route.left[..done] {
+      left.has(seen) or jobs.any(it => it.shot.suits(seen, sold))
+    }
+
+    invariant left.size == done or not jobs.is_empty()
+
     if view.lighting == lighting and is_accurate(view.reveals, sofa, sold) {
       jobs.push(Job(sofa, view))
     } else {
