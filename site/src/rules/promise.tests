@@ -1,5 +1,6 @@
 import ./examples { SmallListing, SmallStudio, catalog_of }
 import ./nesting { Level }
+import ./sample { sample_catalog }
 
 test "a shoot leaves a sound catalog, and the next day's plan promises none of its repairs again" (
   wanted: List<SmallListing>,
@@ -16,4 +17,14 @@ test "a shoot leaves a sound catalog, and the next day's plan promises none of i
     expect second.before.findings[repair.listing].gallery.verdict == :accurate
     expect not second.promised.repairs.any(it => it.listing == repair.listing)
   }
+}
+
+fn sample_visits(available: Int) -> Int {
+  var catalog = sample_catalog()
+  catalog.studio.available = available
+  plan_for(catalog).credit.visits
+}
+
+test "on the sample, twenty more minutes don't lose visits" {
+  expect sample_visits(415) >= sample_visits(395)
 }
