@@ -28,3 +28,15 @@ fn sample_visits(available: Int) -> Int {
 test "on the sample, twenty more minutes don't lose visits" {
   expect sample_visits(415) >= sample_visits(395)
 }
+
+// The sample is too large for the model, but any list that fits a day also fits a longer one. The
+// search is a heuristic, so it's allowed to fall a little short of that.
+test "on the sample, each day wins at least 98% of what any shorter one does" {
+  set_time_limit(120s)
+  var most = 0
+  for available in 60..=720 by 5 {
+    visits = sample_visits(available)
+    expect visits * 100 >= most * 98
+    most = max(most, visits)
+  }
+}
