@@ -1,7 +1,7 @@
 // Chooses the shots for a studio day.
 //
 // Finding the very best list is too slow, so the search fills the day greedily, and then keeps
-// sending a few sofas back and refilling, in case that does better. It only proposes: the timetable
+// sending some sofas back and refilling, in case that does better. It only proposes: the timetable
 // decides what fits, and the credit is counted afresh from what's left. If an exact search then
 // finds one listing that would win more by itself, the day is planned again around that.
 import random
@@ -118,12 +118,20 @@ fn merit(draft: Draft, backlog: Backlog, studio: Studio) -> (Int, Int, Int) {
   (draft.worth, -draft.least_minutes(studio), popularity)
 }
 
-// Sends back a few sofas, and sometimes repairs a listing that greed wouldn't have begun with.
+// Sends back up to a dozen sofas, and usually repairs a much visited listing that greed wouldn't
+// have begun with. That may be slow by itself, but its shots make its relatives quick to repair.
 fn shake(edit draft: Draft, backlog: Backlog, studio: Studio, edit rng: random.Rng) {
   claim if (old draft).keeps_to(backlog) { draft.keeps_to(backlog) }
 
-  for sofa in rng.sample(draft.sofas_on_set(), 1 + rng.below(3)) { draft.send_back(backlog, sofa) }
-  if rng.chance(0.5) and rng.choice(backlog.repairable) is some(listing) {
+  on_set = draft.sofas_on_set()
+  for sofa in rng.sample(on_set, 1 + rng.below(on_set.size.clamp(3, 12))) {
+    draft.send_back(backlog, sofa)
+  }
+
+  waiting = backlog.repairable.filter(it => not draft.repairs(it))
+  if rng.chance(0.8)
+      and rng.sample(waiting, 1 + waiting.size / 10).max_by(it => backlog.worth[it])
+        is some(listing) {
     _ = repair_if_time(edit draft, backlog, studio, listing)
   }
 }
