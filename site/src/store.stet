@@ -23,8 +23,11 @@ pub live is_unreadable = @saved.is_unreadable
 pub live can_undo = @history.can_undo()
 pub live can_redo = @history.can_redo()
 
+// A save that couldn't be read back would lose the whole range, and not just the last change.
+type SoundCatalog = Catalog where it.is_sound()
+
 // After a failed save, this tab doesn't hear of the others. `set` would then erase their work.
-fn save(next: Catalog) { @saved.change(it => it = next) }
+fn save(next: SoundCatalog) { @saved.change(it => it = next) }
 
 // Makes a change as one step that can be undone. If it's refused, none of it is made, and the
 // person is told why.
@@ -36,8 +39,6 @@ pub fn change(make_change: fn(edit Catalog) fails Refusal) -> ignorable Bool {
     return false
   }
 
-  // A save that couldn't be read back would lose the whole range, and not just this change.
-  if not changed.is_sound() { panic("a change keeps the catalog sound") }
   if changed != @saved.value {
     @history.record(@saved.value)
     save(changed)
