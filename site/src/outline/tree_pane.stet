@@ -98,7 +98,7 @@ pub view TreePane() {
       on.move={move_row(value)}
     />
     <small class="hint muted">
-      "A listing borrows from its nearest relatives. Drag a row to change who they are."
+      "A listing borrows from its nearest relatives. To change who they are, drag a row, or press Alt, Shift and an arrow."
     </small>
     if @is_nesting { <NestDialog on.close={@is_nesting = false}/> }
     if @is_adding { <AddDialog on.close={@is_adding = false}/> }

@@ -50,6 +50,14 @@ test "a listing that's dragged to another group borrows from its new relatives" 
   expect tab.texts(css(".effect dd"))[0] == "1 → 0"
 }
 
+test "a row can be moved by the keys that the hint names" {
+  tab = open_shop()
+  open_listing(tab, "Small · Rust · Steel")
+  expect tab.has_text(css(".hint"), "Alt, Shift and an arrow")
+  tab.press_in(css("[role=tree]"), "alt+shift+left")
+  expect tab.texts(css(".crumbs button")) == ["All listings", "Small"]
+}
+
 test "a new group is named at once, and a blank name is refused" {
   tab = open_shop()
   tab.click("Group")
