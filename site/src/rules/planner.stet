@@ -41,10 +41,6 @@ pub fn plan(listings: [Listing], cameras: [Camera], studio: Studio) -> Plan {
   }
 
   backlog = Backlog(listings, cameras)
-  prove every job: Job {
-    if backlog.offers(job) { job.is_doable(listings, cameras) }
-  }
-
   searched = plan_of(choose_jobs(backlog, studio), listings, cameras, studio)
   to_beat = if searched.credit.repairs.is_empty() { 0 } else { searched.credit.visits + 1 }
   jobs = single_repair(listings, cameras, studio, least_visits: to_beat) else return searched

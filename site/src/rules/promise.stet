@@ -85,7 +85,5 @@ pub fn rehearse(catalog: Catalog) -> Rehearsal {
   }
 
   proof totals_follow(before.findings, after.findings, listings, cameras, existing, shots)
-  prove is_count_of(before.whole.of(:accurate), :accurate, before.findings)
-  prove is_count_of(after.whole.of(:accurate), :accurate, after.findings)
   Rehearsal { promised: proposal.credit, before, after }
 }

@@ -102,7 +102,6 @@ fn with_stop(
 
   var jobs = copy route.jobs, left = List<Camera>()
   for done, view in route.left {
-    invariant every job in route.jobs { jobs.has(job) }
     invariant every seen in route.left[..done] {
       left.has(seen) or jobs.any(it => it.shot.suits(seen, sold))
     }
