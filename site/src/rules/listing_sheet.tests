@@ -51,6 +51,20 @@ test "an export can be imported when two views' names differ only in their capit
   expect read_sheet(write_sheet(catalog, Audit(catalog))).size == 360
 }
 
+test "an export can be imported when its names have more of another separator than it has commas" {
+  var catalog = sample_catalog()
+  mark = each("|", ";")
+  for at, camera in copy catalog.cameras {
+    catalog.rename_camera(camera.id, "View {mark} {at} {mark} wide {mark} lit")
+  }
+
+  for size in copy catalog.range.sizes {
+    catalog.rename_option(:size, size.id, "{size.name} {mark} deep")
+  }
+
+  expect read_sheet(write_sheet(catalog, Audit(catalog))).size == 360
+}
+
 // Names are made of these, so that they're often alike, and have what a spreadsheet finds special.
 table Piece  | text: Str {
   small      | "a"
