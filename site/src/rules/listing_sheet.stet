@@ -13,6 +13,7 @@ pub data SheetRow { size: Text, fabric: Text, legs: Text, visits: Visits }
 pub data FileProblem { message: Text }
 
 const columns = ["size", "fabric", "legs", "visits"]
+const separators: List<csv.Separator> = [',', ';', '\t', '|']
 
 // Reads the columns Size, Fabric, Legs and Visits, in any order, and ignores the rest.
 pub fn read_sheet(text: Str) -> List<SheetRow> {
@@ -22,7 +23,8 @@ pub fn read_sheet(text: Str) -> List<SheetRow> {
 }
 
 fn read_rows(text: Str) -> List<SheetRow> {
-  separator = csv.guess_separator(text)
+  // Names that are full of other separators mislead a guess, so that's just to report a bad file.
+  separator = separators.first_where(it => has_columns(text, it)) else csv.guess_separator(text)
   repaired = csv.repair(text, separator)
   var reader = csv.named_reader(repaired, separator)
   reader.rename_columns(column_name)
@@ -45,6 +47,12 @@ fn read_rows(text: Str) -> List<SheetRow> {
   }
 
   rows
+}
+
+fn has_columns(text: Str, separator: csv.Separator) -> Bool {
+  repaired = csv.repair(text, separator)
+  reader = csv.named_reader(repaired, separator) catch _ { return false }
+  columns.all(name => reader.names.any(it => column_name(it) == name))
 }
 
 // The other columns are left without a name, so that two of them can't clash.
