@@ -12,11 +12,28 @@ It's written in Stet, whose pages are experimental. It has only been tried in Ch
     stet prove          # proves the claims
     stet release        # writes the site to site/dist
 
+## Open questions for the owner
+
+- **Should a shoot list be kept once it's printed?** It's planned afresh after every change. So if
+  visits are imported, or some of the day's photos attached, before *Mark all as taken* is pressed,
+  that marks the new list and not the one that the crew shot. Keeping it would take a step to book
+  the day.
+- **Is a nearly best day enough?** The search can fall short, and a longer day can then win a little
+  less than a shorter one. An exact search would be far slower.
+- **Should a backup hold the photos?** It has only their names, so another browser shows sketches in
+  their place. Previews are also never cleared from the browser.
+- **Is the browser's ordinary storage enough?** A browser that's killed can lose the last minute of
+  changes, and a reload loses what's still being typed in a field. A save that can't be read is set
+  aside under the key `catalog.unread` at the next change, and the page can't hand it over.
+- **Are ranges near the limit expected?** At 2,000 listings a 24-hour day takes about a second to
+  plan, and if every one is photographed in four views, each edit takes about two. *Add variants*
+  goes through every combination of the options, which takes a second with 300 of each.
+
 ## Using it
 
 - **Outline** has the nested variants. Open a listing to compare what shoppers see with what they
-  get, to set its visits, and to attach its shots, with or without a photo. Drag rows or use
-  *Nest by* to change who borrows from whom.
+  get, to set its visits, and to attach its shots, with or without a photo. Drag rows, move them
+  with Alt, Shift and an arrow, or use *Nest by* to change who borrows from whom.
 - **Listings** has them all in a table, to search and filter.
 - **Shoot day** takes the minutes that you have, and gives a timed shoot list to print or download.
   Rule out a sofa that can't be brought in, and it plans again. *Mark all as taken* attaches the
@@ -31,6 +48,9 @@ is closed. A range can have up to 2,000 listings. Only a small preview of each p
 isn't in a backup, and it stays in the browser's storage after its shot is detached, so that Undo
 can bring it back.
 
+If a change can't be saved, the page says so, and saves it with the next one. If another tab has
+saved meanwhile, that tab's work is kept, and this one can only save a backup until it's reloaded.
+
 ## What the brief left open
 
 - **The nearest suitable picture** is the nearest accurate one in that view, counting steps up and
@@ -41,6 +61,10 @@ can bring it back.
 - **The best day repairs the most visits,** and after that the most listings.
 - **Setup time** is a setup at the start, a move for each sofa that's carried in, and a change each
   time that the lights are set. The first sofa and the first lighting count too.
+- **Renaming an option renames the groups that are named after it.** Where a fabric shares its name
+  with a leg style or a weave, a group goes with whichever more of its listings have.
+- **Shots are attached only to the sofas and views that they were chosen for.** If one is removed or
+  renamed while the page is asking, or reading a photo, nothing is attached, and the page says so.
 
 ## The rules, and how they're checked
 
@@ -58,8 +82,8 @@ nothing of a call that panics or never ends, and nothing of what's drawn.
   (borrowing.stet, outline.stet). Which of two that are as near is chosen is only tested.
 - **The whole range's totals count each listing once,** under its own verdict (audit.stet).
 - **A recorded shot is attached to its sofa's listing,** if that and its view are still there. No
-  listing loses a shot, and none gains another (catalog.stet). That the shots keep their file names
-  and photos is only tested.
+  listing loses a shot, and none gains another. Marking shots as taken keeps every file name and
+  photo that's there (catalog.stet). That a new photo is kept with its name is only tested.
 - **Each listing that a shoot repairs is credited exactly once,** to the shot that finishes the
   repair, and no other listing is. The visits that are promised are theirs, and only shots that are
   in the timetable earn credit (credit.stet, planner.stet).
@@ -72,17 +96,17 @@ nothing of a call that panics or never ends, and nothing of what's drawn.
 - **The listed steps can be followed.** The setup comes first, and each step starts as the one
   before it ends. Each shot is taken once, with its sofa and its lights in place, and no chore
   brings what's already there (agenda.stet).
-- **The day repairs something** whenever there's time to set up, bring in one listing's own sofa,
-  and take the views that it lacks, setting each lighting once (single_repair.stet, planner.stet).
-  A listing whose sofa is ruled out needs stand-ins, and finding those is only tested.
+- **The day repairs something, and wins at least a listing's visits,** whenever there's time to set
+  up, bring in that listing's own sofa, and take the views that it lacks, setting each lighting once
+  (single_repair.stet, planner.stet). A listing whose sofa is ruled out needs stand-ins, and finding
+  those is only tested.
 
 ### Checked at run time
 
 **That a catalog is sound isn't proved.** It's sound if its ids and variants are distinct, it has a
 camera view and at most 2,000 listings, every row leads up to the top, and its listings name only
-options and views that exist. `Catalog.is_sound` checks that after every change, and a change that
-fails it panics and isn't saved. A save or a backup that fails it isn't opened. Undo brings back an
-earlier catalog with no new check.
+options and views that exist. `Catalog.is_sound` checks that before every save, and a change that
+fails it panics and isn't saved. A save or a backup that fails it isn't opened.
 
 The proofs that a ruled-out sofa stays off the list, that a shot has its own view's minutes, and
 that a picture is nearest rely on variants and ids being distinct. The check is proved to ensure it.
@@ -93,9 +117,11 @@ that a picture is nearest rely on variants and ids being distinct. The check is 
   range. A model that tries every possible list (every_day.tests) is run on 400 shops of up to ten
   listings and four views, with about a third of the sofas ruled out. The search finds the best day
   in all but one, where it repairs 178 visits of a possible 201. It also does on 60 shops of six
-  listings. Generated tests check that it wastes no shot.
+  listings. On the sample, each day from one hour to twelve is checked to win at least 98% of what
+  any shorter one does. Generated tests check that it wastes no shot.
 - **That the day is empty only if no list at all could repair a listing,** with stand-ins too. It's
-  compared with trying every list, on the shortest day that would do and on one a minute shorter.
+  compared with trying every list, on the shortest day that would do and on one a minute shorter. On
+  that shortest day it also repairs a listing that has more visits than all the rest.
 - **The grouping.** Whichever is slower to change, the sofa or the lights, is set up once, and the
   other is left in place where the order allows. That may not be the very quickest order. A day
   that only just has time for one repair by stand-ins takes their quickest order instead.
