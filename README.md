@@ -12,23 +12,6 @@ It's written in Stet, whose pages are experimental. It has only been tried in Ch
     stet prove          # proves the claims
     stet release        # writes the site to site/dist
 
-## Open questions for the owner
-
-- **Should a shoot list be kept once it's printed?** It's planned afresh after every change. So if
-  visits are imported, or some of the day's photos attached, before *Mark all as taken* is pressed,
-  that marks the new list and not the one that the crew shot. Keeping it would take a step to book
-  the day.
-- **Is a nearly best day enough?** The search can fall short, and a longer day can then win a little
-  less than a shorter one. An exact search would be far slower.
-- **Should a backup hold the photos?** It has only their names, so another browser shows sketches in
-  their place. Previews are also never cleared from the browser.
-- **Is the browser's ordinary storage enough?** A browser that's killed can lose the last minute of
-  changes, and a reload loses what's still being typed in a field. A save that can't be read is set
-  aside under the key `catalog.unread` at the next change, and the page can't hand it over.
-- **Are ranges near the limit expected?** At 2,000 listings a 24-hour day takes about a second to
-  plan, and if every one is photographed in four views, each edit takes about two. *Add variants*
-  goes through every combination of the options, which takes a second with 300 of each.
-
 ## Using it
 
 - **Outline** has the nested variants. Open a listing to compare what shoppers see with what they
@@ -44,18 +27,55 @@ It's written in Stet, whose pages are experimental. It has only been tried in Ch
   opens backups.
 
 Changes are saved in the browser as they're made, and the last hundred can be undone until the page
-is closed. A range can have up to 2,000 listings. Only a small preview of each photo is kept. It
-isn't in a backup, and it stays in the browser's storage after its shot is detached, so that Undo
-can bring it back.
+is closed.
 
 If a change can't be saved, the page says so, and saves it with the next one. If another tab has
 saved meanwhile, that tab's work is kept, and this one can only save a backup until it's reloaded.
 
-## What the brief left open
+## The kept list
 
-- **The nearest suitable picture** is the nearest accurate one in that view, counting steps up and
-  down the outline. Only if there's none does a listing borrow the nearest wrong one. So nesting
-  decides which mistakes are made, and not which listings are accurate.
+A proposal is planned afresh after every change. *Print*, *Download* and *Keep this list* each keep
+the list that's showing, so that it's still the crew's list when their photos come back.
+
+- **Shoot day shows a kept list in place of a proposal,** and says that it's kept. Its steps, their
+  order and their times stay as they were, on the screen, in print and in the download. Names follow
+  a renaming.
+- **A shot on it shows as taken** whenever its sofa has a shot attached in that view.
+- **The headline, credits and map say what its remaining shots would repair,** with the pictures,
+  views and visits as they are now. A taken shot earns nothing. A shot that no longer helps stays on
+  the list, and says so.
+- ***Mark all as taken* attaches the remaining shots, and ends it.** *Discard this list* ends it and
+  attaches nothing. Either way, the next day is then proposed.
+- **A change that would make it untrue is refused whole.** That means changing any of the studio's
+  minutes, changing the minutes or lighting of a view on the list, ruling out a sofa on it, or
+  removing such a view or sofa by any route.
+- **Keeping, marking and discarding are each one step to undo.**
+- **It belongs to its range.** It survives a reload, is in a backup, and goes when the range is
+  replaced. A backup isn't opened if its kept list overruns its minutes, or needs a sofa or a view
+  that's missing or ruled out.
+
+## Limits
+
+- **The day is nearly the best, and not always the very best.** A longer day can win a little less
+  than a shorter one. An exact search would be far slower.
+- **A backup holds the names of photos, and not the photos,** so another browser shows sketches in
+  their place. Only a small preview of each is kept. It stays in the browser's storage after its
+  shot is detached, so that Undo can bring it back, and is never cleared.
+- **The range is in the browser's ordinary storage.** A browser that's killed can lose the last
+  minute of changes, and a reload loses what's still being typed in a field. A save that can't be
+  read is set aside under the key `catalog.unread` at the next change, and the page can't hand it
+  over.
+- **A range can have up to 2,000 listings, and is slower near that.** There a 24-hour day takes
+  about a second to plan, and if every listing is photographed in four views, each edit takes about
+  two. *Add variants* goes through every combination of the options, which takes a second with 300
+  of each.
+
+## Rules that the brief left open
+
+- **The features are size, fabric and legs.**
+- **The nearest suitable picture** is the nearest accurate one in that view, however far away it is,
+  counting steps up and down the outline. Only if there's none does a listing borrow the nearest
+  wrong one. So nesting decides which mistakes are made, and not which listings are accurate.
 - **A listing is repaired when all of its views are accurate.** Mending only some earns nothing. The
   credit goes to the shot that finishes the repair.
 - **The best day repairs the most visits,** and after that the most listings.
