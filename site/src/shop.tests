@@ -12,8 +12,9 @@
 //
 // Front reveals the size and fabric, and takes 10 minutes. Side reveals the fabric and legs, takes
 // 5, and has other lights. The day has 75 minutes, with 10 to set up, 15 a move and 5 for lights.
+import codec
 import json
-import test_tabs { BrowserTab, css, open_blank_tab, role }
+import test_tabs { BrowserTab, becomes_true, css, open_blank_tab, role }
 import ./rules/catalog { Catalog, empty_catalog }
 import ./rules/examples { front, side }
 import ./rules/listing { Attachment }
@@ -91,4 +92,22 @@ pub fn pick(tab: BrowserTab, item: Str) {
 pub fn drop(tab: BrowserTab, text: Str) {
   tab.add_file("chosen.txt", "text/plain", text.bytes)
   tab.drop_files(css("dialog .drop-zone"), ["chosen.txt"])
+}
+
+const one_pixel =
+  "iVBORw0KGgoAAAANSUhEUgAAAAEAAAABCAIAAACQd1PeAAAADElEQVR4nGOIKnIHAAI9ARTXlbviAAAAAElFTkSuQmCC"
+
+pub fn picture() -> List<u8> { codec.from_base64(one_pixel) else panic("it's base64") }
+
+pub fn attach_photo(tab: BrowserTab, title: Str, camera: Str, name: Str) {
+  open_listing(tab, title)
+  tab.add_file(name, "image/png", picture())
+  tab.drop_files(css(".view[aria-label={camera}]"), [name])
+  expect becomes_true(5s, () => tab.is_visible("Its own shot, {name}"))
+}
+
+pub fn mark_all(tab: BrowserTab) {
+  tab.click(role(:tab, "Shoot day"))
+  tab.click("Mark all as taken")
+  tab.click("Mark as taken")
 }

@@ -1,11 +1,7 @@
-import codec
 import test_tabs { BrowserTab, becomes_true, css }
-import ../shop { open_listing, open_shop, opening_totals, totals }
+import ../shop { open_listing, open_shop, opening_totals, picture, totals }
 
 with test_tabs
-
-const one_pixel =
-  "iVBORw0KGgoAAAANSUhEUgAAAAEAAAABCAIAAACQd1PeAAAADElEQVR4nGOIKnIHAAI9ARTXlbviAAAAAElFTkSuQmCC"
 
 fn drop_on_side_view(tab: BrowserTab, name: Str, bytes: [u8]) {
   open_listing(tab, "Large · Moss · Steel")
@@ -15,7 +11,7 @@ fn drop_on_side_view(tab: BrowserTab, name: Str, bytes: [u8]) {
 
 test "an attached photo is lent to a relative, and is still there after a reload" {
   tab = open_shop()
-  drop_on_side_view(tab, "steel.png", codec.from_base64(one_pixel) else panic("it's base64"))
+  drop_on_side_view(tab, "steel.png", picture())
   expect becomes_true(5s, () => tab.is_visible("Its own shot, steel.png"))
   tab.reload()
   open_listing(tab, "Small · Moss · Steel")
