@@ -15,9 +15,9 @@
 import codec
 import json
 import test_tabs { BrowserTab, becomes_true, css, open_blank_tab, role }
-import ./rules/catalog { Catalog, empty_catalog }
+import ./rules/catalog { Catalog, empty_catalog, read_catalog }
 import ./rules/examples { front, side }
-import ./rules/listing { Attachment }
+import ./rules/listing { Attachment, existing_shots }
 import ./rules/timetable { Studio }
 
 pub fn small_catalog() -> Catalog {
@@ -41,6 +41,13 @@ pub fn small_catalog() -> Catalog {
     catalog.change_listing(ids[at], it => it.attach(Attachment { camera: camera.id, name }))
   }
 
+  catalog
+}
+
+// Ids start afresh in each range, so this one has all the shop's ids, for other fabrics.
+pub fn other_range() -> Catalog {
+  var catalog = Catalog { ..small_catalog(), name: "Other sofa" }
+  for at, name in ["Teal", "Plum"] { catalog.range.fabrics[at].name = name }
   catalog
 }
 
@@ -110,4 +117,23 @@ pub fn mark_all(tab: BrowserTab) {
   tab.click(role(:tab, "Shoot day"))
   tab.click("Mark all as taken")
   tab.click("Mark as taken")
+}
+
+pub fn steps(tab: BrowserTab) -> List<Text> {
+  times = tab.texts(css(".step time"))
+  tasks = tab.texts(css(".step .task"))
+  List.filled_by(times.size, at => "{times[at]} {tasks[at]}")
+}
+
+// Each attached shot, by the names of its sofa and its view.
+pub fn shots_by_name(catalog: Catalog) -> List<Text> {
+  existing_shots(catalog.listings())
+    .map(
+      it => "{catalog.range.sofa(it.variant).title()}: {catalog.camera(it.camera)?.name else ""}"
+    )
+    .sorted()
+}
+
+pub fn saved_catalog(tab: BrowserTab) -> Catalog {
+  read_catalog(tab.stored(:local, "catalog") else "") else panic("it's sound")
 }

@@ -1,18 +1,10 @@
 import json
-import test_tabs { BrowserTab, css }
+import test_tabs { css }
 import ../rules/camera { Shot }
-import ../rules/catalog { Catalog, read_catalog }
 import ../rules/examples { side }
-import ../rules/listing { existing_shots }
-import ../shop { enter, open_listing, open_shoot, opening_totals, small_catalog, totals }
+import ../shop { enter, open_listing, open_shoot, opening_totals, other_range, saved_catalog, shots_by_name, small_catalog, steps, totals }
 
 with test_tabs
-
-fn steps(tab: BrowserTab) -> List<Text> {
-  times = tab.texts(css(".step time"))
-  tasks = tab.texts(css(".step .task"))
-  List.filled_by(times.size, at => "{times[at]} {tasks[at]}")
-}
 
 test "the list has every step at its time, and credits each listing once" {
   tab = open_shoot(small_catalog())
@@ -80,28 +72,12 @@ test "marking the shots as taken keeps a photo that was attached while the quest
   expect totals(tab)[0] == "Accurate 5 listings · 840 visits"
 }
 
-// Ids start afresh in each range, so this one has all the shop's ids, for other fabrics.
-fn other_range() -> Catalog {
-  var catalog = Catalog { ..small_catalog(), name: "Other sofa" }
-  for at, name in ["Teal", "Plum"] { catalog.range.fabrics[at].name = name }
-  catalog
-}
-
 test "shots aren't marked in another range that was opened while the question was open" {
   tab = open_shoot(small_catalog())
   tab.click("Mark all as taken")
   tab.store(:local, "catalog", json.encode(other_range()))
   tab.click("Mark as taken")
   expect totals(tab) == opening_totals
-}
-
-// Each attached shot, by the names of its sofa and its view.
-fn shots_by_name(catalog: Catalog) -> List<Text> {
-  existing_shots(catalog.listings())
-    .map(
-      it => "{catalog.range.sofa(it.variant).title()}: {catalog.camera(it.camera)?.name else ""}"
-    )
-    .sorted()
 }
 
 test "whatever another tab does meanwhile, just the listed shots are marked, or else none is" {
@@ -121,7 +97,7 @@ test "whatever another tab does meanwhile, just the listed shots are marked, or 
 
   tab.store(:local, "catalog", json.encode(catalog))
   tab.click("Mark as taken")
-  saved = read_catalog(tab.stored(:local, "catalog") else "") else panic("it's sound")
+  saved = saved_catalog(tab)
   if meanwhile == "visits" {
     expect tab.is_visible("Attached 3 shots.")
     expect shots_by_name(saved).filter(it => not shots_by_name(catalog).has(it))
