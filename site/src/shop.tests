@@ -17,6 +17,8 @@ import json
 import test_tabs { BrowserTab, becomes_true, css, open_blank_tab, role }
 import ./rules/catalog { Catalog, empty_catalog, read_catalog }
 import ./rules/examples { front, side }
+import ./rules/kept_list { KeptList }
+import ./rules/promise { plan_for }
 import ./rules/listing { Attachment, existing_shots }
 import ./rules/timetable { Studio }
 
@@ -42,6 +44,11 @@ pub fn small_catalog() -> Catalog {
   }
 
   catalog
+}
+
+// The shop with its proposal kept. That's the Front and the Side of Small Rust Oak, and then the Side of Large Moss Steel.
+pub fn kept_catalog() -> Catalog {
+  Catalog { ..small_catalog(), kept: KeptList(plan_for(small_catalog()).day) }
 }
 
 // Ids start afresh in each range, so this one has all the shop's ids, for other fabrics.

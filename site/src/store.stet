@@ -34,7 +34,10 @@ fn save(next: SoundCatalog) { @saved.change(it => it = next) }
 pub fn change(make_change: fn(edit Catalog) fails Refusal) -> ignorable Bool {
   @saved.read_again()
   var changed = copy @saved.value
-  make_change(edit changed) catch refusal {
+  {
+    make_change(edit changed)
+    if not changed.is_true_to_kept_list() { fail Refusal.list_is_kept }
+  } catch refusal {
     toasts.show(refusal.message, kind: :error)
     return false
   }

@@ -26,7 +26,7 @@ pub data Camera is Json {
 }
 
 // One sofa in one camera view, whether it has been photographed or is only proposed.
-pub data Shot { variant: Variant, camera: Int }
+pub data Shot is Json { variant: Variant, camera: Int }
 
 // Whether a listing for `sold` could use this shot in that view without misleading anyone.
 pub fn Shot.suits(self, camera: Camera, sold: Variant) -> Bool {

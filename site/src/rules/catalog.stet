@@ -2,6 +2,7 @@
 import json { Json }
 import unicode
 import ./camera { Camera, Shot }
+import ./kept_list { KeptList }
 import ./listing { Attachment, Listing }
 import ./nesting { Level }
 import ./outline { Node }
@@ -22,6 +23,7 @@ pub data Catalog {
   // How new listings are filed.
   levels: List<Level>,
   studio: Studio,
+  kept: KeptList? = none,
   // Options, cameras and rows all take their ids from this.
   next_id: Int,
 }
@@ -35,6 +37,7 @@ pub table Refusal   | message: Str {
   last_camera       | "Listings need at least one camera view."
   too_many_listings | "A range can have up to 2,000 listings."
   range_changed     | "The range changed in the meantime, so nothing was attached."
+  list_is_kept | "The shoot list that's kept depends on that. Discard it first, under Shoot day."
 }
 
 pub fn empty_catalog() -> Catalog {
@@ -255,8 +258,13 @@ fn Catalog.names_of(self, shot: Shot) -> (Text, Text)? {
   (@range.sofa(shot.variant).title(), try @camera(shot.camera)?.name)
 }
 
-// Whether its parts agree with each other. The changes above keep that so, but a file could have
-// been written by anyone.
+pub fn Catalog.is_true_to_kept_list(self) -> Bool {
+  kept = @kept else return true
+  kept.is_true_of(@listings(), @cameras, @studio)
+}
+
+// Whether its parts agree with each other. The changes above keep that so, apart from the kept list,
+// which the store checks after each. But a file could have been written by anyone.
 pub fn Catalog.is_sound(self) -> Bool {
   // These are what the other rules take for granted.
   claim if result {
@@ -264,6 +272,7 @@ pub fn Catalog.is_sound(self) -> Bool {
       and @cameras.all_distinct(it => it.id)
       and @listings().all_distinct(it => it.variant)
       and not @cameras.is_empty()
+      and @is_true_to_kept_list()
   }
 
   listings = @listings()
@@ -279,6 +288,7 @@ pub fn Catalog.is_sound(self) -> Bool {
     and Set.of(listings.map(it => it.variant)).size == listings.size
     and listings.all(listing => @can_hold(listing))
     and outline.find_trails(@nodes) is not none
+    and @is_true_to_kept_list()
 }
 
 fn Catalog.can_hold(self, listing: Listing) -> Bool {

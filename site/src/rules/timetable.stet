@@ -11,7 +11,7 @@ pub type Minutes = Int where 0 <= it <= minutes_in_a_day, "Enter from 0 to 1,440
 pub data Studio is Json { available: Minutes, setup: Minutes, move: Minutes, relight: Minutes }
 
 // A shot to take, and what it asks of the studio.
-pub data Job { shot: Shot, lighting: Lighting, minutes: ShotMinutes }
+pub data Job is Json { shot: Shot, lighting: Lighting, minutes: ShotMinutes }
 
 pub fn Job.new(variant: Variant, camera: Camera) -> Job {
   Job {

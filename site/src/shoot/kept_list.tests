@@ -1,7 +1,7 @@
 import test_tabs { BrowserTab, css, role }
 import ../shop {
-  attach_photo, drop, enter, mark_all, open_listing, open_shoot, pick, saved_catalog, shots_by_name,
-  small_catalog, steps, totals,
+  attach_photo, drop, enter, kept_catalog, mark_all, open_listing, open_shoot, pick, saved_catalog,
+  shots_by_name, small_catalog, steps, totals,
 }
 
 with test_tabs
@@ -83,4 +83,64 @@ test "whatever is edited once the crew has the list, it stays, and just its shot
   before = shots_by_name(saved_catalog(tab))
   mark_all(tab)
   expect shots_by_name(saved_catalog(tab)) == Set.of(before + asked).keys().sorted()
+}
+
+// Expects the last change to have been refused, and to have left the range as it was.
+fn expect_refusal(tab: BrowserTab) {
+  expect tab.has_text(css(".toast"), "Discard it first")
+  expect saved_catalog(tab) == kept_catalog() and tab.is_disabled("Undo last change")
+}
+
+test "the studio's minutes can't change while a list is kept" {
+  set_time_limit(120s)
+  tab = open_shoot(kept_catalog())
+  (field, minutes) = each(
+    ("Available minutes", "45"),
+    ("Available minutes", "600"),
+    ("Length of the day", "600"),
+    ("Setup minutes", "9"),
+    ("Furniture move minutes", "14"),
+    ("Lighting change minutes", "4"),
+  )
+  was = tab.value(field)
+  enter(tab, field, minutes)
+  expect_refusal(tab)
+  expect tab.value(field) == was
+}
+
+test "a view on a kept list can't be given other minutes or lights, or be removed" {
+  tab = open_shoot(kept_catalog())
+  tab.click(role(:tab, "Camera views"))
+  match each("minutes", "lights", "removal") {
+    "minutes" => enter(tab, "Minutes a shot for Side", "6")
+    "lights" => tab.type("Lighting for Side", "Daylight")
+    else => tab.click("Remove Side")
+  }
+
+  expect_refusal(tab)
+  expect tab.value("Minutes a shot for Side") == "5" and tab.value("Lighting for Side") == "softbox"
+}
+
+test "a sofa on a kept list can't be ruled out, or removed by any route" {
+  set_time_limit(120s)
+  tab = open_shoot(kept_catalog())
+  match each("list", "switch", "listing", "legs", "group") {
+    "list" => tab.click("Can't bring Large · Moss · Steel")
+    "switch" => {
+      make_edit(tab, :rule_out)
+      expect tab.is_checked("Can be brought to the studio")
+    }
+    "listing" => make_edit(tab, :remove_listing)
+    "legs" => {
+      tab.click(role(:tab, "Range"))
+      tab.click("Remove Steel")
+    }
+    else => {
+      tab.click(role(:tab, "Outline"))
+      tab.click(css(".line .name", text: "Small"))
+      tab.click("Remove group")
+    }
+  }
+
+  expect_refusal(tab)
 }

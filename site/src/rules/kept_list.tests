@@ -1,0 +1,44 @@
+import ../shop { kept_catalog }
+import ./catalog { Catalog, read_catalog }
+import ./examples { SmallListing, SmallStudio, catalog_of, front, side }
+import ./promise { plan_for }
+
+test "any proposal can be kept, and is read back with the same times" (
+  wanted: List<SmallListing>,
+  small: SmallStudio,
+) {
+  catalog = Catalog { ..catalog_of(wanted, []), studio: small.studio() }
+  day = plan_for(catalog).day
+  if day.slots.is_empty() { return }
+  saved = json.encode(Catalog { ..catalog, kept: KeptList(day) })
+  expect read_catalog(saved)?.kept?.day() == day
+}
+
+fn is_read(catalog: Catalog) -> Bool { read_catalog(json.encode(catalog)) is not none }
+
+test "a file's kept list may fill its minutes, but not overrun them" {
+  for available in [60, 69, 70, 75] {
+    text = json.encode(kept_catalog()).replace(`"available":75`, "\"available\":{available}")
+    expect (read_catalog(text) is not none) == (available >= 70)
+  }
+}
+
+test "a file isn't read if its kept list is empty, or disagrees with the rest" {
+  good = kept_catalog()
+  var away = copy good
+  away.change_listings(it => it.is_available = it.visits != 70)
+  var no_side = copy good
+  no_side.remove_camera(side.id)
+  expect is_read(good)
+  for bad in [
+    away,
+    no_side,
+    Catalog { ..good, nodes: good.nodes.filter(it => it.listing()?.visits != 70) },
+    Catalog { ..good, cameras: [front, Camera { ..side, minutes: 4 }] },
+    Catalog { ..good, cameras: [front, Camera { ..side, lighting: :spot }] },
+    Catalog { ..good, studio: Studio { ..good.studio, move: 14 } },
+    Catalog { ..good, kept: KeptList { studio: good.studio, jobs: [] } },
+  ] {
+    expect not is_read(bad) and is_read(Catalog { ..bad, kept: none })
+  }
+}
