@@ -23,3 +23,10 @@ test "a double click rules out one sofa, and not its replacement" {
   tab.double_click("Can't bring Large · Moss · Steel")
   expect tab.is_visible("1 sofa can't be brought in")
 }
+
+test "a double click keeps the list, and doesn't discard it again" {
+  tab = open_shop()
+  tab.click(role(:tab, "Shoot day"))
+  tab.double_click("Keep this list")
+  expect tab.is_visible("Discard this list")
+}

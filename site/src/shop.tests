@@ -46,7 +46,8 @@ pub fn small_catalog() -> Catalog {
   catalog
 }
 
-// The shop with its proposal kept. That's the Front and the Side of Small Rust Oak, and then the Side of Large Moss Steel.
+// The shop with its proposal kept. That's the Front and the Side of Small Rust Oak, and then the
+// Side of Large Moss Steel.
 pub fn kept_catalog() -> Catalog {
   Catalog { ..small_catalog(), kept: KeptList(plan_for(small_catalog()).day) }
 }
@@ -125,6 +126,8 @@ pub fn mark_all(tab: BrowserTab) {
   tab.click("Mark all as taken")
   tab.click("Mark as taken")
 }
+
+pub fn headline(tab: BrowserTab) -> Text { tab.texts(css(".headline"))[0] }
 
 pub fn steps(tab: BrowserTab) -> List<Text> {
   times = tab.texts(css(".step time"))

@@ -3,11 +3,11 @@ import json { Json }
 import unicode
 import ./camera { Camera, Shot }
 import ./kept_list { KeptList }
-import ./listing { Attachment, Listing }
+import ./listing { Attachment, Listing, existing_shots }
 import ./nesting { Level }
 import ./outline { Node }
 import ./range { Range }
-import ./timetable { Studio }
+import ./timetable { Studio, Timetable }
 import ./variant { Feature, Reveals, Variant }
 
 part lemmas/catalog
@@ -37,7 +37,8 @@ pub table Refusal   | message: Str {
   last_camera       | "Listings need at least one camera view."
   too_many_listings | "A range can have up to 2,000 listings."
   range_changed     | "The range changed in the meantime, so nothing was attached."
-  list_is_kept | "The shoot list that's kept depends on that. Discard it first, under Shoot day."
+  list_changed      | "The range changed in the meantime. Check the list, and try again."
+  list_is_kept      | "The shoot list that's kept depends on that. Discard it first, under Shoot day."
 }
 
 pub fn empty_catalog() -> Catalog {
@@ -243,6 +244,60 @@ pub fn Catalog.record_shots(edit self, shots: [Shot]) {
   for shot in shots { @record_shot(shot) }
 }
 
+// Those of the shots that their sofas don't have yet.
+pub fn Catalog.untaken(self, shots: [Shot]) -> List<Shot> {
+  claim every shot: Shot {
+    result.has(shot) == (shots.has(shot) and not @listings().any(it => it.has_shot(shot)))
+  }
+
+  taken = Set.of(existing_shots(@listings()))
+  shots.filter(shot => not taken.has(shot))
+}
+
+// Keeps the day that was showing in `seen`, unless that's out of date.
+pub fn Catalog.keep_list(edit self, seen: Catalog, day: Timetable) {
+  claim succeeds == (old self == seen)
+  claim if succeeds and old @kept is none {
+    self == Catalog { ..old self, kept: KeptList(day) }
+  } else {
+    self == old self
+  }
+
+  if self != seen { fail Refusal.list_changed }
+  if @kept is none { @kept = KeptList(day) }
+}
+
+// Ends the list that was kept in `seen`, and never another that has taken its place.
+pub fn Catalog.discard_list(edit self, seen: Catalog) {
+  claim succeeds == (old @kept == seen.kept)
+  claim self == if succeeds { Catalog { ..old self, kept: none } } else { old self }
+
+  if @kept != seen.kept { fail Refusal.list_changed }
+  @kept = none
+}
+
+// Attaches the shots of the list that was showing in `seen`, and ends it. That's the kept list, if
+// there is one, and otherwise the proposal.
+pub fn Catalog.mark_all_taken(edit self, seen: Catalog, proposed: [Shot]) {
+  spec listed = if old @kept is some(kept) { kept.shots() } else { proposed.list() }
+  claim if succeeds {
+    has_recorded(Catalog { ..old self, kept: none }, self, listed)
+  } else {
+    self == old self
+  }
+
+  claim keeps_photos(old self, self)
+
+  // A list that was kept or ended meanwhile isn't the one that the person was asked about.
+  claim if old @kept != seen.kept { fails }
+
+  if @kept != seen.kept { fail Refusal.range_changed }
+  shots = @kept?.shots() else proposed.list()
+  @check_shots(seen, shots)
+  @kept = none
+  @record_shots(shots)
+}
+
 // Refuses shots that were chosen in `seen`, unless they're still of the same sofas and views. Their
 // ids alone can't tell, since another range uses the same ones.
 pub fn Catalog.check_shots(self, seen: Catalog, shots: [Shot]) {
@@ -263,8 +318,8 @@ pub fn Catalog.is_true_to_kept_list(self) -> Bool {
   kept.is_true_of(@listings(), @cameras, @studio)
 }
 
-// Whether its parts agree with each other. The changes above keep that so, apart from the kept list,
-// which the store checks after each. But a file could have been written by anyone.
+// Whether its parts agree with each other. The changes above keep that so, apart from the kept
+// list, which the store checks after each. But a file could have been written by anyone.
 pub fn Catalog.is_sound(self) -> Bool {
   // These are what the other rules take for granted.
   claim if result {

@@ -32,6 +32,13 @@ pub fn plan_for(catalog: Catalog) -> Plan {
   plan(catalog.listings(), catalog.cameras, catalog.studio)
 }
 
+// What Shoot day shows: the kept list, with what it would win now, or else a proposal.
+pub fn day_for(catalog: Catalog) -> Plan {
+  kept = catalog.kept else return plan_for(catalog)
+  (day, listings) = (kept.day(), catalog.listings())
+  Plan { credit: credit(listings, catalog.cameras, existing_shots(listings), day.shots()), day }
+}
+
 pub data Rehearsal { promised: Credit, before: Audit, after: Audit }
 
 spec fn is_right(finding: Finding) -> Bool { finding.gallery.verdict == :accurate }

@@ -1,10 +1,45 @@
-import test_tabs { BrowserTab, css, role }
+import json
+import test_tabs { BrowserTab, css, open_tab, role }
+import ../rules/kept_list { KeptList }
+import ../rules/promise { plan_for }
 import ../shop {
-  attach_photo, drop, enter, kept_catalog, mark_all, open_listing, open_shoot, pick, saved_catalog,
-  shots_by_name, small_catalog, steps, totals,
+  attach_photo, drop, enter, headline, kept_catalog, opening_totals, other_range, mark_all,
+  open_listing, open_shoot, pick, saved_catalog, shots_by_name, small_catalog, steps, totals,
 }
 
 with test_tabs
+
+fn is_kept(tab: BrowserTab) -> Bool {
+  tab.click(role(:tab, "Shoot day"))
+  is_said = tab.has_text(css("main"), "This list is kept.")
+  expect is_said == (saved_catalog(tab).kept is not none)
+  is_said
+}
+
+test "printing, downloading and keeping each keep the list, as one step to undo" {
+  tab = open_shoot(small_catalog())
+  expect not is_kept(tab)
+  tab.click(each("Print", "Download", "Keep this list"))
+  expect is_kept(tab) and saved_catalog(tab) == kept_catalog()
+  tab.click("Download")
+  tab.click("Undo last change")
+  expect not is_kept(tab) and tab.is_disabled("Undo last change")
+}
+
+test "a kept list outlasts new visits and a reload, and discarding it attaches nothing" {
+  tab = open_shoot(small_catalog())
+  given = steps(tab)
+  tab.click("Print")
+  import_rows(tab, "Large,Rust,Steel,900\nSmall,Rust,Oak,20")
+  tab.reload()
+  expect is_kept(tab) and steps(tab) == given
+  expect headline(tab) == "3 shots would repair 3 listings with 140 visits."
+  tab.click("Discard this list")
+  expect not is_kept(tab) and shots_by_name(saved_catalog(tab)) == shots_by_name(small_catalog())
+  expect headline(tab) == "3 shots would repair 3 listings with 1,020 visits."
+  tab.click("Undo last change")
+  expect is_kept(tab) and steps(tab) == given
+}
 
 test "after a photo is attached, it's still the downloaded list that's marked" {
   tab = open_shoot(small_catalog())
@@ -143,4 +178,81 @@ test "a sofa on a kept list can't be ruled out, or removed by any route" {
   }
 
   expect_refusal(tab)
+}
+
+test "other changes are allowed, and a kept list follows a renaming" {
+  tab = open_shoot(small_catalog())
+  given = steps(tab)
+  tab.click("Keep this list")
+  open_listing(tab, "Large · Rust · Steel")
+  tab.click("Can be brought to the studio")
+  tab.click("Nest by…")
+  tab.click("Nest")
+  expect tab.is_visible("Nested the listings again.")
+  tab.click(role(:tab, "Range"))
+  enter(tab, "Name of Rust", "Ember")
+  expect is_kept(tab) and tab.is_visible("1 sofa can't be brought in")
+  expect steps(tab) == given.map(it => it.replace("Rust", "Ember"))
+  tab.click("Download")
+  expect tab.downloads()[0].text().lines()[2] == "0:10,15,Carry in Small · Ember · Oak,,,"
+}
+
+test "a view that isn't on the kept list can be changed and removed" {
+  tab = open_shoot(kept_catalog())
+  make_edit(tab, :add_view)
+  enter(tab, "Minutes a shot for View 3", "7")
+  expect saved_catalog(tab).cameras[2].minutes == 7
+  tab.click("Remove View 3")
+  expect is_kept(tab) and saved_catalog(tab).cameras.size == 2
+}
+
+fn open_backup(tab: BrowserTab, text: Str) {
+  pick(tab, "Open a backup…")
+  drop(tab, text)
+}
+
+test "a kept list goes and comes with its range" {
+  tab = open_shoot(small_catalog())
+  given = steps(tab)
+  tab.click("Keep this list")
+  pick(tab, "Save a backup")
+  backup = tab.downloads()[0].text()
+  pick(tab, "Load the sample")
+  tab.click(role(:button, "Replace"))
+  expect not is_kept(tab)
+  open_backup(tab, backup)
+  expect is_kept(tab) and steps(tab) == given
+
+  open_backup(tab, backup.replace("75", "60"))
+  expect tab.has_text(css("dialog .alert"), "That isn't a backup from this page.")
+  older = json.encode(small_catalog())
+  expect not older.contains("kept")
+  drop(tab, older)
+  expect not is_kept(tab) and saved_catalog(tab) == small_catalog()
+}
+
+test "nothing is marked if another tab keeps or ends a list while the question is open" {
+  was_kept = each(false, true)
+  first = open_shoot(if was_kept { kept_catalog() } else { small_catalog() })
+  first.click("Mark all as taken")
+  second = open_tab("/")
+  second.click(role(:tab, "Shoot day"))
+  if was_kept { second.click("Discard this list") }
+  import_rows(second, "Large,Rust,Steel,900")
+  if not was_kept { second.click("Keep this list") }
+  latest = saved_catalog(second)
+  first.click("Mark as taken")
+  expect first.has_text(css(".toast"), "nothing was attached") and saved_catalog(first) == latest
+}
+
+test "a tab that's out of date neither hands out its list nor discards a newer one" {
+  (shown, command) = each((small_catalog(), "Download"), (kept_catalog(), "Discard this list"))
+  tab = open_shoot(shown)
+  var latest = other_range()
+  latest.studio.available = 35
+  latest.kept = KeptList(plan_for(latest).day)
+  tab.store(:local, "catalog", json.encode(latest), is_heard: false)
+  tab.click(command)
+  expect tab.has_text(css(".toast"), "Check the list") and tab.downloads().is_empty()
+  expect saved_catalog(tab) == latest
 }

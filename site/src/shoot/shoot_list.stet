@@ -16,28 +16,6 @@ import ./spreadsheet
 pub view ShootList(plan: Plan) {
   live by_sofa = groups_by_sofa(plan.day.studio)
 
-  fn record() {
-    (shots, seen) = (plan.day.shots(), copy store.catalog)
-    detail = "They'll be attached to their sofas' listings, and the next day will be planned."
-    if not await dialog.confirm(
-      "Mark {words.shots(shots.size)} as taken?",
-      detail: detail,
-      accept: "Mark as taken",
-    ) {
-      return
-    }
-
-    store.change_and_tell("Attached {words.shots(shots.size)}.", it => {
-      it.check_shots(seen, shots)
-      it.record_shots(shots)
-    })
-  }
-
-  fn download() {
-    text = spreadsheet.shoot_list(plan, store.catalog)
-    Files.download(Files.from_bytes("shoot-list.csv", "text/csv", text))
-  }
-
   <section class="shoot-list">
     <header class="caption">
       <hgroup>
@@ -51,17 +29,7 @@ pub view ShootList(plan: Plan) {
           " A listing is credited once, to the shot that finishes its repair."
         </small>
       </hgroup>
-      <div class="row commands">
-        <button type="button" class="ghost" on.click={Window.print()}>
-          <Icon name={icons.printer}/>"Print"
-        </button>
-        <button type="button" class="ghost" on.click={download()}>
-          <Icon name={icons.download}/>"Download"
-        </button>
-        <button type="button" class="primary" on.click={await record()}>
-          <Icon name={icons.check}/>"Mark all as taken"
-        </button>
-      </div>
+      <Commands plan={plan}/>
     </header>
     for block in blocks(plan.day) key (block[0].activity, block[0].slot) {
       <ol class="sheet block">
@@ -83,6 +51,75 @@ pub view ShootList(plan: Plan) {
       "Finished, with {words.duration(plan.day.studio.available - plan.day.minutes())} to spare"
     </p>
   </section>
+}
+
+view Commands(plan: Plan) {
+  live is_kept = store.catalog.kept is not none
+
+  // The crew is only handed a list that has been kept.
+  fn keep() -> ignorable Bool {
+    seen = copy store.catalog
+    store.change(it => it.keep_list(seen, plan.day))
+  }
+
+  fn keep_or_discard(click: PointerEvent) {
+    // The second half of a double click would take back what the first did.
+    if click.click_count > 1 { return }
+    if @is_kept {
+      seen = copy store.catalog
+      store.change_and_tell("Discarded the list.", it => it.discard_list(seen))
+    } else {
+      keep()
+    }
+  }
+
+  fn download() {
+    if not keep() { return }
+    text = spreadsheet.shoot_list(plan, store.catalog)
+    Files.download(Files.from_bytes("shoot-list.csv", "text/csv", text))
+  }
+
+  fn record() {
+    (shots, seen) = (plan.day.shots(), copy store.catalog)
+    (question, detail) = question_for(seen.untaken(shots).size)
+    if not await dialog.confirm(question, detail: detail, accept: "Mark as taken") { return }
+    count = store.catalog.untaken(shots).size
+    news = if count == 0 { "Finished the list." } else { "Attached {words.shots(count)}." }
+    store.change_and_tell(news, it => it.mark_all_taken(seen, shots))
+  }
+
+  <div class="row commands">
+    <button type="button" class="ghost" on.click={if keep() { Window.print() }}>
+      <Icon name={icons.printer}/>"Print"
+    </button>
+    <button type="button" class="ghost" on.click={download()}>
+      <Icon name={icons.download}/>"Download"
+    </button>
+    <button type="button" class="ghost" on.click={keep_or_discard(event)}>
+      if @is_kept {
+        <Icon name={icons.pin_off}/>"Discard this list"
+      } else {
+        <Icon name={icons.pin}/>"Keep this list"
+      }
+    </button>
+    <button type="button" class="primary" on.click={await record()}>
+      <Icon name={icons.check}/>"Mark all as taken"
+    </button>
+  </div>
+}
+
+fn question_for(untaken: Int) -> (Text, Text) {
+  if untaken == 0 {
+    return (
+      "Mark this list as taken?",
+      "Its shots are all attached already. The next day will be planned.",
+    )
+  }
+
+  (
+    "Mark {words.shots(untaken)} as taken?",
+    "They'll be attached to their sofas' listings, and the next day will be planned.",
+  )
 }
 
 view Chore(step: Step) {

@@ -2,7 +2,10 @@ import json
 import test_tabs { css }
 import ../rules/camera { Shot }
 import ../rules/examples { side }
-import ../shop { enter, open_listing, open_shoot, opening_totals, other_range, saved_catalog, shots_by_name, small_catalog, steps, totals }
+import ../shop {
+  enter, open_listing, open_shoot, opening_totals, other_range, saved_catalog, shots_by_name,
+  small_catalog, steps, totals,
+}
 
 with test_tabs
 

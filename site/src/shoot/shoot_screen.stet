@@ -1,28 +1,33 @@
-// The proposed studio day.
+// The studio day, as it was kept or else as it's proposed.
 import widgets/tabs
 import ../parts/coverage_map { CoverageMap }
 import ../rules/backlog { Backlog }
 import ../rules/planner { Plan }
-import ../rules/promise { plan_for }
+import ../rules/promise { day_for }
 import ../store
 import ./outcome { Outcome }
 import ./shoot_list { ShootList }
 import ./studio_form { StudioForm }
 
 pub view ShootScreen() {
-  live proposal = plan_for(store.catalog)
+  live plan = day_for(store.catalog)
 
   <div class="sides">
     <div class="controls"><StudioForm/></div>
     <div class="results">
-      if @proposal.day.slots.is_empty() {
+      if @plan.day.slots.is_empty() {
         (headline, advice) = why_no_shots()
         <div class="sheet idle">
           <h2 class="headline">{headline}</h2><p class="muted">{advice}</p>
         </div>
       } else {
-        <Outcome plan={@proposal} today={store.audit.whole}/>
-        <Details plan={@proposal}/>
+        if store.catalog.kept is not none {
+          <p class="alert" role="status">
+            "This list is kept. Its steps and times stay as they are until it's marked as taken or discarded."
+          </p>
+        }
+        <Outcome plan={@plan} today={store.audit.whole}/>
+        <Details plan={@plan}/>
       }
     </div>
   </div>

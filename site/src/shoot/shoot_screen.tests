@@ -1,10 +1,8 @@
-import test_tabs { BrowserTab, css }
+import test_tabs { css }
 import ../rules/catalog { empty_catalog }
-import ../shop { enter, open_shoot, small_catalog }
+import ../shop { enter, headline, open_shoot, small_catalog }
 
 with test_tabs
-
-fn headline(tab: BrowserTab) -> Text { tab.texts(css(".headline"))[0] }
 
 // Small Rust Oak in both views takes 50 minutes, and wins 120 visits. The front of Large Rust would
 // win 110 more in 25 minutes, but the side of a Moss Steel sofa wins 50 + 70 in 20.
