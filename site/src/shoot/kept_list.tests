@@ -41,10 +41,21 @@ test "a kept list outlasts new visits and a reload, and discarding it attaches n
   expect is_kept(tab) and steps(tab) == given
 }
 
+fn credits(tab: BrowserTab) -> List<Text> { tab.texts(css(".credit")) }
+
+const first_taken: List<Text> = [
+  "Taken",
+  "Repairs 1 listing · 120 visits",
+  "Repairs 2 listings · 120 visits",
+]
+
 test "after a photo is attached, it's still the downloaded list that's marked" {
   tab = open_shoot(small_catalog())
+  given = steps(tab)
   tab.click("Download")
   attach_photo(tab, "Small · Rust · Oak", "Front", "d.jpg")
+  expect is_kept(tab) and steps(tab) == given and credits(tab) == first_taken
+  expect headline(tab) == "2 shots would repair 3 listings with 240 visits."
   mark_all(tab)
   expect totals(tab)[0] == "Accurate 5 listings · 840 visits"
   open_listing(tab, "Small · Rust · Oak")
@@ -52,6 +63,71 @@ test "after a photo is attached, it's still the downloaded list that's marked" {
   open_listing(tab, "Large · Rust · Oak")
   expect tab.texts(css(".diagnosis"))[0].starts_with("Shoppers see the wrong")
   expect tab.texts(css(".source")).all(it => it.starts_with("Borrowed from"))
+  tab.click("Undo last change")
+  expect is_kept(tab) and steps(tab) == given and credits(tab) == first_taken
+}
+
+fn take_shot(tab: BrowserTab, title: Str, camera: Str) {
+  open_listing(tab, title)
+  tab.click("Mark as taken: {camera}")
+}
+
+test "a kept list is credited with what it would repair now, and keeps a shot that doesn't help" {
+  tab = open_shoot(small_catalog())
+  tab.click("Keep this list")
+  take_shot(tab, "Large · Rust · Oak", "Front")
+  take_shot(tab, "Small · Moss · Steel", "Side")
+  expect is_kept(tab)
+    and credits(tab) == [
+      "Counts toward a later shot's repairs",
+      "Repairs 2 listings · 230 visits",
+      "No longer helps to repair a listing",
+    ]
+  expect headline(tab) == "3 shots would repair 2 listings with 230 visits."
+  expect tab.texts(css(".meters strong")) == ["72% → 95%", "70 of 75 min"]
+  tab.click("Map of repairs")
+  expect tab.count(css(".cell[data-verdict=repaired]")) == 2
+  expect tab.count("Large · Rust · Oak: Repaired, 110 visits") == 1
+  tab.click("Shoot list")
+  mark_all(tab)
+  expect tab.is_visible("Attached 3 shots.") and not is_kept(tab)
+  expect totals(tab)[0] == "Accurate 6 listings · 950 visits"
+}
+
+test "a list whose shots have all been attached stays kept until it's marked" {
+  tab = open_shoot(small_catalog())
+  tab.click("Keep this list")
+  take_shot(tab, "Small · Rust · Oak", "Front")
+  take_shot(tab, "Small · Rust · Oak", "Side")
+  take_shot(tab, "Large · Moss · Steel", "Side")
+  expect is_kept(tab) and credits(tab) == ["Taken", "Taken", "Taken"]
+  expect headline(tab) == "Every shot on this list has been taken."
+  before = saved_catalog(tab)
+  mark_all(tab)
+  expect not is_kept(tab) and saved_catalog(tab).nodes == before.nodes
+  expect headline(tab) == "2 shots would repair 3 listings with 160 visits."
+}
+
+test "a shot is taken for as long as it's attached, in print and in the download too" {
+  tab = open_shoot(kept_catalog())
+  given = steps(tab)
+  take_shot(tab, "Small · Rust · Oak", "Front")
+  expect is_kept(tab)
+  tab.set_printing(true)
+  expect steps(tab) == given and credits(tab) == first_taken
+  tab.set_printing(false)
+  tab.click("Download")
+  rows = tab.downloads()[0].text().lines()
+  expect rows[0].ends_with(",Visits repaired,Taken")
+    and rows[3..=6] == [
+      "0:25,5,Set the lights: Daylight,,,,",
+      "0:30,10,Shoot: Front,Small · Rust · Oak,0,0,Yes",
+      "0:40,5,Set the lights: Softbox,,,,",
+      "0:45,5,Shoot: Side,Small · Rust · Oak,1,120,",
+    ]
+  open_listing(tab, "Small · Rust · Oak")
+  tab.click("Detach shot: Front")
+  expect is_kept(tab) and credits(tab)[0] == "Counts toward a later shot's repairs"
 }
 
 // Each of these would change a proposal.

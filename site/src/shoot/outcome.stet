@@ -1,19 +1,23 @@
-// What the proposed day wins, and where its minutes go.
+// What the day's remaining shots would win, and where its minutes go.
 import ../parts/words
 import ../rules/agenda { Activity, agenda }
 import ../rules/audit { Count, Tally }
 import ../rules/planner { Plan }
 import ../rules/timetable { Timetable }
 
-pub view Outcome(plan: Plan, today: Tally) {
+pub view Outcome(plan: Plan, untaken: Int, today: Tally) {
   live repaired = Count { listings: plan.credit.repairs.size, visits: plan.credit.visits }
   live before = today.accurate.percent_of(today.all())
   live after = today.accurate.plus(@repaired).percent_of(today.all())
 
   <h2 class="headline">
-    "{words.shots(plan.day.slots.size)} would repair "
-    <em data-verdict="repaired">{words.listings(@repaired.listings)}</em>
-    " with {words.visits(@repaired.visits)}."
+    if untaken == 0 {
+      "Every shot on this list has been taken."
+    } else {
+      "{words.shots(untaken)} would repair "
+      <em data-verdict="repaired">{words.listings(@repaired.listings)}</em>
+      " with {words.visits(@repaired.visits)}."
+    }
   </h2>
   <div class="sheet meters">
     <section class="gain">

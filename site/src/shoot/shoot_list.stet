@@ -8,6 +8,7 @@ import ../rules/agenda { Step, blocks }
 import ../rules/credit { Credit, Repair }
 import ../rules/planner { Plan }
 import ../rules/running_order { groups_by_sofa }
+import ../rules/standing { Standing, standings }
 import ../rules/variant { Variant }
 import ../sketch/sketch { Sketch }
 import ../store
@@ -15,6 +16,7 @@ import ./spreadsheet
 
 pub view ShootList(plan: Plan) {
   live by_sofa = groups_by_sofa(plan.day.studio)
+  live by_slot = standings(plan, store.catalog)
 
   <section class="shoot-list">
     <header class="caption">
@@ -37,7 +39,7 @@ pub view ShootList(plan: Plan) {
           <li class="step" data-activity={step.activity.name}>
             <time>{words.clock(step.start)}</time>
             if step.activity == :shoot {
-              <Shooting step={step} credit={plan.credit}/>
+              <Shooting step={step} credit={plan.credit} standing={@by_slot[step.slot]}/>
             } else {
               <Chore step={step}/>
             }
@@ -155,17 +157,20 @@ view RuleOut(variant: Variant) {
   </button>
 }
 
-view Shooting(step: Step, credit: Credit) {
+view Shooting(step: Step, credit: Credit, standing: Standing) {
   camera = store.catalog.camera(step.job.shot.camera) else return
   repairs = credit.for_shot(step.slot)
 
   <Sketch sofa={store.catalog.range.sofa(step.job.shot.variant)} reveals={camera.reveals}/>
   <div class="work">
     <span class="task">{spreadsheet.instruction(step, store.catalog)}</span>
-    if repairs.is_empty() {
-      <span class="credit muted">"Counts toward a later shot's repairs"</span>
-    } else {
-      <Repairs repairs={repairs}/>
+    match standing {
+      :taken => <span class="credit taken"><Icon name={icons.check}/>"Taken"</span>
+      :unneeded => <span class="credit muted">"No longer helps to repair a listing"</span>
+      :helpful if repairs.is_empty() => <span class="credit muted">
+        "Counts toward a later shot's repairs"
+      </span>
+      :helpful => <Repairs repairs={repairs}/>
     }
   </div>
 }

@@ -26,7 +26,11 @@ pub view ShootScreen() {
             "This list is kept. Its steps and times stay as they are until it's marked as taken or discarded."
           </p>
         }
-        <Outcome plan={@plan} today={store.audit.whole}/>
+        <Outcome
+          plan={@plan}
+          untaken={store.catalog.untaken(@plan.day.shots()).size}
+          today={store.audit.whole}
+        />
         <Details plan={@plan}/>
       }
     </div>

@@ -4,6 +4,7 @@ import ../parts/words
 import ../rules/agenda { Step, agenda }
 import ../rules/catalog { Catalog }
 import ../rules/planner { Plan }
+import ../rules/standing { standings }
 
 pub fn instruction(step: Step, catalog: Catalog) -> Text {
   match step.activity {
@@ -17,7 +18,13 @@ pub fn instruction(step: Step, catalog: Catalog) -> Text {
 
 pub fn shoot_list(plan: Plan, catalog: Catalog) -> Text {
   var sheet = csv.Writer.for_people(',')
-  sheet.write_row(["Start", "Minutes", "Step", "Sofa", "Listings repaired", "Visits repaired"])
+  var headings: List<Text> = [
+    "Start", "Minutes", "Step", "Sofa", "Listings repaired", "Visits repaired",
+  ]
+  by_slot = standings(plan, catalog)
+  is_begun = by_slot.has(:taken)
+  if is_begun { headings.push("Taken") }
+  sheet.write_row(headings)
   for step in agenda(plan.day) {
     var row: List<Text> = [words.clock(step.start), "{step.minutes}", instruction(step, catalog)]
     if step.activity == :shoot {
@@ -26,6 +33,11 @@ pub fn shoot_list(plan: Plan, catalog: Catalog) -> Text {
       row.extend(["{repairs.size}", "{repairs.sum(it => it.visits)}"])
     } else {
       row.extend(["", "", ""])
+    }
+
+    is_taken = step.activity == :shoot and by_slot[step.slot] == :taken
+    if is_begun {
+      row.push(if is_taken { "Yes" } else { "" })
     }
 
     sheet.write_row(row)
