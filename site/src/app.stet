@@ -6,12 +6,21 @@ import widgets/tooltips
 import ./listings/listings_screen { ListingsScreen }
 import ./navigation { Screen }
 import ./outline/outline_screen { OutlineScreen }
+import ./rules/catalog { Catalog }
 import ./setup/cameras_screen { CamerasScreen }
 import ./setup/range_screen { RangeScreen }
 import ./shoot/shoot_screen { ShootScreen }
 import ./sketch/sketch { Weaves }
 import ./store
 import ./toolbar { Toolbar }
+
+// Reading a photo takes time, so its shot is checked in the very catalog that it's attached to.
+claim before Catalog.record_shot(current, shot, _, file) {
+  file is none
+    or any Catalog.check_shots(checked, _, shots) returned _ {
+      checked == current and shots.has(shot)
+    }
+}
 
 view Page() {
   var listener = shortcuts.Listener()
