@@ -22,6 +22,9 @@ claim before Catalog.record_shot(current, shot, _, file) {
     }
 }
 
+// No command can mark a day's shots without heeding the kept list.
+claim never uses Catalog.record_shots except [Catalog.mark_all_taken]
+
 view Page() {
   var listener = shortcuts.Listener()
 

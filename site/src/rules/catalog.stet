@@ -290,6 +290,7 @@ pub fn Catalog.mark_all_taken(edit self, seen: Catalog, proposed: [Shot]) {
 
   // A list that was kept or ended meanwhile isn't the one that the person was asked about.
   claim if old @kept != seen.kept { fails }
+  claim if old self == seen and listed.all(it => seen.names_of(it) is not none) { succeeds }
 
   if @kept != seen.kept { fail Refusal.range_changed }
   shots = @kept?.shots() else proposed.list()

@@ -4,11 +4,19 @@ import ./camera { Camera, Shot }
 import ./listing { Listing }
 import ./timetable { Job, Studio, Timetable, end_of, minutes_for }
 
+part lemmas/kept_list
+
 // It has all that its times depend on, so that a change to any of that can be noticed.
 pub data KeptList is Json { studio: Studio, jobs: List<Job> }
 
 pub fn KeptList.new(day: Timetable) -> KeptList {
-  KeptList { studio: day.studio, jobs: day.slots.map(it => it.job) }
+  claim result.day() == day
+  claim if not day.slots.is_empty() { end_of(result.jobs, day.studio) <= day.studio.available }
+
+  jobs = day.slots.map(it => it.job)
+  proof slots_end_with_their_jobs(day, jobs, jobs.size)
+  proof jobs_decide_the_slots(day, Timetable(day.studio, jobs), jobs.size)
+  KeptList { studio: day.studio, jobs }
 }
 
 pub fn KeptList.day(self) -> Timetable { Timetable(@studio, @jobs) }

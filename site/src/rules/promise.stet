@@ -34,6 +34,37 @@ pub fn plan_for(catalog: Catalog) -> Plan {
 
 // What Shoot day shows: the kept list, with what it would win now, or else a proposal.
 pub fn day_for(catalog: Catalog) -> Plan {
+  claim if catalog.kept is none { result == plan_for(catalog) }
+
+  // A kept list is shown whole, with the times that it was kept with, whatever else has changed.
+  claim if catalog.kept is some(kept) and catalog.is_true_to_kept_list() {
+    result.day == kept.day() and result.day.shots() == kept.shots()
+  }
+
+  claim if catalog.is_true_to_kept_list() {
+    result.day.studio == catalog.studio
+      and result.day.minutes() <= catalog.studio.available
+      and every slot in result.day.slots { slot.job.is_doable(catalog.listings(), catalog.cameras) }
+  }
+
+  // Kept or not, it never sends the crew for a sofa that was ruled out.
+  claim if catalog.is_sound() {
+    every slot in result.day.slots {
+      catalog.listings().all(it => it.variant != slot.job.shot.variant or it.is_available)
+    }
+  }
+
+  // It's credited as things are now, and a shot that has been taken earns nothing.
+  claim result.credit == credit(
+    catalog.listings(),
+    catalog.cameras,
+    existing_shots(catalog.listings()),
+    result.day.shots(),
+  )
+  claim every repair in result.credit.repairs {
+    not catalog.listings().any(it => it.has_shot(result.day.slots[repair.shot].job.shot))
+  }
+
   kept = catalog.kept else return plan_for(catalog)
   (day, listings) = (kept.day(), catalog.listings())
   Plan { credit: credit(listings, catalog.cameras, existing_shots(listings), day.shots()), day }
@@ -46,6 +77,7 @@ spec fn is_right(finding: Finding) -> Bool { finding.gallery.verdict == :accurat
 // Does to a copy what "Mark all as taken" does. It's here for its claims, and the page never calls
 // it.
 pub fn rehearse(catalog: Catalog) -> Rehearsal {
+  require catalog.is_true_to_kept_list()
   spec was = result.before.findings
   spec now = result.after.findings
   claim now.size == was.size
@@ -67,14 +99,14 @@ pub fn rehearse(catalog: Catalog) -> Rehearsal {
   claim result.after.whole.accurate.listings
     == result.before.whole.accurate.listings + result.promised.repairs.size
 
-  proposal = plan_for(catalog)
-  shots = proposal.day.shots()
+  shown = day_for(catalog)
+  shots = shown.day.shots()
   var later = copy catalog
-  later.record_shots(shots)
+  later.mark_all_taken(catalog, shots) catch _ { panic("nothing has changed meanwhile") }
   (before, after) = (Audit(catalog), Audit(later))
   (listings, cameras) = (catalog.listings(), catalog.cameras)
   existing = existing_shots(listings)
-  proof listings_gain_their_shots(catalog, later, shots)
+  proof listings_gain_their_shots(Catalog { ..catalog, kept: none }, later, shots)
 
   prove every at, listing in listings {
     is_repaired(listing.variant, cameras, existing, shots)
@@ -91,6 +123,11 @@ pub fn rehearse(catalog: Catalog) -> Rehearsal {
     )
   }
 
+  prove every at, listing in listings {
+    shown.credit.repairs.any(it => it.listing == at)
+      == is_repaired(listing.variant, cameras, existing, shots)
+  }
+
   proof totals_follow(before.findings, after.findings, listings, cameras, existing, shots)
-  Rehearsal { promised: proposal.credit, before, after }
+  Rehearsal { promised: shown.credit, before, after }
 }
