@@ -18,9 +18,9 @@ It's written in Stet, whose pages are experimental. It has only been tried in Ch
   get, to set its visits, and to attach its shots, with or without a photo. Drag rows, move them
   with Alt, Shift and an arrow, or use *Nest by* to change who borrows from whom.
 - **Listings** has them all in a table, to search and filter.
-- **Shoot day** takes the minutes that you have, and gives a timed shoot list to print or download.
-  Rule out a sofa that can't be brought in, and it plans again. *Mark all as taken* attaches the
-  shots and plans the next day.
+- **Shoot day** takes the minutes that you have, and proposes a timed shoot list. Rule out a
+  sofa that can't be brought in, and it plans again. Print, download or keep the list, and it stays
+  as it is. *Mark all as taken* attaches the shots and plans the next day.
 - **Camera views** is where you say what each view reveals, how it's lit and how long it takes.
 - **Range** has the sizes, fabrics and legs.
 - **File** imports visits from a CSV file, exports which picture each listing shows, and saves and
@@ -35,15 +35,17 @@ saved meanwhile, that tab's work is kept, and this one can only save a backup un
 ## The kept list
 
 A proposal is planned afresh after every change. *Print*, *Download* and *Keep this list* each keep
-the list that's showing, so that it's still the crew's list when their photos come back.
+the list that's showing, so that it's still the crew's list when their photos come back. The
+browser's own Print command keeps nothing.
 
 - **Shoot day shows a kept list in place of a proposal,** and says that it's kept. Its steps, their
   order and their times stay as they were, on the screen, in print and in the download. Names follow
   a renaming.
-- **A shot on it shows as taken** whenever its sofa has a shot attached in that view.
+- **A shot on it shows as taken** whenever its sofa has a shot attached in that view. The
+  download has a Taken column once any shot is.
 - **The headline, credits and map say what its remaining shots would repair,** with the pictures,
   views and visits as they are now. A taken shot earns nothing. A shot that no longer helps stays on
-  the list, and says so.
+  the list, and says so. Where two shots would now give a listing the same picture, the first helps.
 - ***Mark all as taken* attaches the remaining shots, and ends it.** *Discard this list* ends it and
   attaches nothing. Either way, the next day is then proposed.
 - **A change that would make it untrue is refused whole.** That means changing any of the studio's
@@ -85,6 +87,7 @@ the list that's showing, so that it's still the crew's list when their photos co
   with a leg style or a weave, a group goes with whichever more of its listings have.
 - **Shots are attached only to the sofas and views that they were chosen for.** If one is removed or
   renamed while the page is asking, or reading a photo, nothing is attached, and the page says so.
+  The same goes if another tab keeps or ends a list while the page is asking.
 
 ## The rules, and how they're checked
 
@@ -107,16 +110,25 @@ nothing of a call that panics or never ends, and nothing of what's drawn.
 - **Each listing that a shoot repairs is credited exactly once,** to the shot that finishes the
   repair, and no other listing is. The visits that are promised are theirs, and only shots that are
   in the timetable earn credit (credit.stet, planner.stet).
-- **A shoot wins just what it promised.** Once its shots are recorded, the listings that turn
-  accurate are those that were credited, none turns the other way, and the accurate visits grow by
-  the promised number (promise.stet).
-- **The shoot list fits the available minutes,** with its setup, every move, every change of lights,
+- **A shoot wins just what the page now promises for it,** whether it's kept or proposed. Once it's
+  marked as taken, the listings that turn accurate are those that were credited, none turns the
+  other way, and the accurate visits grow by the promised number (promise.stet).
+- **A kept list gives back the very timetable that was kept** (kept_list.stet, promise.stet). A shot
+  on it counts as taken just when its sofa has one in that view, and then earns nothing
+  (standing.stet, promise.stet).
+- **Marking a kept list attaches its shots and no others, keeps every photo, and ends the list.**
+  Discarding it changes nothing else, and keeping never replaces a list that's kept (catalog.stet).
+  That other edits leave the list alone is only tested.
+- **No photo is attached until its shot has been checked** in the catalog that gets it (app.stet).
+  That the check compares the right names, with the range that the photo was chosen in, is only
+  tested.
+- **A proposal fits the available minutes,** with its setup, every move, every change of lights,
   and for each shot the minutes and lighting of its own view (timetable.stet, planner.stet).
-- **A sofa that's ruled out is never on the list** (planner.stet, promise.stet).
+- **A sofa that's ruled out is never in a proposal** (planner.stet, promise.stet).
 - **The listed steps can be followed.** The setup comes first, and each step starts as the one
   before it ends. Each shot is taken once, with its sofa and its lights in place, and no chore
   brings what's already there (agenda.stet).
-- **The day repairs something, and wins at least a listing's visits,** whenever there's time to set
+- **A proposal repairs something, and wins at least a listing's visits,** whenever there's time to set
   up, bring in that listing's own sofa, and take the views that it lacks, setting each lighting once
   (single_repair.stet, planner.stet). A listing whose sofa is ruled out needs stand-ins, and finding
   those is only tested.
@@ -127,6 +139,11 @@ nothing of a call that panics or never ends, and nothing of what's drawn.
 camera view and at most 2,000 listings, every row leads up to the top, and its listings name only
 options and views that exist. `Catalog.is_sound` checks that before every save, and a change that
 fails it panics and isn't saved. A save or a backup that fails it isn't opened.
+
+**That a kept list stays true is checked at every change,** which is refused if it wouldn't, and as
+part of soundness. The check is proved to pass just when the list has shots, has the studio's own
+minutes and fits them, gives each shot its view's minutes and lighting, and needs only sofas that are
+listed and can be brought in (kept_list.stet). What's proved of a kept list above relies on it.
 
 The proofs that a ruled-out sofa stays off the list, that a shot has its own view's minutes, and
 that a picture is nearest rely on variants and ids being distinct. The check is proved to ensure it.
@@ -145,6 +162,8 @@ that a picture is nearest rely on variants and ids being distinct. The check is 
 - **The grouping.** Whichever is slower to change, the sofa or the lights, is set up once, and the
   other is left in place where the order allows. That may not be the very quickest order. A day
   that only just has time for one repair by stand-ins takes their quickest order instead.
+- **Which shots are said to help.** On generated shops, after shots and views have been changed,
+  those shots make all of a kept list's repairs, and none of them could be left out.
 - **The totals for each group, the percentages, and the features that a listing is said to get
   wrong.**
 - **Editing, saving, importing, and all that's drawn, printed or downloaded.** Page tests read these
