@@ -128,10 +128,10 @@ nothing of a call that panics or never ends, and nothing of what's drawn.
 - **The listed steps can be followed.** The setup comes first, and each step starts as the one
   before it ends. Each shot is taken once, with its sofa and its lights in place, and no chore
   brings what's already there (agenda.stet).
-- **A proposal repairs something, and wins at least a listing's visits,** whenever there's time to set
-  up, bring in that listing's own sofa, and take the views that it lacks, setting each lighting once
-  (single_repair.stet, planner.stet). A listing whose sofa is ruled out needs stand-ins, and finding
-  those is only tested.
+- **A proposal repairs something, and wins at least a listing's visits,** whenever there's time to
+  set up, bring in that listing's own sofa, and take the views that it lacks, setting each lighting
+  once (single_repair.stet, planner.stet). A listing whose sofa is ruled out needs stand-ins, and
+  finding those is only tested.
 
 ### Checked at run time
 
@@ -142,8 +142,8 @@ fails it panics and isn't saved. A save or a backup that fails it isn't opened.
 
 **That a kept list stays true is checked at every change,** which is refused if it wouldn't, and as
 part of soundness. The check is proved to pass just when the list has shots, has the studio's own
-minutes and fits them, gives each shot its view's minutes and lighting, and needs only sofas that are
-listed and can be brought in (kept_list.stet). What's proved of a kept list above relies on it.
+minutes and fits them, gives each shot its view's minutes and lighting, and needs only sofas that
+are listed and can be brought in (kept_list.stet). What's proved of a kept list above relies on it.
 
 The proofs that a ruled-out sofa stays off the list, that a shot has its own view's minutes, and
 that a picture is nearest rely on variants and ids being distinct. The check is proved to ensure it.

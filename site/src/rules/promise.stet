@@ -101,11 +101,16 @@ pub fn rehearse(catalog: Catalog) -> Rehearsal {
 
   shown = day_for(catalog)
   shots = shown.day.shots()
+  (listings, cameras) = (catalog.listings(), catalog.cameras)
+  existing = existing_shots(listings)
+  prove every at, listing in listings {
+    shown.credit.repairs.any(it => it.listing == at)
+      == is_repaired(listing.variant, cameras, existing, shots)
+  }
+
   var later = copy catalog
   later.mark_all_taken(catalog, shots) catch _ { panic("nothing has changed meanwhile") }
   (before, after) = (Audit(catalog), Audit(later))
-  (listings, cameras) = (catalog.listings(), catalog.cameras)
-  existing = existing_shots(listings)
   proof listings_gain_their_shots(Catalog { ..catalog, kept: none }, later, shots)
 
   prove every at, listing in listings {
@@ -121,11 +126,6 @@ pub fn rehearse(catalog: Catalog) -> Rehearsal {
       existing,
       shots,
     )
-  }
-
-  prove every at, listing in listings {
-    shown.credit.repairs.any(it => it.listing == at)
-      == is_repaired(listing.variant, cameras, existing, shots)
   }
 
   proof totals_follow(before.findings, after.findings, listings, cameras, existing, shots)
