@@ -23,14 +23,47 @@ It's written in Stet, whose pages are experimental. It has only been tried in Ch
   as it is. *Mark all as taken* attaches the shots and plans the next day.
 - **Camera views** is where you say what each view reveals, how it's lit and how long it takes.
 - **Range** has the sizes, fabrics and legs.
-- **File** imports visits from a CSV file, exports which picture each listing shows, and saves and
-  opens backups.
+- **File** imports listings from a CSV file, adds their photos, exports the listings or the files
+  that the shop should show, and saves and opens backups.
 
 Changes are saved in the browser as they're made, and the last hundred can be undone until the page
 is closed.
 
 If a change can't be saved, the page says so, and saves it with the next one. If another tab has
 saved meanwhile, that tab's work is kept, and this one can only save a backup until it's reloaded.
+
+## Importing, photos and exports
+
+*Import listings* needs the columns Size, Fabric and Legs, and at least one of these. It ignores any
+others.
+
+- **Visits** sets the visits. Without the column they stay, and a new listing gets 0.
+- **Can be brought** is Yes or No, in any capitals. Blank changes nothing.
+- **Shot for** and a view's exact name gives the file name of that sofa's own shot. Blank, or the
+  name that it has, changes nothing. Another name replaces the shot and drops its preview.
+  `(no file)` attaches a shot without a name, unless one is there. An import never detaches a shot.
+
+The whole file is refused, naming the row or column, for anything else under Can be brought, a Shot
+column for an unknown view, one of these columns given twice, or a new name that another shot would
+then have too. Names that are already shared may stay. A No for a sofa on the kept list refuses it
+too.
+
+An import is one step to undo. The page then counts the new listings, the shots attached and
+replaced, and the sofas ruled out and allowed. It names any size, fabric or legs that were added,
+until that's dismissed.
+
+*Add photos* makes each chosen photo the preview of the shot that has its file name, and adds no
+shots. A file is skipped if it can't be read or kept, if no shot or several have its name, if
+another chosen file does, or if its shot changes while the photos are being read. The page can be
+edited meanwhile. Those skipped are listed, with the reason, until that's dismissed. The batch is
+one step to undo.
+
+*Export listings* ends with Can be brought and a Shot column for each view, which has only the
+sofa's own shot. Importing it unedited changes nothing.
+
+*Export pictures* has a row for each listing and view, with the file that the page shows there, the
+sofa that's pictured, and that view's verdict. In both exports, a shot without a name is
+`(no file)`.
 
 ## The kept list
 
@@ -88,6 +121,9 @@ browser's own Print command keeps nothing.
 - **Shots are attached only to the sofas and views that they were chosen for.** If one is removed or
   renamed while the page is asking, or reading a photo, nothing is attached, and the page says so.
   The same goes if another tab keeps or ends a list while the page is asking.
+- **File names are trimmed, and otherwise compared exactly,** in *Add photos* as in an import.
+- **Naming a shot that had no name counts as replacing it.** A new listing with No counts as ruled
+  out, and one with Yes doesn't count as allowed, since that's how listings start.
 
 ## The rules, and how they're checked
 
