@@ -16,7 +16,7 @@ time, .minutes { font-size: 0.85rem; font-variant-numeric: tabular-nums; color: 
 
 .credit { font-size: 0.85rem; text-align: start; white-space: normal; }
 .taken { display: flex; align-items: center; gap: 0.3rem; color: var(--accurate); font-weight: 600; }
-.link.credit { color: var(--repaired); font-weight: 600; }
+.link.credit { max-width: 100%; color: var(--repaired); font-weight: 600; }
 
 .repaired { display: grid; gap: 0.3rem; margin: 0; padding: 0; font-size: 0.85rem; }
 .repaired li { display: flex; justify-content: space-between; gap: 0.75rem; margin: 0; }

@@ -120,3 +120,18 @@ test "the download has the same steps" {
   expect rows[2] == "0:10,15,Carry in Small · Rust · Oak,,,"
   expect rows[8] == "1:05,5,Shoot: Side,Large · Moss · Steel,2,120"
 }
+
+test "on a phone, a link to a shot's repairs stays clear of the step's minutes" {
+  var catalog = small_catalog()
+  scale = each(1, 1_000_000)
+  catalog.change_listings(it => it.visits *= scale)
+  tab = open_shoot(catalog)
+  tab.resize(360, 740)
+  minutes = tab.bounding_boxes(css(".step:has(.link.credit) .minutes"))
+  expect minutes.size == 2
+  for at, link in tab.bounding_boxes(css(".link.credit")) {
+    expect link.x + link.width <= minutes[at].x
+  }
+
+  expect not tab.overflows_horizontally(css(".work"))
+}
