@@ -5,17 +5,20 @@ import ./audit { Audit }
 import ./borrowing { Showing }
 import ./catalog { Catalog, Refusal, max_listings }
 import ./listing { Visits }
+import ./listing_update { Update }
 import ./variant { Feature, Variant }
 
-pub data SheetRow { size: Text, fabric: Text, legs: Text, visits: Visits }
+pub data SheetRow { size: Text, fabric: Text, legs: Text, update: Update }
 
 // Why a file can't be imported, in words for the person who chose it.
 pub data FileProblem { message: Text }
 
-const columns = ["size", "fabric", "legs", "visits"]
+// The columns that an import reads.
+type Column = option(Feature) | visits | can_be_brought
+
 const separators: List<csv.Separator> = [',', ';', '\t', '|']
 
-// Reads the columns Size, Fabric, Legs and Visits, in any order, and ignores the rest.
+// Reads the columns that it knows, in any order, and ignores the rest.
 pub fn read_sheet(text: Str) -> List<SheetRow> {
   read_rows(text) catch csv.ParseError(error) {
     fail FileProblem { message: "That isn't a CSV file: {error}" }
@@ -24,18 +27,22 @@ pub fn read_sheet(text: Str) -> List<SheetRow> {
 
 fn read_rows(text: Str) -> List<SheetRow> {
   // Names that are full of other separators mislead a guess, so that's just to report a bad file.
-  separator = separators.first_where(it => has_columns(text, it)) else csv.guess_separator(text)
+  separator = separators.first_where(it => names_features(text, it)) else csv.guess_separator(text)
   repaired = csv.repair(text, separator)
-  var reader = csv.named_reader(repaired, separator)
-  reader.rename_columns(column_name)
-  if not columns.all(name => reader.names.has(name)) {
-    fail FileProblem { message: "The first row needs the columns Size, Fabric, Legs and Visits." }
-  }
+
+  // A named reader would refuse two columns with one heading, even if both are ignored.
+  var reader = csv.reader(repaired, separator)
+  headings: List<Text> = if reader.next() { copy reader.row } else { [] }
+  columns = find_columns(headings)
 
   var rows = List<SheetRow>(), seen = Set<List<Text>>()
   while reader.next() {
+    if reader.row.size != headings.size {
+      fail csv.ParseError { line: reader.line, kind: :wrong_cell_count }
+    }
+
     if reader.row.all(it => it.is_blank()) { continue }
-    row = read_row(reader)
+    row = read_row(reader, columns)
     names = name_keys(row.size, row.fabric, row.legs)
     if seen.has(names) { fail problem_at(reader, "repeats an earlier variant") }
     if rows.size == max_listings {
@@ -49,16 +56,41 @@ fn read_rows(text: Str) -> List<SheetRow> {
   rows
 }
 
-fn has_columns(text: Str, separator: csv.Separator) -> Bool {
+fn names_features(text: Str, separator: csv.Separator) -> Bool {
   repaired = csv.repair(text, separator)
-  reader = csv.named_reader(repaired, separator) catch _ { return false }
-  columns.all(name => reader.names.any(it => column_name(it) == name))
+  var reader = csv.reader(repaired, separator)
+  _ = reader.next() catch _ { return false }
+  Feature.all.all(feature => reader.row.any(it => tidy(it).equals_no_case_ascii(feature.label)))
 }
 
-// The other columns are left without a name, so that two of them can't clash.
-fn column_name(heading: Str) -> Text {
-  name = heading.trim().lower_ascii()
-  if columns.has(name) { name } else { "" }
+// Where each known column is.
+fn find_columns(headings: [Text]) -> Map<Column, Int> {
+  var columns = Map<Column, Int>()
+  for at, written in headings {
+    heading = tidy(written)
+    column = column_for(heading) else continue
+    if columns.has(column) {
+      fail FileProblem { message: "The column {heading} is given twice." }
+    }
+
+    columns[column] = at
+  }
+
+  if not Feature.all.all(it => columns.has(:option(it))) or columns.size == Feature.all.size {
+    fail FileProblem {
+      message: "The first row needs the columns Size, Fabric and Legs, and at least one of Visits and Can be brought.",
+    }
+  }
+
+  columns
+}
+
+fn column_for(heading: Str) -> Column? {
+  match heading.lower_ascii() {
+    "visits" => :visits
+    "can be brought" => :can_be_brought
+    other => :option(try Feature.from_name(other))
+  }
 }
 
 // What tells one variant from another in a sheet.
@@ -66,20 +98,32 @@ fn name_keys(size: Str, fabric: Str, legs: Str) -> List<Text> {
   [size, fabric, legs].map(it => unicode.name_key(it))
 }
 
-fn read_row(reader: csv.Reader) -> SheetRow {
-  visits = read_visits(cell(reader, "visits"))
-    else fail problem_at(reader, "needs a whole number of visits")
-  SheetRow {
-    size: cell(reader, "size"),
-    fabric: cell(reader, "fabric"),
-    legs: cell(reader, "legs"),
-    visits,
+fn read_row(reader: csv.Reader, columns: Map<Column, Int>) -> SheetRow {
+  var update = Update {}
+  for column, at in columns {
+    match column {
+      :option(_) => {}
+      :visits => update.visits = read_visits(filled_cell(reader, at, "visits"))
+        else fail problem_at(reader, "needs a whole number of visits")
+      :can_be_brought => update.is_available = match tidy(reader.row[at]).lower_ascii() {
+        "yes" => true
+        "no" => false
+        "" => none
+        else => fail problem_at(reader, "needs Yes, No or nothing under Can be brought")
+      }
+    }
   }
+
+  names = Feature.all.map(it => filled_cell(reader, columns[:option(it)], it.name))
+  SheetRow { size: names[0], fabric: names[1], legs: names[2], update }
 }
 
-fn cell(reader: csv.Reader, column: Str) -> Text {
-  text = csv.unescape_formula(unicode.trim(reader.get(column) else ""))
-  if unicode.trim(text).is_empty() { fail problem_at(reader, "has nothing under {column}") }
+// A cell without the spaces around it, or the marks that stop a spreadsheet from running it.
+fn tidy(cell: Str) -> Text { unicode.trim(csv.unescape_formula(unicode.trim(cell))) }
+
+fn filled_cell(reader: csv.Reader, at: Int, column: Str) -> Text {
+  text = tidy(reader.row[at])
+  if text.is_empty() { fail problem_at(reader, "has nothing under {column}") }
   text
 }
 
@@ -101,18 +145,20 @@ pub fn count_unlisted(catalog: Catalog, rows: [SheetRow]) -> Int {
   rows.count(row => not listed.has(name_keys(row.size, row.fabric, row.legs)))
 }
 
-// Sets each row's visits, after adding its options and its listing if they're new.
+// Updates each row's listing, after adding it and its options if they're new.
 pub fn apply_sheet(edit catalog: Catalog, rows: [SheetRow]) {
-  var visits = Map<Variant, Visits>()
+  var updates = Map<Variant, Update>()
   for row in rows {
     size = option_named(edit catalog, :size, row.size)
     fabric = option_named(edit catalog, :fabric, row.fabric)
     legs = option_named(edit catalog, :legs, row.legs)
-    visits[Variant { size, fabric, legs }] = row.visits
+    updates[Variant { size, fabric, legs }] = row.update
   }
 
-  _ = catalog.add_listings(visits.keys())
-  catalog.change_listings(it => it.visits = visits.get(it.variant) else it.visits)
+  _ = catalog.add_listings(updates.keys())
+  catalog.change_listings(listing => {
+    if updates.get(listing.variant) is some(update) { update.apply_to(edit listing) }
+  })
 }
 
 fn option_named(edit catalog: Catalog, feature: Feature, name: Str) -> Int {

@@ -11,11 +11,39 @@ fn problem_in(text: Str) -> Text {
 
 test "columns are found by name, whatever the separator and the capitals" {
   expect read_sheet("SKU; VISITS ;legs;fabric;size\r\n9;1,200;Oak; Moss ;Small\r\n;;;;\r\n")
-    == [SheetRow { size: "Small", fabric: "Moss", legs: "Oak", visits: 1200 }]
+    == [SheetRow { size: "Small", fabric: "Moss", legs: "Oak", update: Update { visits: 1200 } }]
+}
+
+test "a sheet needs the three features, and something to say about them" {
+  expect problem_in(each("", "Size,Fabric,Legs\nS,Moss,Oak", "Size,Fabric,Visits,Can be brought"))
+    == "The first row needs the columns Size, Fabric and Legs, and at least one of Visits and Can be brought."
+}
+
+test "a column that's read can't be given twice, and one that's ignored can" {
+  column = each("Size", "Visits", "VISITS", "can be brought")
+  expect problem_in("Size,Fabric,Legs,Visits,Can be brought, {column}")
+    == "The column {column} is given twice."
+  expect problem_in("Size,Fabric,Legs,Visits,Note,Note\nS,Moss,Oak,1,a,b") == "none"
+}
+
+test "a row with too few cells or too many is refused" {
+  expect problem_in("{heading}S,Moss,Oak{each("", ",1,2")}")
+    == "That isn't a CSV file: a row has a different number of cells than the header, on line 2"
+}
+
+test "Can be brought is Yes, No or blank, and without Visits the visits stay" {
+  var catalog = empty_catalog()
+  apply_sheet(edit catalog, read_sheet("{heading}S,Moss,Oak,1\nL,Moss,Oak,2"))
+  brought = "Size,Fabric,Legs,Can be brought\n"
+  apply_sheet(edit catalog, read_sheet("{brought}S,Moss,Oak,no\nL,Moss,Oak, NO \nM,Moss,Oak,"))
+  apply_sheet(edit catalog, read_sheet("{brought}S,Moss,Oak, \nL,Moss,Oak,yEs"))
+  expect catalog.listings().map(it => (Int(it.visits), it.is_available))
+    == [(1, false), (2, true), (0, true)]
+  expect problem_in("{brought}S,Moss,Oak,{each("Maybe", "Y", "0", "true")}")
+    == "Row 2 needs Yes, No or nothing under Can be brought."
 }
 
 test "a bad row is named" {
-  expect problem_in("") == "The first row needs the columns Size, Fabric, Legs and Visits."
   expect problem_in("{heading}S,,Oak,1") == "Row 2 has nothing under fabric."
   expect problem_in("{heading}S,Moss,Oak,1\ns,MOSS,Oak,2") == "Row 3 repeats an earlier variant."
   visits = each("-1", "1.5", "\"1,5\"", "many", "1000000000")
