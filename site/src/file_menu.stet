@@ -123,9 +123,9 @@ fn load(source: Source, contents: Text?) {
       replace_catalog(opened, "Opened {opened.name}.")
     }
     :sheet => {
-      rows = read_sheet(text)
+      rows = read_sheet(text, store.catalog.cameras)
       news = "Imported {words.listings(rows.size)}, with {count_unlisted(store.catalog, rows)} new."
-      store.change_and_tell(news, it => apply_sheet(edit it, rows))
+      store.change_and_tell(news, it => apply_sheet(edit it, read_sheet(text, it.cameras)))
     }
   }
 }

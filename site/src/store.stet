@@ -30,14 +30,14 @@ type SoundCatalog = Catalog where it.is_sound()
 fn save(next: SoundCatalog) { @saved.change(it => it = next) }
 
 // Makes a change as one step that can be undone. If it's refused, none of it is made, and the
-// person is told why.
-pub fn change(make_change: fn(edit Catalog) fails Refusal) -> ignorable Bool {
+// person is told why. Nor is it made after any other failure, which is left to the caller.
+pub fn change<E>(make_change: fn(edit Catalog) fails Refusal | E) -> ignorable Bool fails E {
   @saved.read_again()
   var changed = copy @saved.value
   {
     make_change(edit changed)
     if not changed.is_true_to_kept_list() { fail Refusal.list_is_kept }
-  } catch refusal {
+  } catch Refusal(refusal) {
     toasts.show(refusal.message, kind: :error)
     return false
   }
@@ -67,7 +67,7 @@ pub fn redo_change() {
 }
 
 // Makes a change, tells of it, and offers to take it back if it changed anything.
-pub fn change_and_tell(news: Str, make_change: fn(edit Catalog) fails Refusal) -> ignorable Bool {
+pub fn change_and_tell<E>(news: Str, make_change: fn(edit Catalog) fails Refusal | E) -> ignorable Bool fails E {
   @saved.read_again()
   before = copy @saved.value
   if not change(make_change) { return false }

@@ -1,5 +1,6 @@
 // A page in the shop, which sells one variant.
 import json { Json }
+import unicode
 import ./camera { Camera, Shot, is_shown_truly }
 import ./variant { Variant, is_accurate }
 
@@ -8,6 +9,9 @@ pub type Visits = Int where 0 <= it <= 999_999_999, "Enter from 0 to 999,999,999
 
 // A shot that has been taken of a listing's own sofa. `file` is the key of a stored preview.
 pub data Attachment is Json { camera: Int, name: Text = "", file: Text? = none }
+
+// A photo's own name may have spaces around it, which a name in a sheet can't.
+pub fn Attachment.file_name(self) -> Text { unicode.trim(@name) }
 
 pub data Listing is Json {
   variant: Variant,

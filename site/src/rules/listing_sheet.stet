@@ -3,29 +3,34 @@ import csv
 import unicode
 import ./audit { Audit }
 import ./borrowing { Showing }
+import ./camera { Camera }
 import ./catalog { Catalog, Refusal, max_listings }
 import ./listing { Visits }
-import ./listing_update { Update }
+import ./listing_update { GivenShot, Update }
+import ./photo_library { shots_by_file }
 import ./variant { Feature, Variant }
 
-pub data SheetRow { size: Text, fabric: Text, legs: Text, update: Update }
+pub data SheetRow { number: Int, size: Text, fabric: Text, legs: Text, update: Update }
 
 // Why a file can't be imported, in words for the person who chose it.
 pub data FileProblem { message: Text }
 
 // The columns that an import reads.
-type Column = option(Feature) | visits | can_be_brought
+type Column = option(Feature) | visits | can_be_brought | shot(camera: Int)
+
+// What a sheet says in place of a shot's name, if it hasn't one.
+const no_file = "(no file)"
 
 const separators: List<csv.Separator> = [',', ';', '\t', '|']
 
 // Reads the columns that it knows, in any order, and ignores the rest.
-pub fn read_sheet(text: Str) -> List<SheetRow> {
-  read_rows(text) catch csv.ParseError(error) {
+pub fn read_sheet(text: Str, cameras: [Camera]) -> List<SheetRow> {
+  read_rows(text, cameras) catch csv.ParseError(error) {
     fail FileProblem { message: "That isn't a CSV file: {error}" }
   }
 }
 
-fn read_rows(text: Str) -> List<SheetRow> {
+fn read_rows(text: Str, cameras: [Camera]) -> List<SheetRow> {
   // Names that are full of other separators mislead a guess, so that's just to report a bad file.
   separator = separators.first_where(it => names_features(text, it)) else csv.guess_separator(text)
   repaired = csv.repair(text, separator)
@@ -33,7 +38,7 @@ fn read_rows(text: Str) -> List<SheetRow> {
   // A named reader would refuse two columns with one heading, even if both are ignored.
   var reader = csv.reader(repaired, separator)
   headings: List<Text> = if reader.next() { copy reader.row } else { [] }
-  columns = find_columns(headings)
+  columns = find_columns(headings, cameras)
 
   var rows = List<SheetRow>(), seen = Set<List<Text>>()
   while reader.next() {
@@ -64,11 +69,11 @@ fn names_features(text: Str, separator: csv.Separator) -> Bool {
 }
 
 // Where each known column is.
-fn find_columns(headings: [Text]) -> Map<Column, Int> {
+fn find_columns(headings: [Text], cameras: [Camera]) -> Map<Column, Int> {
   var columns = Map<Column, Int>()
   for at, written in headings {
     heading = tidy(written)
-    column = column_for(heading) else continue
+    column = column_for(heading, cameras) else continue
     if columns.has(column) {
       fail FileProblem { message: "The column {heading} is given twice." }
     }
@@ -78,15 +83,24 @@ fn find_columns(headings: [Text]) -> Map<Column, Int> {
 
   if not Feature.all.all(it => columns.has(:option(it))) or columns.size == Feature.all.size {
     fail FileProblem {
-      message: "The first row needs the columns Size, Fabric and Legs, and at least one of Visits and Can be brought.",
+      message: "The first row needs the columns Size, Fabric and Legs, and at least one of Visits, Can be brought and Shot for a view.",
     }
   }
 
   columns
 }
 
-fn column_for(heading: Str) -> Column? {
-  match heading.lower_ascii() {
+fn column_for(heading: Str, cameras: [Camera]) -> Column? {
+  lowered = heading.lower_ascii()
+  if lowered == "shot for" or lowered.starts_with("shot for ") {
+    // Two views' names may differ only in their capitals.
+    name = unicode.trim(heading["shot for".size..])
+    camera = cameras.first_where(it => it.name == name)
+      else fail FileProblem { message: "The column {heading} isn't for a view in this range." }
+    return :shot(camera.id)
+  }
+
+  match lowered {
     "visits" => :visits
     "can be brought" => :can_be_brought
     other => :option(try Feature.from_name(other))
@@ -111,11 +125,16 @@ fn read_row(reader: csv.Reader, columns: Map<Column, Int>) -> SheetRow {
         "" => none
         else => fail problem_at(reader, "needs Yes, No or nothing under Can be brought")
       }
+      :shot(camera) => match tidy(reader.row[at]) {
+        "" => {}
+        name =>
+          update.shots.push(GivenShot { camera, name: if name == no_file { "" } else { name } })
+      }
     }
   }
 
   names = Feature.all.map(it => filled_cell(reader, columns[:option(it)], it.name))
-  SheetRow { size: names[0], fabric: names[1], legs: names[2], update }
+  SheetRow { number: reader.row_number, size: names[0], fabric: names[1], legs: names[2], update }
 }
 
 // A cell without the spaces around it, or the marks that stop a spreadsheet from running it.
@@ -147,18 +166,39 @@ pub fn count_unlisted(catalog: Catalog, rows: [SheetRow]) -> Int {
 
 // Updates each row's listing, after adding it and its options if they're new.
 pub fn apply_sheet(edit catalog: Catalog, rows: [SheetRow]) {
-  var updates = Map<Variant, Update>()
+  before = copy catalog
+  var updates = Map<Variant, Update>(), row_numbers = Map<Variant, Int>()
   for row in rows {
     size = option_named(edit catalog, :size, row.size)
     fabric = option_named(edit catalog, :fabric, row.fabric)
     legs = option_named(edit catalog, :legs, row.legs)
-    updates[Variant { size, fabric, legs }] = row.update
+    variant = Variant { size, fabric, legs }
+    updates[variant] = row.update
+    row_numbers[variant] = row.number
   }
 
   _ = catalog.add_listings(updates.keys())
   catalog.change_listings(listing => {
     if updates.get(listing.variant) is some(update) { update.apply_to(edit listing) }
   })
+
+  // This comes last, so that two shots can swap their names.
+  check_new_names(before, catalog, row_numbers)
+}
+
+// One file can't show two sofas, but names that were already shared may stay.
+fn check_new_names(before: Catalog, after: Catalog, row_numbers: Map<Variant, Int>) {
+  earlier = shots_by_file(before)
+  for name, holders in shots_by_file(after) {
+    if holders.size == 1 { continue }
+    had_it = Set.of((earlier.get(name) else []).map(it => it.shot))
+    newcomer = holders.last_where(it => not had_it.has(it.shot)) else continue
+    other = holders.first_where(it => it.shot != newcomer.shot) else panic("there are several")
+    row = row_numbers[newcomer.shot.variant]
+    fail FileProblem {
+      message: "Row {row} gives {name} to {newcomer.title()}, but {other.title()} would have it too.",
+    }
+  }
 }
 
 fn option_named(edit catalog: Catalog, feature: Feature, name: Str) -> Int {

@@ -1,27 +1,42 @@
 import ./catalog { empty_catalog }
-import ./examples { SmallListing, catalog_of }
+import ./examples { SmallListing, cameras, catalog_of, front, side }
 import ./sample { sample_catalog }
 
 const heading = "Size,Fabric,Legs,Visits\n"
 
+fn import_into(edit catalog: Catalog, text: Str) {
+  apply_sheet(edit catalog, read_sheet(text, catalog.cameras))
+}
+
 fn problem_in(text: Str) -> Text {
-  _ = read_sheet(text) catch problem { return problem.message }
+  _ = read_sheet(text, cameras) catch problem { return problem.message }
   "none"
 }
 
 test "columns are found by name, whatever the separator and the capitals" {
-  expect read_sheet("SKU; VISITS ;legs;fabric;size\r\n9;1,200;Oak; Moss ;Small\r\n;;;;\r\n")
-    == [SheetRow { size: "Small", fabric: "Moss", legs: "Oak", update: Update { visits: 1200 } }]
+  expect read_sheet(
+    "SKU; VISITS ;legs;fabric;size\r\n9;1,200;Oak; Moss ;Small\r\n;;;;\r\n",
+    cameras,
+  )
+    == [
+      SheetRow {
+        number: 2,
+        size: "Small",
+        fabric: "Moss",
+        legs: "Oak",
+        update: Update { visits: 1200 },
+      },
+    ]
 }
 
 test "a sheet needs the three features, and something to say about them" {
   expect problem_in(each("", "Size,Fabric,Legs\nS,Moss,Oak", "Size,Fabric,Visits,Can be brought"))
-    == "The first row needs the columns Size, Fabric and Legs, and at least one of Visits and Can be brought."
+    == "The first row needs the columns Size, Fabric and Legs, and at least one of Visits, Can be brought and Shot for a view."
 }
 
 test "a column that's read can't be given twice, and one that's ignored can" {
-  column = each("Size", "Visits", "VISITS", "can be brought")
-  expect problem_in("Size,Fabric,Legs,Visits,Can be brought, {column}")
+  column = each("Size", "Visits", "VISITS", "can be brought", "Shot for Front", "SHOT FOR  Front")
+  expect problem_in("Size,Fabric,Legs,Visits,Can be brought,Shot for Front, {column}")
     == "The column {column} is given twice."
   expect problem_in("Size,Fabric,Legs,Visits,Note,Note\nS,Moss,Oak,1,a,b") == "none"
 }
@@ -33,14 +48,27 @@ test "a row with too few cells or too many is refused" {
 
 test "Can be brought is Yes, No or blank, and without Visits the visits stay" {
   var catalog = empty_catalog()
-  apply_sheet(edit catalog, read_sheet("{heading}S,Moss,Oak,1\nL,Moss,Oak,2"))
+  import_into(edit catalog, "{heading}S,Moss,Oak,1\nL,Moss,Oak,2")
   brought = "Size,Fabric,Legs,Can be brought\n"
-  apply_sheet(edit catalog, read_sheet("{brought}S,Moss,Oak,no\nL,Moss,Oak, NO \nM,Moss,Oak,"))
-  apply_sheet(edit catalog, read_sheet("{brought}S,Moss,Oak, \nL,Moss,Oak,yEs"))
+  import_into(edit catalog, "{brought}S,Moss,Oak,no\nL,Moss,Oak, NO \nM,Moss,Oak,")
+  import_into(edit catalog, "{brought}S,Moss,Oak, \nL,Moss,Oak,yEs")
   expect catalog.listings().map(it => (Int(it.visits), it.is_available))
     == [(1, false), (2, true), (0, true)]
   expect problem_in("{brought}S,Moss,Oak,{each("Maybe", "Y", "0", "true")}")
     == "Row 2 needs Yes, No or nothing under Can be brought."
+}
+
+test "a Shot column needs a view's exact name" {
+  column = each("Shot for Back", "Shot for front", "Shot for")
+  expect problem_in("Size,Fabric,Legs,Visits,{column}")
+    == "The column {column} isn't for a view in this range."
+  expect problem_in("Size,Fabric,Legs,Shot for Side,Shot format") == "none"
+}
+
+test "file names are trimmed, and a blank gives no shot" {
+  text = "Size,Fabric,Legs,Shot for Side,Shot for Close-up,Shot for Front\nS,Moss,Oak, A b.JPG , ,(no file)"
+  expect read_sheet(text, cameras)[0].update.shots
+    == [GivenShot { camera: side.id, name: "A b.JPG" }, GivenShot { camera: front.id, name: "" }]
 }
 
 test "a bad row is named" {
@@ -52,8 +80,8 @@ test "a bad row is named" {
 
 test "an import updates the listings that it names, adds new ones and leaves the rest" {
   var catalog = empty_catalog()
-  apply_sheet(edit catalog, read_sheet("{heading}S,Moss,Oak,1\nL,Moss,Oak,2"))
-  rows = read_sheet("{heading}l,moss,oak,20\nL,Rust,Oak,30")
+  import_into(edit catalog, "{heading}S,Moss,Oak,1\nL,Moss,Oak,2")
+  rows = read_sheet("{heading}l,moss,oak,20\nL,Rust,Oak,30", catalog.cameras)
   expect count_unlisted(catalog, rows) == 1
   apply_sheet(edit catalog, rows)
   expect catalog.listings().map(it => (catalog.range.sofa(it.variant).title(), it.visits))
@@ -69,14 +97,14 @@ test "importing what was exported changes nothing" {
     each("=1+1", "Moss, \"deep\"", "'Tis"),
   )
   before = copy catalog
-  apply_sheet(edit catalog, read_sheet(write_sheet(before, Audit(before))))
+  import_into(edit catalog, write_sheet(before, Audit(before)))
   expect catalog == before
 }
 
 test "an export can be imported when two views' names differ only in their capitals" {
   var catalog = sample_catalog()
   catalog.rename_camera(catalog.cameras[1].id, "room view")
-  expect read_sheet(write_sheet(catalog, Audit(catalog))).size == 360
+  expect read_sheet(write_sheet(catalog, Audit(catalog)), catalog.cameras).size == 360
 }
 
 test "an export can be imported when its names have more of another separator than it has commas" {
@@ -90,7 +118,7 @@ test "an export can be imported when its names have more of another separator th
     catalog.rename_option(:size, size.id, "{size.name} {mark} deep")
   }
 
-  expect read_sheet(write_sheet(catalog, Audit(catalog))).size == 360
+  expect read_sheet(write_sheet(catalog, Audit(catalog)), catalog.cameras).size == 360
 }
 
 // Names are made of these, so that they're often alike, and have what a spreadsheet finds special.
@@ -124,6 +152,6 @@ test "whatever the options and views are called, an export brings back every lis
 
   var restored = copy catalog
   restored.change_listings(it => it.visits = 1000)
-  apply_sheet(edit restored, read_sheet(write_sheet(catalog, Audit(catalog))))
+  import_into(edit restored, write_sheet(catalog, Audit(catalog)))
   expect restored == catalog
 }
