@@ -6,6 +6,7 @@ import widgets/tooltips
 import ./listings/listings_screen { ListingsScreen }
 import ./navigation { Screen }
 import ./outline/outline_screen { OutlineScreen }
+import ./parts/reports { Reports }
 import ./rules/catalog { Catalog }
 import ./setup/cameras_screen { CamerasScreen }
 import ./setup/range_screen { RangeScreen }
@@ -50,6 +51,7 @@ view Page() {
           "The range that was saved in this browser couldn't be read, so this is the sample."
         </p>
       }
+      <Reports/>
       <tabs.Panel id="screens">
         match navigation.screen {
           :outline => <OutlineScreen/>

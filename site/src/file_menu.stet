@@ -5,14 +5,16 @@ import uploads
 import widgets/dialog
 import widgets/menus { Menu, MenuItem }
 import ./navigation
+import ./parts/reports
 import ./parts/words
 import ./rules/catalog { Catalog, empty_catalog, read_catalog }
-import ./rules/listing_sheet { FileProblem, apply_sheet, count_unlisted, read_sheet, write_sheet }
+import ./rules/import_summary { ImportSummary, summarize }
+import ./rules/listing_sheet { FileProblem, apply_sheet, read_sheet, write_sheet }
 import ./rules/sample { sample_catalog }
 import ./store
 
 table Source | title: Str        | accept: Str      | advice: Str {
-  sheet      | "Import listings" | ".csv,.tsv,.txt" | "Choose a CSV file with the columns Size, Fabric, Legs and Visits. Listings that are here get its visits, and new ones are added."
+  sheet      | "Import listings" | ".csv,.tsv,.txt" | "Choose a CSV file with the columns Size, Fabric and Legs, and any of Visits, Can be brought (Yes or No) and Shot for a view (its file name). Listings that are here are updated, and new ones are added."
   backup     | "Open a backup"   | ".json"          | "Choose a backup that this page saved. It takes the place of the range that's open."
 }
 
@@ -122,10 +124,31 @@ fn load(source: Source, contents: Text?) {
         else fail FileProblem { message: "That isn't a backup from this page." }
       replace_catalog(opened, "Opened {opened.name}.")
     }
-    :sheet => {
-      rows = read_sheet(text, store.catalog.cameras)
-      news = "Imported {words.listings(rows.size)}, with {count_unlisted(store.catalog, rows)} new."
-      store.change_and_tell(news, it => apply_sheet(edit it, read_sheet(text, it.cameras)))
-    }
+    :sheet => import_listings(text)
   }
+}
+
+fn import_listings(text: Str) {
+  var summary = ImportSummary {}
+  is_imported = store.change_and_describe(it => {
+    (before, rows) = (copy it, read_sheet(text, it.cameras))
+    apply_sheet(edit it, rows)
+    summary = summarize(before, it)
+    import_news(rows.size, summary)
+  })
+
+  if is_imported and not summary.new_options.is_empty() {
+    reports.show(
+      "The import added these to the range. Check that they're spelled as you meant.",
+      summary.new_options.map((feature, names) => "{feature.label}: {names.join(", ")}"),
+    )
+  }
+}
+
+fn import_news(row_count: Int, summary: ImportSummary) -> Text {
+  [
+    "Imported {words.listings(row_count)}, with {summary.new_listings.with_commas()} new.",
+    "Attached {words.shots(summary.attached)}, and replaced {summary.replaced.with_commas()}.",
+    "Ruled out {words.counted(summary.ruled_out, "sofa")}, and allowed {summary.allowed.with_commas()}.",
+  ].join(" ")
 }

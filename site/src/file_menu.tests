@@ -10,7 +10,9 @@ test "a bad import changes nothing, and a good one can follow it" {
   drop(tab, "Size,Fabric,Legs,Visits\nSmall,Moss,Oak,500\nSmall,Teal,Oak,lots")
   expect tab.has_text(css("dialog .alert"), "Row 3 needs a whole number of visits.")
   drop(tab, "Size,Fabric,Legs,Visits\nSmall,Moss,Oak,500\nSmall,Teal,Oak,7")
-  expect tab.is_visible("Imported 2 listings, with 1 new.")
+  expect tab.is_visible(
+    "Imported 2 listings, with 1 new. Attached 0 shots, and replaced 0. Ruled out 0 sofas, and allowed 0."
+  )
   expect totals(tab) == ["Accurate 2 listings · 700 visits", "Misleading 7 listings · 407 visits"]
   tab.click("Undo last change")
   expect totals(tab) == opening_totals

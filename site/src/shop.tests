@@ -109,6 +109,16 @@ pub fn drop(tab: BrowserTab, text: Str) {
   tab.drop_files(css("dialog .drop-zone"), ["chosen.txt"])
 }
 
+pub fn import_sheet(tab: BrowserTab, lines: [Str]) {
+  pick(tab, "Import listings…")
+  drop(tab, lines.join("\n"))
+}
+
+// What the newest toast says.
+pub fn news(tab: BrowserTab) -> Text {
+  tab.texts(css(".toast")).first() else panic("there's a toast")
+}
+
 const one_pixel =
   "iVBORw0KGgoAAAANSUhEUgAAAAEAAAABCAIAAACQd1PeAAAADElEQVR4nGOIKnIHAAI9ARTXlbviAAAAAElFTkSuQmCC"
 

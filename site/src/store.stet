@@ -67,10 +67,19 @@ pub fn redo_change() {
 }
 
 // Makes a change, tells of it, and offers to take it back if it changed anything.
-pub fn change_and_tell<E>(news: Str, make_change: fn(edit Catalog) fails Refusal | E) -> ignorable Bool fails E {
+pub fn change_and_tell(news: Str, make_change: fn(edit Catalog) fails Refusal) -> ignorable Bool {
+  change_and_describe(it => {
+    make_change(edit it)
+    news
+  })
+}
+
+// The same, for news that only the change itself can give.
+pub fn change_and_describe<E>(make_change: fn(edit Catalog) -> Text fails Refusal | E) -> ignorable Bool fails E {
   @saved.read_again()
   before = copy @saved.value
-  if not change(make_change) { return false }
+  var news = ""
+  if not change(it => news = make_change(edit it)) { return false }
   if @saved.value == before { toasts.show(news) } else { offer_undo(news, before, @saved.value) }
   true
 }

@@ -157,13 +157,6 @@ fn read_visits(text: Str) -> Visits? {
   Visits.of(number)
 }
 
-// How many listings the rows would add.
-pub fn count_unlisted(catalog: Catalog, rows: [SheetRow]) -> Int {
-  sofas = catalog.listings().map(it => catalog.range.sofa(it.variant))
-  listed = Set.of(sofas.map(it => name_keys(it.size.name, it.fabric.name, it.legs.name)))
-  rows.count(row => not listed.has(name_keys(row.size, row.fabric, row.legs)))
-}
-
 // Updates each row's listing, after adding it and its options if they're new.
 pub fn apply_sheet(edit catalog: Catalog, rows: [SheetRow]) {
   before = copy catalog

@@ -1,5 +1,6 @@
 import ./catalog { empty_catalog }
 import ./examples { SmallListing, cameras, catalog_of, front, side }
+import ./import_summary { summarize }
 import ./sample { sample_catalog }
 
 const heading = "Size,Fabric,Legs,Visits\n"
@@ -82,8 +83,9 @@ test "an import updates the listings that it names, adds new ones and leaves the
   var catalog = empty_catalog()
   import_into(edit catalog, "{heading}S,Moss,Oak,1\nL,Moss,Oak,2")
   rows = read_sheet("{heading}l,moss,oak,20\nL,Rust,Oak,30", catalog.cameras)
-  expect count_unlisted(catalog, rows) == 1
+  before = copy catalog
   apply_sheet(edit catalog, rows)
+  expect summarize(before, catalog).new_listings == 1
   expect catalog.listings().map(it => (catalog.range.sofa(it.variant).title(), it.visits))
     == [("S · Moss · Oak", 1), ("L · Moss · Oak", 20), ("L · Rust · Oak", 30)]
   expect catalog.is_sound()
