@@ -22,8 +22,11 @@ test "the export says whose picture each listing shows" {
   tab = open_shop()
   pick(tab, "Export listings")
   text = tab.downloads()[0].text()
+  expect text.lines()[0].ends_with(
+    "Size,Fabric,Legs,Visits,Verdict,Picture for Front,Picture for Side,Can be brought,Shot for Front,Shot for Side"
+  )
   expect text.lines()[2]
-    == "Small,Moss,Steel,50,Misleading,Small · Moss · Oak,Small · Moss · Oak (misleading)"
+    == "Small,Moss,Steel,50,Misleading,Small · Moss · Oak,Small · Moss · Oak (misleading),Yes,,"
 }
 
 test "a backup brings a range back after starting over" {

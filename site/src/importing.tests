@@ -1,8 +1,12 @@
 import json
-import test_tabs { BrowserTab, becomes_true, css, role, wait }
+import test_tabs { BrowserTab, becomes_true, css, open_tab, role, wait }
+import ./rules/audit { Audit }
+import ./rules/catalog { Catalog }
+import ./rules/sample { sample_catalog }
+import ./rules/variant { Feature }
 import ./shop {
-  attach_photo, headline, import_sheet, kept_catalog, news, open_listing, open_shoot, open_shop,
-  opening_totals, saved_catalog, small_catalog, steps, totals,
+  attach_photo, enter, exported, headline, import_sheet, kept_catalog, news, open_listing,
+  open_shoot, open_shop, opening_totals, pick, saved_catalog, small_catalog, steps, totals,
 }
 
 with test_tabs
@@ -41,6 +45,9 @@ test "an import rules sofas out, and names a new fabric until that's dismissed" 
   expect proposal(tab) == "3 shots would repair 3 listings with 150 visits."
   open_listing(tab, "Small · Teal · Oak")
   expect tab.value("Visits") == "0"
+  rows = exported(tab, "Export listings").lines()
+  expect rows[1].starts_with("Small,Moss,Oak,") and rows[1].ends_with(",Yes,a.jpg,b.jpg")
+  expect rows.any(it => it.starts_with("Small,Rust,Oak,") and it.ends_with(",No,,"))
   wait(1m)
   expect tab.texts(css(".report li")) == ["Fabric: Teal"]
   tab.click("Dismiss this report")
@@ -163,4 +170,39 @@ test "an import can take a kept list's shots, but can't rule out its sofas" {
   expect steps(tab) == given
   expect tab.texts(css(".credit")) == ["Taken", "Taken", "Repairs 2 listings · 120 visits"]
   expect headline(tab) == "1 shot would repair 2 listings with 120 visits."
+}
+
+fn verdicts(catalog: Catalog) -> List<Text> {
+  Audit(catalog).findings.map(it => "{it.sofa.title()}: {it.gallery.verdict.label}").sorted()
+}
+
+// Gives an empty range, which has one view that reveals everything, the sample's four.
+fn add_sample_views(tab: BrowserTab) {
+  tab.click(role(:tab, "Camera views"))
+  for at, camera in sample_catalog().cameras {
+    if at > 0 { tab.click("Add a view") }
+    enter(tab, "Name of {if at == 0 { "Front" } else { "View {at + 1}" }}", camera.name)
+    for feature in Feature.all {
+      if not camera.reveals.has(feature) { tab.click("{camera.name} reveals {feature.name}") }
+    }
+  }
+}
+
+test "the sample's export changes nothing there, and rebuilds it in an empty range" {
+  set_time_limit(120s)
+  tab = open_tab("/")
+  sheet = exported(tab, "Export listings")
+  import_sheet(tab, [sheet])
+  expect news(tab)
+    .starts_with("Imported 360 listings, with 0 new. Attached 0 shots, and replaced 0.")
+  expect tab.is_disabled("Undo last change") and tab.stored(:local, "catalog") is none
+
+  pick(tab, "Start an empty range")
+  tab.click(role(:button, "Replace"))
+  add_sample_views(tab)
+  import_sheet(tab, [sheet])
+  listings = saved_catalog(tab).listings()
+  expect listings.size == 360 and listings.sum(it => it.attachments.size) == 142
+  expect listings.count(it => not it.is_available) == 9
+  expect verdicts(saved_catalog(tab)) == verdicts(sample_catalog())
 }

@@ -114,6 +114,12 @@ pub fn import_sheet(tab: BrowserTab, lines: [Str]) {
   drop(tab, lines.join("\n"))
 }
 
+// The text of the file that this command downloads.
+pub fn exported(tab: BrowserTab, command: Str) -> Text {
+  pick(tab, command)
+  tab.downloads().last()?.text() else panic("there's a download")
+}
+
 // What the newest toast says.
 pub fn news(tab: BrowserTab) -> Text {
   tab.texts(css(".toast")).first() else panic("there's a toast")

@@ -5,7 +5,7 @@ import ./audit { Audit }
 import ./borrowing { Showing }
 import ./camera { Camera }
 import ./catalog { Catalog, Refusal, max_listings }
-import ./listing { Visits }
+import ./listing { Attachment, Visits }
 import ./listing_update { GivenShot, Update }
 import ./photo_library { shots_by_file }
 import ./variant { Feature, Variant }
@@ -198,21 +198,37 @@ fn option_named(edit catalog: Catalog, feature: Feature, name: Str) -> Int {
   catalog.range.find(feature, name) else catalog.add_option(feature, name)
 }
 
-// Each listing with its verdict, and whose picture it shows in each view.
+// Each listing with its verdict, whose picture it shows in each view, and what an import reads.
 pub fn write_sheet(catalog: Catalog, audit: Audit) -> Text {
   var sheet = csv.Writer.for_people(',')
   headings: List<Text> = ["Size", "Fabric", "Legs", "Visits", "Verdict"]
-  sheet.write_row(headings + catalog.cameras.map(it => "Picture for {it.name}"))
+  sheet.write_row(
+    headings
+      + catalog.cameras.map(it => "Picture for {it.name}")
+      + ["Can be brought"]
+      + catalog.cameras.map(it => "Shot for {it.name}")
+  )
   for finding in audit.findings {
     for feature in Feature.all { sheet.write_cell(finding.sofa.name_of(feature)) }
     sheet.write_cell("{finding.listing.visits}")
     sheet.write_cell(finding.gallery.verdict.label)
     for showing in finding.gallery.showings { sheet.write_cell(source_of(showing, catalog)) }
+    sheet.write_cell(if finding.listing.is_available { "Yes" } else { "No" })
+    for camera in catalog.cameras {
+      sheet.write_cell(file_cell(finding.listing.attachment(camera.id)))
+    }
+
     sheet.end_row()
   }
 
   // Without this mark, Excel garbles accents.
   "\u{feff}{sheet.take_text()}"
+}
+
+// It's blank only if there's no shot.
+pub fn file_cell(attachment: Attachment?) -> Text {
+  name = attachment?.file_name() else return ""
+  if name.is_empty() { no_file } else { name }
 }
 
 fn source_of(showing: Showing, catalog: Catalog) -> Text {

@@ -1,5 +1,6 @@
+import ./camera { Shot }
 import ./catalog { empty_catalog }
-import ./examples { SmallListing, cameras, catalog_of, front, side }
+import ./examples { Few, SmallListing, cameras, catalog_of, front, side }
 import ./import_summary { summarize }
 import ./sample { sample_catalog }
 
@@ -138,22 +139,67 @@ table Piece  | text: Str {
   equals     | "="
   minus      | "-"
   digit      | "1"
+  at_sign    | "@"
+  new_line   | "\n"
+  return_key | "\r"
+  wide_space | "\u{a0}"
+  nameless   | "(no file)"
 }
 
-test "whatever the options and views are called, an export brings back every listing's visits" (
-  wanted: List<SmallListing>,
-  names: List<(Piece, Piece?, Piece?)>,
-) {
+type Name = (Piece, Piece?, Piece?)
+
+fn spell(name: Name) -> Text { "{name.0.text}{name.1?.text else ""}{name.2?.text else ""}" }
+
+fn oddly_named(wanted: [SmallListing], names: [Name]) -> Catalog {
   var catalog = catalog_of(wanted, [])
-  for at, (first, second, third) in names {
-    name = "{first.text}{second?.text else ""}{third?.text else ""}"
+  for at, name in names.map(spell) {
     feature = Feature.all[at % 3]
     catalog.rename_option(feature, catalog.range.ids(feature)[at / 3 % 3], name) catch _ {}
     catalog.rename_camera(catalog.cameras[at % 3].id, name) catch _ {}
   }
 
+  catalog
+}
+
+test "whatever the options and views are called, an export brings back every listing's visits" (
+  wanted: List<SmallListing>,
+  names: List<Name>,
+) {
+  catalog = oddly_named(wanted, names)
   var restored = copy catalog
   restored.change_listings(it => it.visits = 1000)
   import_into(edit restored, write_sheet(catalog, Audit(catalog)))
   expect restored == catalog
+}
+
+test "an export brings back the shots without names, and the sofas that can't be brought" (
+  wanted: List<SmallListing>,
+) {
+  catalog = catalog_of(wanted, [])
+  var restored = copy catalog
+  restored.change_listings(it => {
+    it.attachments = []
+    it.is_available = not it.is_available
+  })
+
+  import_into(edit restored, write_sheet(catalog, Audit(catalog)))
+  expect restored == catalog
+}
+
+test "whatever the photos are called, importing an export keeps them and their previews" (
+  wanted: List<SmallListing>,
+  names: List<Name>,
+  photos: List<(u8, Few, Name)>,
+) {
+  var catalog = oddly_named(wanted, names)
+  for (which, at, name) in photos {
+    listings = catalog.listings()
+    if listings.is_empty() { break }
+    shot = Shot { variant: listings[Int(which) % listings.size].variant, camera: cameras[at].id }
+    catalog.record_shot(shot, name: spell(name), file: "preview {which}")
+  }
+
+  before = copy catalog
+  import_into(edit catalog, write_sheet(before, Audit(before)))
+  expect catalog == before
 }
