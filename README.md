@@ -63,7 +63,8 @@ sofa's own shot. Importing it unedited changes nothing.
 
 *Export pictures* has a row for each listing and view, with the file that the page shows there, the
 sofa that's pictured, and that view's verdict. In both exports, a shot without a name is
-`(no file)`.
+`(no file)`. The pictures are for the shop's software, so their names are written as they are. The
+other downloads put a ' before a name that a spreadsheet would run as a formula, and this one doesn't.
 
 ## The kept list
 

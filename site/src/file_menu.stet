@@ -10,6 +10,7 @@ import ./parts/words
 import ./rules/catalog { Catalog, empty_catalog, read_catalog }
 import ./rules/import_summary { ImportSummary, summarize }
 import ./rules/listing_sheet { FileProblem, apply_sheet, read_sheet, write_sheet }
+import ./rules/picture_sheet { write_pictures }
 import ./rules/sample { sample_catalog }
 import ./store
 
@@ -55,6 +56,9 @@ pub view FileMenu() {
       on.click={download("listings.csv", "text/csv", write_sheet(store.catalog, store.audit))}
     >
       "Export listings"
+    </MenuItem>
+    <MenuItem on.click={download("pictures.csv", "text/csv", write_pictures(store.catalog))}>
+      "Export pictures"
     </MenuItem>
     <hr/>
     <MenuItem on.click={@opening = :backup}>"Open a backup…"</MenuItem>

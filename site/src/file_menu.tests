@@ -1,6 +1,8 @@
 import json
 import test_tabs { css, role }
-import ./shop { drop, open_shop, opening_totals, pick, small_catalog, totals }
+import ./shop {
+  drop, exported, import_sheet, open_shop, opening_totals, pick, small_catalog, totals,
+}
 
 with test_tabs
 
@@ -27,6 +29,31 @@ test "the export says whose picture each listing shows" {
   )
   expect text.lines()[2]
     == "Small,Moss,Steel,50,Misleading,Small · Moss · Oak,Small · Moss · Oak (misleading),Yes,,"
+}
+
+test "the shop is told which file to show for each listing and view" {
+  tab = open_shop()
+  import_sheet(tab, [
+    "Size,Fabric,Legs,Shot for Front,Shot for Side",
+    "Small,Rust,Oak,d.jpg,e.jpg",
+    "Large,Moss,Steel,,(no file)",
+  ])
+  rows = exported(tab, "Export pictures").lines()
+  expect tab.downloads()[0].name == "pictures.csv" and rows.size == 1 + 16
+  expect rows[0].ends_with("Size,Fabric,Legs,View,File,Sofa pictured,Verdict")
+  expect rows[3..=4] == [
+    "Small,Moss,Steel,Front,a.jpg,Small · Moss · Oak,Accurate",
+    "Small,Moss,Steel,Side,(no file),Large · Moss · Steel,Accurate",
+  ]
+  expect rows[13..=14] == [
+    "Large,Rust,Oak,Front,c.jpg,Large · Moss · Oak,Misleading",
+    "Large,Rust,Oak,Side,e.jpg,Small · Rust · Oak,Accurate",
+  ]
+
+  tab.click(role(:tab, "Camera views"))
+  tab.click("Add a view")
+  longer = exported(tab, "Export pictures").lines()
+  expect longer.size == 1 + 24 and longer[3] == "Small,Moss,Oak,View 3,,,No picture"
 }
 
 test "a backup brings a range back after starting over" {

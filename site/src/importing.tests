@@ -5,7 +5,7 @@ import ./rules/catalog { Catalog }
 import ./rules/sample { sample_catalog }
 import ./rules/variant { Feature }
 import ./shop {
-  attach_photo, enter, exported, headline, import_sheet, kept_catalog, news, open_listing,
+  attach_photo, enter, exported, headline, import_sheet, kept_catalog, mark_all, news, open_listing,
   open_shoot, open_shop, opening_totals, pick, saved_catalog, small_catalog, steps, totals,
 }
 
@@ -170,6 +170,12 @@ test "an import can take a kept list's shots, but can't rule out its sofas" {
   expect steps(tab) == given
   expect tab.texts(css(".credit")) == ["Taken", "Taken", "Repairs 2 listings · 120 visits"]
   expect headline(tab) == "1 shot would repair 2 listings with 120 visits."
+
+  mark_all(tab)
+  import_sheet(tab, [shots_heading, "Large,Moss,Steel,,h.jpg"])
+  expect exported(tab, "Export pictures")
+    .lines()
+    .has("Small,Moss,Steel,Side,h.jpg,Large · Moss · Steel,Accurate")
 }
 
 fn verdicts(catalog: Catalog) -> List<Text> {
