@@ -1,0 +1,76 @@
+import ../shop { other_range, small_catalog }
+import ./examples { front, side }
+
+// The shop has Small Moss Oak first, with a.jpg and b.jpg, and then Small Moss Steel, with no
+// shots.
+fn shot_of(catalog: Catalog, listing: Int, camera: Int) -> Shot {
+  Shot { variant: catalog.listings()[listing].variant, camera }
+}
+
+fn outcomes(catalog: Catalog, names: [Text]) -> List<Text> {
+  match_files(catalog, names).map(it => match it {
+    :found(named) => named.title()
+    :skipped(skip) => skip.name
+  })
+}
+
+test "a file is for the one shot that has its name, capitals included" {
+  expect outcomes(small_catalog(), ["c.jpg", "A.jpg", "a.jpeg", "b.jpg"])
+    == ["the Front of Large · Moss · Oak", "no_shot", "no_shot", "the Side of Small · Moss · Oak"]
+}
+
+test "a name that two files have, or two shots, is skipped each time" {
+  var catalog = small_catalog()
+  catalog.record_shot(shot_of(catalog, 1, side.id), name: " c.jpg")
+  expect outcomes(catalog, ["a.jpg", "c.jpg", " a.jpg", "b.jpg"])
+    == ["chosen_twice", "several_shots", "chosen_twice", "the Side of Small · Moss · Oak"]
+}
+
+test "no file is for a shot that has no name" {
+  var catalog = small_catalog()
+  catalog.record_shot(shot_of(catalog, 1, side.id))
+  expect outcomes(catalog, [each("", " ", "(no file)")]) == ["no_shot"]
+}
+
+fn preview_for(name: Str) -> Preview {
+  :found(target) = match_files(small_catalog(), [name])[0] else panic("the shop has it")
+  Preview { target, key: "new {name}" }
+}
+
+type Meanwhile = renamed | photographed | detached | moved | shared | view_renamed | other_range
+
+test "a photo whose shot has changed meanwhile is skipped, and the change stays" {
+  var catalog = small_catalog()
+  (own, relative) = (shot_of(catalog, 0, front.id), shot_of(catalog, 1, front.id))
+  meanwhile = Meanwhile.all[each(0..Meanwhile.all.size)]
+  if meanwhile is :renamed | :detached | :moved {
+    catalog.change_listings(it => if it.variant == own.variant { it.detach(front.id) })
+  }
+
+  match meanwhile {
+    :renamed => catalog.record_shot(own, name: "f.jpg")
+    :photographed => catalog.record_shot(own, name: "a.jpg", file: "newer")
+    :detached => {}
+    :moved | :shared => catalog.record_shot(relative, name: "a.jpg")
+    :view_renamed => catalog.rename_camera(front.id, "Back")
+    :other_range => catalog = other_range()
+  }
+
+  before = copy catalog
+  expect add_previews(edit catalog, [preview_for("a.jpg")]) == [preview_for("a.jpg")]
+  expect catalog == before
+}
+
+test "the other photos are added, beside any edits that were made meanwhile" {
+  var catalog = small_catalog()
+  catalog.change_listings(it => it.visits += 1)
+  catalog.nest_by([:legs])
+  catalog.remove_camera(side.id)
+  var expected = copy catalog
+  expected.change_listings(
+    listing => for edit shot in listing.attachments { shot.file = "new {shot.name}" }
+  )
+
+  previews = ["a.jpg", "b.jpg", "c.jpg"].map(it => preview_for(it))
+  expect add_previews(edit catalog, previews) == [previews[1]] and catalog == expected
+}
