@@ -6,6 +6,7 @@ import widgets/tooltips
 import ./listings/listings_screen { ListingsScreen }
 import ./navigation { Screen }
 import ./outline/outline_screen { OutlineScreen }
+import ./parts/photos { PhotoProgress }
 import ./parts/reports { Reports }
 import ./rules/catalog { Catalog }
 import ./setup/cameras_screen { CamerasScreen }
@@ -51,6 +52,7 @@ view Page() {
           "The range that was saved in this browser couldn't be read, so this is the sample."
         </p>
       }
+      <PhotoProgress/>
       <Reports/>
       <tabs.Panel id="screens">
         match navigation.screen {

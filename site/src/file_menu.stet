@@ -5,6 +5,7 @@ import uploads
 import widgets/dialog
 import widgets/menus { Menu, MenuItem }
 import ./navigation
+import ./parts/photos
 import ./parts/reports
 import ./parts/words
 import ./rules/catalog { Catalog, empty_catalog, read_catalog }
@@ -16,6 +17,7 @@ import ./store
 
 table Source | title: Str        | accept: Str      | advice: Str {
   sheet      | "Import listings" | ".csv,.tsv,.txt" | "Choose a CSV file with the columns Size, Fabric and Legs, and any of Visits, Can be brought (Yes or No) and Shot for a view (its file name). Listings that are here are updated, and new ones are added."
+  photos     | "Add photos" | "image/*" | "Choose as many photos as you like. Each becomes the preview of the shot that has its file name, so import those names first."
   backup     | "Open a backup"   | ".json"          | "Choose a backup that this page saved. It takes the place of the range that's open."
 }
 
@@ -52,6 +54,7 @@ pub view FileMenu() {
   <Menu class="ghost">
     view label() { "File"<Icon name={icons.chevron_down}/> }
     <MenuItem on.click={@opening = :sheet}>"Import listings…"</MenuItem>
+    <MenuItem on.click={@opening = :photos}>"Add photos…"</MenuItem>
     <MenuItem
       on.click={download("listings.csv", "text/csv", write_sheet(store.catalog, store.audit))}
     >
@@ -85,6 +88,13 @@ pub view FileMenu() {
 view OpenDialog(source: Source, on.close) {
   var problem = ""
 
+  fn choose(files: [File]) {
+    first = files.first() else return
+    if source != :photos { return open(first) }
+    photos.add_photos(store.catalog, files)
+    on.close()
+  }
+
   action open(file: File) {
     skip if running
 
@@ -101,16 +111,16 @@ view OpenDialog(source: Source, on.close) {
     <div class="stack">
       <h2>{source.title}</h2>
       <p class="muted">{source.advice}</p>
-      <uploads.DropZone class="empty" on.files={if value.first() is some(file) { open(file) }}>
+      <uploads.DropZone class="empty" on.files={choose(value)}>
         <uploads.FileButton
           class="primary"
           accept={source.accept}
-          multiple={false}
-          on.files={if value.first() is some(file) { open(file) }}
+          multiple={source == :photos}
+          on.files={choose(value)}
         >
-          "Choose a file"
+          if source == :photos { "Choose photos" } else { "Choose a file" }
         </uploads.FileButton>
-        <span>"or drop it here"</span>
+        <span>if source == :photos { "or drop them here" } else { "or drop it here" }</span>
       </uploads.DropZone>
       if not @problem.is_empty() {
         <p class="alert danger" role="alert">"{@problem} Nothing was changed."</p>
@@ -129,6 +139,7 @@ fn load(source: Source, contents: Text?) {
       replace_catalog(opened, "Opened {opened.name}.")
     }
     :sheet => import_listings(text)
+    :photos => panic("photos aren't read as text")
   }
 }
 

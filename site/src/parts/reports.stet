@@ -13,7 +13,7 @@ pub fn show(heading: Str, lines: [Text]) {
 
 pub view Reports() {
   for report in @reports {
-    <div class="alert warning report" role="alert">
+    <div class="alert report" class.warning={not report.lines.is_empty()} role="alert">
       <strong>{report.heading}</strong>
       <button
         type="button"
@@ -23,9 +23,11 @@ pub view Reports() {
       >
         <Icon name={icons.x}/>
       </button>
-      <ul tabindex="0">
-        for at, line in report.lines key at { <li>{line}</li> }
-      </ul>
+      if not report.lines.is_empty() {
+        <ul tabindex="0">
+          for at, line in report.lines key at { <li>{line}</li> }
+        </ul>
+      }
     </div>
   }
 }
