@@ -17,7 +17,7 @@ import ./store
 
 table Source | title: Str        | accept: Str      | advice: Str {
   sheet      | "Import listings" | ".csv,.tsv,.txt" | "Choose a CSV file with the columns Size, Fabric and Legs, and any of Visits, Can be brought (Yes or No) and Shot for a view (its file name). Listings that are here are updated, and new ones are added."
-  photos     | "Add photos" | "image/*" | "Choose as many photos as you like. Each becomes the preview of the shot that has its file name, so import those names first."
+  photos     | "Add photos"      | "image/*"        | "Choose as many photos as you like. Each becomes the preview of the shot that has its file name, so import those names first."
   backup     | "Open a backup"   | ".json"          | "Choose a backup that this page saved. It takes the place of the range that's open."
 }
 
@@ -120,7 +120,9 @@ view OpenDialog(source: Source, on.close) {
         >
           if source == :photos { "Choose photos" } else { "Choose a file" }
         </uploads.FileButton>
-        <span>if source == :photos { "or drop them here" } else { "or drop it here" }</span>
+        <span>
+          if source == :photos { "or drop them here" } else { "or drop it here" }
+        </span>
       </uploads.DropZone>
       if not @problem.is_empty() {
         <p class="alert danger" role="alert">"{@problem} Nothing was changed."</p>

@@ -75,7 +75,9 @@ pub fn change_and_tell(news: Str, make_change: fn(edit Catalog) fails Refusal) -
 }
 
 // The same, for news that only the change itself can give.
-pub fn change_and_describe<E>(make_change: fn(edit Catalog) -> Text fails Refusal | E) -> ignorable Bool fails E {
+pub fn change_and_describe<E>(
+  make_change: fn(edit Catalog) -> Text fails Refusal | E,
+) -> ignorable Bool fails E {
   @saved.read_again()
   before = copy @saved.value
   var news = ""

@@ -36,7 +36,9 @@ test "an import that changes nothing doesn't offer to take back the change befor
   set_visits(tab, "Small · Moss · Oak", "401")
   pick(tab, "Import listings…")
   drop(tab, "Size,Fabric,Legs,Visits\nLarge,Moss,Oak,200")
-  expect tab.is_visible("Imported 1 listing, with 0 new. Attached 0 shots, and replaced 0. Ruled out 0 sofas, and allowed 0.")
+  expect tab.is_visible(
+    "Imported 1 listing, with 0 new. Attached 0 shots, and replaced 0. Ruled out 0 sofas, and allowed 0."
+  )
   if tab.is_visible("Undo") { tab.click("Undo") }
   expect totals(tab)[0] == "Accurate 2 listings · 601 visits"
 }
