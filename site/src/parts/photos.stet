@@ -66,7 +66,7 @@ pub action add_photos(seen: Catalog, files: List<File>) {
   }
 
   store.change(it => {
-    for late in add_previews(edit it, previews) {
+    for late in add_previews(edit it, previews).late {
       skipped.push((late.target.attachment.file_name(), :shot_changed))
     }
   })

@@ -159,8 +159,32 @@ pub fn Catalog.unlisted_count(self) -> Int {
 // Lists those of the variants that aren't listed yet, in the group `into`, or else wherever the
 // levels file them. Returns the ids of their rows.
 pub fn Catalog.add_listings(edit self, variants: [Variant], into: Int? = none) -> List<Int> {
+  // The rows that were there stay as they were, and new listings start with no shots.
+  claim self == Catalog { ..old self, nodes: @nodes, next_id: @next_id }
+  claim @nodes.size >= old @nodes.size and every at, node in old @nodes { @nodes[at] == node }
+  claim every at in (old @nodes.size)..@nodes.size {
+    if @nodes[at].content is :listing(added) {
+      variants.has(added.variant) and added == Listing { variant: added.variant }
+    }
+  }
+
+  claim if variants.all(variant => (old self).listings().any(it => it.variant == variant)) {
+    succeeds and self == old self
+  }
+
   var listed = Set.of(@listings().map(it => it.variant)), rows = List<Node>()
+  spec were_listed = listed
   for variant in variants {
+    invariant every row in rows {
+      row.content is :listing(added)
+        and variants.has(added.variant)
+        and added == Listing { variant: added.variant }
+    }
+
+    invariant if variants.all(it => were_listed.has(it)) {
+      rows.is_empty() and listed == were_listed and self == old self
+    }
+
     if listed.has(variant) or @range.positions(variant) is none { continue }
     if listed.size >= max_listings { fail Refusal.too_many_listings }
     listed.add(variant)

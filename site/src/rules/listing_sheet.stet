@@ -6,7 +6,7 @@ import ./borrowing { Showing }
 import ./camera { Camera }
 import ./catalog { Catalog, Refusal, max_listings }
 import ./listing { Attachment, Visits }
-import ./listing_update { GivenShot, Update }
+import ./listing_update { GivenShot, Update, apply_updates }
 import ./photo_library { shots_by_file }
 import ./variant { Feature, Variant }
 
@@ -170,10 +170,7 @@ pub fn apply_sheet(edit catalog: Catalog, rows: [SheetRow]) {
     row_numbers[variant] = row.number
   }
 
-  _ = catalog.add_listings(updates.keys())
-  catalog.change_listings(listing => {
-    if updates.get(listing.variant) is some(update) { update.apply_to(edit listing) }
-  })
+  apply_updates(edit catalog, updates)
 
   // This comes last, so that two shots can swap their names.
   check_new_names(before, catalog, row_numbers)

@@ -37,6 +37,13 @@ pub fn file(
   levels: [Level],
   range: Range,
 ) {
+  claim nodes.size >= old nodes.size and every at, node in old nodes { nodes[at] == node }
+  claim every at in (old nodes.size)..nodes.size {
+    nodes[at].content is :group(_) or rows.any(it => it.content == nodes[at].content)
+  }
+
+  claim if rows.is_empty() { nodes == old nodes and next_id == old next_id }
+
   var groups = Map<(Int?, Text), Int>()
   for node in nodes {
     if node.content is :group(name) { _ = groups.get_or_insert((node.parent, name), node.id) }

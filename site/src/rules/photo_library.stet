@@ -2,7 +2,8 @@
 import unicode
 import ./camera { Shot }
 import ./catalog { Catalog }
-import ./listing { Attachment }
+import ./listing { Attachment, Listing }
+import ./outline { Node }
 
 // Ids alone can't tell one shot from another, since another range uses the same ones. So this has
 // what the page calls its sofa and its view too.
@@ -10,10 +11,28 @@ pub data NamedShot { shot: Shot, sofa: Text, view_name: Text, attachment: Attach
 
 pub fn NamedShot.title(self) -> Text { "the {@view_name} of {@sofa}" }
 
+spec fn is_shot_called(name: Str, named: NamedShot, shots: [NamedShot]) -> Bool {
+  name != "" and shots.has(named) and named.attachment.file_name() == name
+}
+
 // Shots that have no name are left out.
 pub fn shots_by_file(catalog: Catalog) -> Map<Text, List<NamedShot>> {
+  claim every name: Text {
+    every named: NamedShot {
+      (result.has(name) and result[name].has(named))
+        == is_shot_called(name, named, named_shots(catalog))
+    }
+  }
+
+  shots = named_shots(catalog)
   var found = Map<Text, List<NamedShot>>()
-  for named in named_shots(catalog) {
+  for done, named in shots {
+    invariant every file: Text {
+      every other: NamedShot {
+        (found.has(file) and found[file].has(other)) == is_shot_called(file, other, shots[..done])
+      }
+    }
+
     name = named.attachment.file_name()
     if not name.is_empty() { found.get_or_insert(name, []).push(named) }
   }
@@ -60,11 +79,64 @@ pub fn match_files(catalog: Catalog, names: [Text]) -> List<Match> {
 // A photo that has been stored under `key`, and its shot as that was when the photo was chosen.
 pub data Preview { target: NamedShot, key: Text }
 
-// Gives each preview to its shot, if that's just as it was, and still the only one with its name.
-// Returns the others.
-pub fn add_previews(edit catalog: Catalog, previews: [Preview]) -> List<Preview> {
+// Each shot has a preview that was meant for it, or if there's none is as it was.
+spec fn has_previews(was: Listing, now: Listing, previews: [Preview]) -> Bool {
+  now == Listing { ..was, attachments: now.attachments }
+    and now.attachments.size == was.attachments.size
+    and every at, held in was.attachments {
+      spec shot = Shot { variant: was.variant, camera: held.camera }
+      if previews.all(it => it.target.shot != shot) {
+        now.attachments[at] == held
+      } else {
+        any preview in previews {
+          preview.target.shot == shot
+            and now.attachments[at] == Attachment { ..held, file: preview.key }
+        }
+      }
+    }
+}
+
+// Every listing has its previews, and nothing else in the catalog has changed.
+spec fn has_added(before: Catalog, after: Catalog, previews: [Preview]) -> Bool {
+  after == Catalog { ..before, nodes: after.nodes }
+    and after.nodes.size == before.nodes.size
+    and every at, node in before.nodes {
+      after.nodes[at] == Node { ..node, content: after.nodes[at].content } and match node.content {
+        :group(_) => after.nodes[at].content == node.content
+        :listing(was) =>
+          after.nodes[at].content is :listing(now) and has_previews(was, now, previews)
+      }
+    }
+}
+
+pub data Batch { added: List<Preview>, late: List<Preview> }
+
+// Gives each preview to its shot, unless that has changed.
+pub fn add_previews(edit catalog: Catalog, previews: [Preview]) -> Batch {
+  claim has_added(old catalog, catalog, result.added)
+  claim every preview: Preview {
+    previews.has(preview) == (result.added.has(preview) or result.late.has(preview))
+  }
+
+  // A preview is added only if its shot is just as it was, and no other has its name.
+  claim every preview in result.added {
+    spec target = preview.target
+    every named: NamedShot {
+      is_shot_called(target.attachment.file_name(), named, named_shots(old catalog))
+        == (named == target)
+    }
+  }
+
   by_file = shots_by_file(catalog)
-  keys = Map.of(previews.filter(it => it.is_current(by_file)), it => (it.target.shot, it.key))
+  added = previews.filter(it => it.is_current(by_file))
+  set_previews(edit catalog, added)
+  Batch { added, late: previews.filter(it => not it.is_current(by_file)) }
+}
+
+fn set_previews(edit catalog: Catalog, previews: [Preview]) {
+  claim has_added(old catalog, catalog, previews)
+
+  keys = Map.of(previews, it => (it.target.shot, it.key))
   catalog.change_listings(listing => {
     variant = listing.variant
     for edit attachment in listing.attachments {
@@ -73,8 +145,6 @@ pub fn add_previews(edit catalog: Catalog, previews: [Preview]) -> List<Preview>
       }
     }
   })
-
-  previews.filter(it => not it.is_current(by_file))
 }
 
 fn Preview.is_current(self, by_file: Map<Text, List<NamedShot>>) -> Bool {

@@ -57,7 +57,7 @@ test "a photo whose shot has changed meanwhile is skipped, and the change stays"
   }
 
   before = copy catalog
-  expect add_previews(edit catalog, [preview_for("a.jpg")]) == [preview_for("a.jpg")]
+  expect add_previews(edit catalog, [preview_for("a.jpg")]).late == [preview_for("a.jpg")]
   expect catalog == before
 }
 
@@ -72,5 +72,5 @@ test "the other photos are added, beside any edits that were made meanwhile" {
   )
 
   previews = ["a.jpg", "b.jpg", "c.jpg"].map(it => preview_for(it))
-  expect add_previews(edit catalog, previews) == [previews[1]] and catalog == expected
+  expect add_previews(edit catalog, previews).late == [previews[1]] and catalog == expected
 }

@@ -10,6 +10,18 @@ import ./variant { Feature, Variant }
 data PictureRow { sold: Variant, camera: Camera, showing: Showing }
 
 fn picture_rows(catalog: Catalog) -> List<PictureRow> {
+  // A row is called accurate just when its picture matches in every feature that the view reveals.
+  claim every row in result {
+    (row.showing.verdict == :accurate)
+      == (row.showing.picture is some(picture)
+        and picture.shot.camera == row.camera.id
+        and every feature: Feature {
+          if row.camera.reveals.has(feature) {
+            picture.shot.variant.option(feature) == row.sold.option(feature)
+          }
+        })
+  }
+
   Audit(catalog).findings
     .flat_map(finding => List.filled_by(catalog.cameras.size, at => PictureRow {
       sold: finding.listing.variant,
