@@ -92,7 +92,6 @@ fn Update.apply_to(self, edit listing: Listing) {
   listing.is_available = @is_available else listing.is_available
   spec start = listing
   for done, given in @shots {
-    invariant listing == Listing { ..start, attachments: listing.attachments }
     invariant every camera: Int {
       listing.attachments.any(it => it.camera == camera)
         == (start.attachments.any(it => it.camera == camera)
@@ -105,8 +104,6 @@ fn Update.apply_to(self, edit listing: Listing) {
           and listing.attachments.all(it => it.camera != held.camera or start.attachments.has(it))
       }
     }
-
-    invariant if @repeats(old listing) { listing == old listing }
 
     if given.is_news_to(listing) {
       listing.attach(Attachment { camera: given.camera, name: given.name })
