@@ -63,8 +63,8 @@ sofa's own shot. Importing it unedited changes nothing.
 
 *Export pictures* has a row for each listing and view, with the file that the page shows there, the
 sofa that's pictured, and that view's verdict. In both exports, a shot without a name is
-`(no file)`. The pictures are for the shop's software, so their names are written as they are. The
-other downloads put a ' before a name that a spreadsheet would run as a formula, and this one doesn't.
+`(no file)`. pictures.csv is for the shop's software, so its names are written as they are. The other
+CSV files put a ' before a name that a spreadsheet would run as a formula, and this one doesn't.
 
 ## The kept list
 
@@ -97,6 +97,10 @@ browser's own Print command keeps nothing.
 - **A backup holds the names of photos, and not the photos,** so another browser shows sketches in
   their place. Only a small preview of each is kept. It stays in the browser's storage after its
   shot is detached, so that Undo can bring it back, and is never cleared.
+- **A batch of photos is added only once they've all been read,** so closing the page first adds
+  none. A hundred of 24 megapixels took 14 seconds, and 6,560 small ones took two minutes.
+- **Two shots can still come to share a file name,** through *Attach a photo*. pictures.csv then
+  gives that name for both, and only Sofa pictured tells them apart.
 - **The range is in the browser's ordinary storage.** A browser that's killed can lose the last
   minute of changes, and a reload loses what's still being typed in a field. A save that can't be
   read is set aside under the key `catalog.unread` at the next change, and the page can't hand it
@@ -156,9 +160,19 @@ nothing of a call that panics or never ends, and nothing of what's drawn.
 - **Marking a kept list attaches its shots and no others, keeps every photo, and ends the list.**
   Discarding it changes nothing else, and keeping never replaces a list that's kept (catalog.stet).
   That other edits leave the list alone is only tested.
-- **No photo is attached until its shot has been checked** in the catalog that gets it (app.stet).
-  That the check compares the right names, with the range that the photo was chosen in, is only
-  tested.
+- ***Attach a photo* attaches nothing until its shot has been checked** in the catalog that gets it
+  (app.stet). That the check compares the right names, with the range that the photo was chosen in,
+  is only tested.
+- **An import never detaches a shot, and gives each listing just the shots in its own row.** A shot
+  that's given no other name keeps its name and its preview, and rows that only repeat what's there
+  change nothing (listing_update.stet). Reading the cells, finding a row's sofa by its names, and
+  adding every sofa that's new are only tested.
+- **A batch of photos changes nothing but previews,** each on the shot that it was matched to. One is
+  added only if that shot is as it was, and no other has its name (photo_library.stet). Matching the
+  files, listing the range's shots by name, and that no good photo is skipped are only tested.
+- **A row of *Export pictures* is Accurate just when its picture matches the listing** in every
+  feature that the view reveals (picture_sheet.stet). Looking up that picture's file name, and
+  writing the rows, are only tested.
 - **A proposal fits the available minutes,** with its setup, every move, every change of lights,
   and for each shot the minutes and lighting of its own view (timetable.stet, planner.stet).
 - **A sofa that's ruled out is never in a proposal** (planner.stet, promise.stet).
@@ -201,6 +215,11 @@ that a picture is nearest rely on variants and ids being distinct. The check is 
   that only just has time for one repair by stand-ins takes their quickest order instead.
 - **Which shots are said to help.** On generated shops, after shots and views have been changed,
   those shots make all of a kept list's repairs, and none of them could be left out.
+- **That importing an unedited export changes nothing,** on generated shops whose options, views and
+  photos have awkward names. A backup that was edited by hand can have names that the page wouldn't
+  allow, such as two views with one name, and isn't covered.
+- **Which imports are refused, and their counts.** The shots that result, and the refusal of a shared
+  name, are compared with a plain model on generated sheets.
 - **The totals for each group, the percentages, and the features that a listing is said to get
   wrong.**
 - **Editing, saving, importing, and all that's drawn, printed or downloaded.** Page tests read these
@@ -209,10 +228,12 @@ that a picture is nearest rely on variants and ids being distinct. The check is 
 ## Stet's parts
 
 The page uses the look, icons, uploads, tree_view, data_table, sortable, undo, dialog, toasts, tabs,
-menus, tooltips, shortcuts and MultiSelect. It leaves out three that might have fitted:
+menus, tooltips, shortcuts and MultiSelect. It leaves out four that might have fitted:
 
 - **panes,** since the outline stays put while the page scrolls beside it, and goes above it on a
   phone. Panes fill a box of fixed size.
 - **data_table for the map and the shoot list.** One is a chart, and the other is a sequence that
   sorting or filtering would make wrong.
+- **uploads' queue, for *Add photos*,** since it follows files on their way to a server, and can't
+  give these reasons for skipping one. Its drop zone and button are used.
 - **zoomable,** since the sketches and previews have no finer detail to show.
