@@ -18,9 +18,10 @@ It's written in Stet, whose pages are experimental. It has only been tried in Ch
   get, to set its visits, and to attach its shots, with or without a photo. Drag rows, move them
   with Alt, Shift and an arrow, or use *Nest by* to change who borrows from whom.
 - **Listings** has them all in a table, to search and filter.
-- **Shoot day** takes the minutes that you have, and proposes a timed shoot list. Rule out a
-  sofa that can't be brought in, and it plans again. Print, download or keep the list, and it stays
-  as it is. *Mark all as taken* attaches the shots and plans the next day.
+- **Shoot day** takes the minutes that you have, and proposes a timed shoot list, with a break if
+  you want one. Rule out a sofa that can't be brought in, and it plans again. Print, download or
+  keep the list, and it stays as it is. *Mark all as taken* attaches the shots and plans the next
+  day.
 - **Camera views** is where you say what each view reveals, how it's lit and how long it takes.
 - **Range** has the sizes, fabrics and legs.
 - **File** imports listings from a CSV file, adds their photos, exports the listings or the files
@@ -66,6 +67,21 @@ sofa that's pictured, and that view's verdict. In both exports, a shot without a
 `(no file)`. pictures.csv is for the shop's software, so its names are written as they are. The other
 CSV files put a ' before a name that a spreadsheet would run as a formula, and this one doesn't.
 
+## The break
+
+**Break** is its length, and 0 means none. **Break by** is the latest that it should start, counted
+from the start of the day. Each is from 0 to 1,440 minutes. They start at 0 and 240, also in saves
+and backups that don't have them.
+
+- **It's a step of its own, just before the first step that would otherwise end after Break by.**
+  It never interrupts a step, and those after it start that much later. The setup always comes
+  first, so a setup that ends after Break by makes the break late.
+- **There's one at most,** and a list that's finished by Break by has none.
+- **The sofa and the lights stay in place during it.**
+- **It comes out of the available minutes,** so it can leave time for fewer shots. If there isn't
+  time to take it and go on, the list finishes by Break by.
+- **It's on the screen, in print and in the download,** and is counted in Studio time.
+
 ## The kept list
 
 A proposal is planned afresh after every change. *Print*, *Download* and *Keep this list* each keep
@@ -83,8 +99,8 @@ browser's own Print command keeps nothing.
 - ***Mark all as taken* attaches the remaining shots, and ends it.** *Discard this list* ends it and
   attaches nothing. Either way, the next day is then proposed.
 - **A change that would make it untrue is refused whole.** That means changing any of the studio's
-  minutes, changing the minutes or lighting of a view on the list, ruling out a sofa on it, or
-  removing such a view or sofa by any route.
+  minutes (Break and Break by too), changing the minutes or lighting of a view on the list, ruling
+  out a sofa on it, or removing such a view or sofa by any route.
 - **Keeping, marking and discarding are each one step to undo.**
 - **It belongs to its range.** It survives a reload, is in a backup, and goes when the range is
   replaced. A backup isn't opened if its kept list overruns its minutes, or needs a sofa or a view
