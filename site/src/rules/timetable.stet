@@ -8,7 +8,27 @@ pub type Minutes = Int where 0 <= it <= minutes_in_a_day, "Enter from 0 to 1,440
 
 // The minutes that the studio is booked for, and those that its chores take. `setup` is spent once,
 // `move` for each sofa that's carried in, and `relight` each time that the lights are set.
-pub data Studio is Json { available: Minutes, setup: Minutes, move: Minutes, relight: Minutes }
+// The crew has a break of `break_minutes`, unless its work is over by the minute `break_by`.
+pub data Studio is Json {
+  available: Minutes,
+  setup: Minutes,
+  move: Minutes,
+  relight: Minutes,
+  break_minutes: Minutes = 0,
+  break_by: Minutes = 240,
+}
+
+// The length of a day that has this much work, including its setup.
+pub spec fn with_break(work: Int, studio: Studio) -> Int {
+  if work > studio.break_by { work + studio.break_minutes } else { work }
+}
+
+// The minute at which work that's taken up at `start` is done, with the break if that falls due
+// meanwhile. It's never due before the setup is over.
+pub fn Studio.end_after(self, start: Int, work: Int) -> Int {
+  has_break = start <= max(@break_by, @setup) < start + work
+  start + work + (if has_break { @break_minutes } else { 0 })
+}
 
 // A shot to take, and what it asks of the studio.
 pub data Job is Json { shot: Shot, lighting: Lighting, minutes: ShotMinutes }
@@ -29,14 +49,15 @@ pub spec fn Job.is_doable(self, listings: [Listing], cameras: [Camera]) -> Bool 
     )
 }
 
-// A job's part of the day, which begins with any move and change of lights that it needs.
+// A job's part of the day, which begins with any move and change of lights that it needs. It takes
+// in the break, if that comes before one of those or before the shot.
 pub data Slot { job: Job, start: Int, end: Int, moves_sofa: Bool, changes_lights: Bool }
 
 pub type Timetable { pub readonly studio: Studio, pub readonly slots: List<Slot> }
   // The slots follow each other from the end of the setup, and each has time for all of its work.
   claim every i, slot in @slots {
     slot.start == (if i == 0 { @studio.setup } else { @slots[i - 1].end })
-      and slot.end == slot.start + work_in(slot, @studio)
+      and slot.end == slot.start + work_in(slot, @studio) + break_in(slot, @studio)
   }
   // No shot is taken with the wrong sofa or the wrong lights in place.
   claim every i, slot in @slots {
@@ -45,9 +66,9 @@ pub type Timetable { pub readonly studio: Studio, pub readonly slots: List<Slot>
   }
   // Nobody is still working when the booking ends.
   claim every slot in @slots { 0 <= slot.start < slot.end <= @studio.available }
-  // The setup and all the work add up to the time at which the last slot ends.
+  // The setup, all the work and any break add up to the time at which the last slot ends.
   claim if @slots.last() is some(last) {
-    last.end == @studio.setup + @slots.sum(slot => work_in(slot, @studio))
+    last.end == with_break(@studio.setup + @slots.sum(slot => work_in(slot, @studio)), @studio)
   }
 
 spec fn work_in(slot: Slot, studio: Studio) -> Int {
@@ -56,14 +77,31 @@ spec fn work_in(slot: Slot, studio: Studio) -> Int {
     + slot.job.minutes
 }
 
-// The minute at which the last of these jobs would end, however long the day is.
-pub spec fn end_of(jobs: [Job], studio: Studio) -> Int {
+// The break is in the first slot that would otherwise end after `break_by`.
+spec fn break_in(slot: Slot, studio: Studio) -> Int {
+  is_still_owed = slot.start == studio.setup or slot.start <= studio.break_by
+  if is_still_owed and slot.start + work_in(slot, studio) > studio.break_by {
+    studio.break_minutes
+  } else {
+    0
+  }
+}
+
+// The minutes of work in these jobs and their setup.
+pub spec fn work_of(jobs: [Job], studio: Studio) -> Int {
+  claim result >= studio.setup + jobs.size
+
   job = jobs.last() else return studio.setup
   earlier = jobs[..jobs.size - 1]
-  end_of(earlier, studio)
+  work_of(earlier, studio)
     + (if earlier.last()?.shot.variant == job.shot.variant { 0 } else { studio.move })
     + (if earlier.last()?.lighting == job.lighting { 0 } else { studio.relight })
     + job.minutes
+}
+
+// The minute at which the last of these jobs would end, however long the day is.
+pub spec fn end_of(jobs: [Job], studio: Studio) -> Int {
+  if jobs.is_empty() { studio.setup } else { with_break(work_of(jobs, studio), studio) }
 }
 
 proof fn more_jobs_end_later(jobs: [Job], count: Int, studio: Studio) {
@@ -103,17 +141,18 @@ fn slot_after(previous: read Slot?, job: Job, studio: Studio) -> Slot {
   changes_lights = previous?.job.lighting != job.lighting
   move = if moves_sofa { studio.move } else { 0 }
   relight = if changes_lights { studio.relight } else { 0 }
-  Slot { job, start, end: start + move + relight + job.minutes, moves_sofa, changes_lights }
+  end = studio.end_after(start, move + relight + job.minutes)
+  Slot { job, start, end, moves_sofa, changes_lights }
 }
 
-// A day with no shots needs no setup.
+// A day with no shots needs no setup, and has no break.
 pub fn Timetable.minutes(self) -> Int {
   claim 0 <= result <= @studio.available
   claim result
     == if @slots.is_empty() {
       0
     } else {
-      @studio.setup + @slots.sum(slot => work_in(slot, @studio))
+      with_break(@studio.setup + @slots.sum(slot => work_in(slot, @studio)), @studio)
     }
 
   @slots.last()?.end else 0

@@ -26,6 +26,25 @@ test "a day too short for its setup has no shots and takes no time" {
   expect day.slots.is_empty() and day.minutes() == 0
 }
 
+fn ends_with_break_by(break_by: Minutes) -> List<Int> {
+  Timetable(Studio { ..studio, break_minutes: 20, break_by }, jobs).slots.map(slot => slot.end)
+}
+
+test "the break delays the first job that would end after its time, and all that follow" {
+  expect ends_with_break_by(each(0, 30, 61)) == [82, 94, 114, 138]
+  expect ends_with_break_by(each(62, 73)) == [62, 94, 114, 138]
+  expect ends_with_break_by(117) == [62, 74, 94, 138]
+  expect ends_with_break_by(118) == [62, 74, 94, 118]
+}
+
+test "the break has to fit too, unless the day is over before it" {
+  resting = Studio { ..studio, break_minutes: 20, break_by: 100 }
+  expect Timetable(Studio { ..resting, available: 138 }, jobs).minutes() == 138
+  expect Timetable(Studio { ..resting, available: 137 }, jobs).minutes() == 94
+  expect Timetable(Studio { ..resting, break_minutes: 1440 }, jobs).minutes() == 94
+  expect Timetable(Studio { ..resting, break_by: 0 }, []).minutes() == 0
+}
+
 test "jobs are all kept just when their minutes fit" (any_studio: Studio, any_jobs: List<Job>) {
   is_all_kept = Timetable(any_studio, any_jobs).slots.size == any_jobs.size
   expect is_all_kept == (minutes_for(any_jobs, any_studio) <= any_studio.available)

@@ -307,6 +307,18 @@ test "a kept list goes and comes with its range" {
   expect not is_kept(tab) and saved_catalog(tab) == small_catalog()
 }
 
+// The page wrote this, of the shop with its list kept, before it had breaks.
+const before_breaks: Str = embed "../backups/before_breaks.json"
+
+test "a backup from before there were breaks has none, and its kept list is as it was" {
+  tab = open_shoot(other_range())
+  open_backup(tab, before_breaks)
+  expect is_kept(tab) and saved_catalog(tab) == kept_catalog()
+  expect (saved_catalog(tab).studio.break_minutes, saved_catalog(tab).studio.break_by) == (0, 240)
+  expect tab.texts(css(".step time"))
+    == ["0:00", "0:10", "0:25", "0:30", "0:40", "0:45", "0:50", "1:05"]
+}
+
 test "nothing is marked if another tab keeps or ends a list while the question is open" {
   was_kept = each(false, true)
   first = open_shoot(if was_kept { kept_catalog() } else { small_catalog() })
