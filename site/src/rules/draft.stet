@@ -144,8 +144,8 @@ pub fn Draft.jobs(self, backlog: Backlog) -> List<Job> {
   jobs
 }
 
-// No order is quicker than this, since each sofa and lighting is set up at least once, and getting
-// from one stop to the next takes at least one change.
+// No order is less work than this, since each sofa and lighting is set up at least once, and
+// getting from one stop to the next takes at least one change.
 pub fn Draft.least_minutes(self, studio: Studio) -> Int {
   if @stops.in_use == 0 { return 0 }
   repeats = max(0, @stops.in_use + 1 - @sofas.in_use - @lightings.in_use)
@@ -153,7 +153,7 @@ pub fn Draft.least_minutes(self, studio: Studio) -> Int {
   studio.setup + @shooting_minutes + changes + repeats * min(studio.move, studio.relight)
 }
 
-// The running order is never slower than this, which is what it takes if no block follows on.
+// The running order is never more work than this, which is what it takes if no block follows on.
 fn Draft.most_minutes(self, studio: Studio) -> Int {
   changes = if groups_by_sofa(studio) {
     @sofas.in_use * studio.move + @stops.in_use * studio.relight
@@ -165,6 +165,6 @@ fn Draft.most_minutes(self, studio: Studio) -> Int {
 }
 
 pub fn Draft.fits(self, backlog: Backlog, studio: Studio) -> Bool {
-  @most_minutes(studio) <= studio.available
+  @most_minutes(studio) <= studio.working_minutes()
     or minutes_for(arrange(@jobs(backlog), studio), studio) <= studio.available
 }

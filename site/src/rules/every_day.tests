@@ -1,5 +1,5 @@
-// A slow model of the studio, which tries every shoot list that fits. It's written from the brief,
-// and calls none of the rules, so that it doesn't share their mistakes.
+// A slow model of the studio, which tries every shoot list that fits. It's written from the brief
+// and the tickets, and calls none of the rules, so that it doesn't share their mistakes.
 import random
 import ./camera { Camera, Lighting }
 import ./listing { Attachment, Listing }
@@ -37,6 +37,14 @@ pub fn random_shop(seed: Int) -> Shop {
   Shop { listings, cameras, studio }
 }
 
+// The same shop with a break, which may be due during the setup, or too long to take.
+pub fn shop_with_break(seed: Int) -> Shop {
+  var shop = random_shop(seed), rng = random.new(1_000_000 + seed)
+  shop.studio.break_minutes = rng.between(1, 30)
+  shop.studio.break_by = rng.below(shop.studio.available)
+  shop
+}
+
 // A bit for each view of each listing, which is set if a shot of `shown` would be accurate there.
 fn views_served(shop: Shop, shown: Variant, view: Int) -> Int {
   reveals = shop.cameras[view].reveals
@@ -56,8 +64,14 @@ fn is_whole(shop: Shop, accurate: Int, listing: Int) -> Bool {
   ((accurate >> (listing * shop.cameras.size)) & every_view) == every_view
 }
 
-// How things stand after some shots: the views that are accurate, and what's on the set.
-data Scene { accurate: Int, sofa: Variant? = none, lighting: Lighting? = none }
+// How things stand after some shots: the views that are accurate, what's on the set, and whether
+// the crew has had its break.
+data Scene {
+  accurate: Int,
+  sofa: Variant? = none,
+  lighting: Lighting? = none,
+  has_rested: Bool = false,
+}
 
 // The first minute by which each scene can be reached, found by going through the day in order.
 fn earliest_times(shop: Shop, today: Int) -> Map<Scene, Int> {
@@ -77,13 +91,22 @@ fn earliest_times(shop: Shop, today: Int) -> Map<Scene, Int> {
       earliest[scene] = clock
       for (sofa, view, served) in shots {
         camera = shop.cameras[view]
-        var end = clock + camera.minutes
-        if scene.sofa != sofa { end += shop.studio.move }
-        if scene.lighting != camera.lighting { end += shop.studio.relight }
+        move = if scene.sofa != sofa { shop.studio.move } else { 0 }
+        relight = if scene.lighting != camera.lighting { shop.studio.relight } else { 0 }
+        var end = clock, has_rested = scene.has_rested
+        for step in [move, relight, camera.minutes] {
+          if not has_rested and end + step > shop.studio.break_by {
+            end += shop.studio.break_minutes
+            has_rested = true
+          }
+
+          end += step
+        }
+
         accurate = scene.accurate | served
         if end > shop.studio.available or accurate == scene.accurate { continue }
         reached_at.get_or_insert(end, Set())
-          .add(Scene { accurate, sofa, lighting: camera.lighting })
+          .add(Scene { accurate, sofa, lighting: camera.lighting, has_rested })
       }
     }
   }

@@ -78,8 +78,23 @@ pub fn catalog_of(wanted: [SmallListing], levels: [Level]) -> Catalog {
 }
 
 pub type Chore = Int where 0 <= it <= 25
-pub data SmallStudio { available: u8, setup: Chore, move: Chore, relight: Chore }
+
+pub data SmallStudio {
+  available: u8,
+  setup: Chore,
+  move: Chore,
+  relight: Chore,
+  break_minutes: Chore,
+  break_by: u8,
+}
 
 pub fn SmallStudio.studio(self) -> Studio {
-  Studio { available: Int(@available), setup: @setup, move: @move, relight: @relight }
+  Studio {
+    available: Int(@available),
+    setup: @setup,
+    move: @move,
+    relight: @relight,
+    break_minutes: @break_minutes,
+    break_by: Int(@break_by),
+  }
 }

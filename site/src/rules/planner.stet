@@ -136,7 +136,7 @@ fn shake(edit draft: Draft, backlog: Backlog, studio: Studio, edit rng: random.R
 fn fill(edit draft: Draft, backlog: Backlog, studio: Studio) {
   claim if (old draft).keeps_to(backlog) { draft.keeps_to(backlog) }
 
-  var limit: Int = studio.available
+  var limit = studio.working_minutes()
   while best_offer(edit draft, backlog, studio, limit) is some(offer) {
     // An offer's minutes are a low estimate. If it doesn't fit, others as long seldom will.
     if not repair_if_time(edit draft, backlog, studio, offer.listing) { limit = offer.minutes - 1 }
@@ -152,7 +152,7 @@ fn repair_if_time(edit draft: Draft, backlog: Backlog, studio: Studio, listing: 
   false
 }
 
-// `minutes` is the least that the whole day would take once this listing was repaired.
+// `minutes` is the least work that the whole day would have once this listing was repaired.
 data Offer { listing: Int, minutes: Int, worth_per_minute: F64 }
 
 // Tries each listing in turn, and leaves the draft as it was.

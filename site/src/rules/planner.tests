@@ -1,5 +1,5 @@
 import ./camera { is_shown_truly }
-import ./every_day { Shop, every_day, random_shop }
+import ./every_day { Shop, every_day, random_shop, shop_with_break }
 import ./examples {
   SmallListing, SmallStudio, cameras, close_up, front, shot, side, small_shop, sofa,
 }
@@ -115,6 +115,33 @@ test "with up to four views and some sofas away, the search finds the best day i
   best = every_day(shop).map(it => (it.visits, it.listings)).max() else (0, 0)
   found = (made.credit.visits, made.credit.repairs.size)
   if seed == 336 { expect (found.0, best.0) == (178, 201) } else { expect found == best }
+}
+
+// On number 164 it falls just as short with no break, and the same time to work in.
+test "with a break too, the search finds the best day in all but one shop" {
+  seed = each(0..400)
+  shop = shop_with_break(seed)
+  made = plan(shop.listings, shop.cameras, shop.studio)
+  best = every_day(shop).map(it => (it.visits, it.listings)).max() else (0, 0)
+  found = (made.credit.visits, made.credit.repairs.size)
+  if seed == 164 { expect (found.0, best.0) == (297, 298) } else { expect found == best }
+}
+
+test "a break takes the time of a shot, and a day with no time for it is over before it's due" {
+  listings = [
+    Listing { variant: sofa(1, 1, 1), visits: 50 },
+    Listing { variant: sofa(2, 1, 1), visits: 30 },
+  ]
+  (available, break_minutes, break_by, visits, minutes) = each(
+    (85, 20, 40, 80, 85),
+    (84, 20, 40, 50, 40),
+    (84, 20, 39, 50, 60),
+    (84, 20, 65, 80, 65),
+    (84, 1440, 64, 50, 40),
+    (59, 20, 39, 0, 0),
+  )
+  made = plan(listings, [front], Studio { ..studio, available, break_minutes, break_by })
+  expect (made.credit.visits, made.day.minutes()) == (visits, minutes)
 }
 
 // The greedy search takes the first sofa that would do for each view, and two moves don't fit.

@@ -1,6 +1,7 @@
 import ./examples { SmallListing, SmallStudio, catalog_of }
 import ./nesting { Level }
 import ./sample { sample_catalog }
+import ./timetable { Studio }
 
 test "a shoot leaves a sound catalog, and the next day's plan promises none of its repairs again" (
   wanted: List<SmallListing>,
@@ -27,6 +28,16 @@ fn sample_visits(available: Int) -> Int {
 
 test "on the sample, twenty more minutes don't lose visits" {
   expect sample_visits(415) >= sample_visits(395)
+}
+
+test "on the sample, a break costs no more than its minutes, and a break of 0 changes nothing" {
+  set_time_limit(120s)
+  (break_minutes, break_by, working) =
+    each((0, 0, 480), (0, 300, 480), (45, 240, 435), (45, 460, 460), (1440, 240, 240))
+  var resting = sample_catalog(), nonstop = sample_catalog()
+  resting.studio = Studio { ..resting.studio, break_minutes, break_by }
+  nonstop.studio.available = working
+  expect plan_for(resting).day.shots() == plan_for(nonstop).day.shots()
 }
 
 // The sample is too large for the model, but any list that fits a day also fits a longer one. The

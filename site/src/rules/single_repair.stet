@@ -3,7 +3,7 @@
 import ./camera { Camera, Lighting }
 import ./listing { Listing, is_fully_pictured, is_pictured }
 import ./stand_ins { Puzzle, with_stand_ins }
-import ./timetable { Job, Studio, end_of, minutes_for }
+import ./timetable { Job, Studio, end_of, minutes_for, with_break, work_of }
 import ./variant { Reveals, Variant, appearance }
 
 part lemmas/single_repair
@@ -20,7 +20,8 @@ pub spec fn minutes_alone(views: [Camera], studio: Studio) -> Int {
     + views.sum(it => Int(it.minutes))
 }
 
-// The listing lacks some views, and there's time to bring its own sofa in and take them all.
+// The listing lacks some views, and there's time to bring its own sofa in and take them all, with
+// the break if that falls due.
 pub spec fn fits_alone(
   listing: Listing,
   listings: [Listing],
@@ -30,7 +31,7 @@ pub spec fn fits_alone(
   lacking = cameras.filter(it => not is_pictured(listing.variant, it, listings))
   listing.is_available
     and not lacking.is_empty()
-    and minutes_alone(lacking, studio) <= studio.available
+    and with_break(minutes_alone(lacking, studio), studio) <= studio.available
 }
 
 pub spec fn would_repair(
@@ -137,7 +138,8 @@ fn lacking_views(sold: Variant, cameras: [Camera], pictured: Set<Look>) -> List<
 // there isn't time for them.
 fn own_jobs(sofa: Variant, views: [Camera], studio: Studio) -> List<Job>? {
   claim (result is not none)
-    == (not views.is_empty() and minutes_alone(views, studio) <= studio.available)
+    == (not views.is_empty()
+      and with_break(minutes_alone(views, studio), studio) <= studio.available)
   claim if result is some(jobs) {
     end_of(jobs, studio) <= studio.available
       and views.all(view => jobs.has(Job(sofa, view)))
@@ -151,7 +153,7 @@ fn own_jobs(sofa: Variant, views: [Camera], studio: Studio) -> List<Job>? {
       if Int(view.lighting) < done { jobs.has(Job(sofa, view)) }
     }
 
-    invariant end_of(jobs, studio)
+    invariant work_of(jobs, studio)
       == studio.setup
         + (if jobs.is_empty() { 0 } else { studio.move })
         + Lighting.all[..done].sum(lit => minutes_under(lit, views, studio))
@@ -168,8 +170,8 @@ fn own_jobs(sofa: Variant, views: [Camera], studio: Studio) -> List<Job>? {
         if seen.lighting == lighting { jobs.has(Job(sofa, seen)) }
       }
 
-      invariant end_of(jobs, studio)
-        == end_of(before, studio)
+      invariant work_of(jobs, studio)
+        == work_of(before, studio)
           + (if before.is_empty() and not jobs.is_empty() { studio.move } else { 0 })
           + minutes_under(lighting, views[..at], studio)
 

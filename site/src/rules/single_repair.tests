@@ -1,11 +1,12 @@
 import ./credit { credit }
-import ./every_day { every_day, random_shop }
+import ./every_day { every_day, random_shop, shop_with_break }
 import ./examples { front, sofa }
 import ./listing { Attachment, existing_shots }
 import ./timetable { Timetable }
 
 test "a repair is found on the shortest day that has time for one, and not a minute sooner" {
-  shop = random_shop(each(0..150))
+  seed = each(0..150)
+  shop = if each(false, true) { shop_with_break(seed) } else { random_shop(seed) }
   (listings, cameras) = (shop.listings, shop.cameras)
   least = every_day(shop).map(it => it.minutes).min() else shop.studio.available + 1
   expect single_repair(listings, cameras, Studio { ..shop.studio, available: least - 1 }) is none
@@ -44,4 +45,9 @@ test "a full range of sofas that need stand-ins is settled quickly, and to the m
   studio = Studio { available: 235, setup: 30, move: 15, relight: 10 }
   expect single_repair(listings, views + [slow], studio)?.size == 12
   expect single_repair(listings, views + [slow], Studio { ..studio, available: 234 }) is none
+
+  no_time_to_rest = Studio { ..studio, available: 1000, break_minutes: 800, break_by: 235 }
+  expect single_repair(listings, views + [slow], no_time_to_rest)?.size == 12
+  expect single_repair(listings, views + [slow], Studio { ..no_time_to_rest, break_by: 234 })
+    is none
 }

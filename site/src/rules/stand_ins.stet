@@ -119,7 +119,7 @@ fn with_stop(
   minutes = minutes_for(jobs, studio)
   relights = Lighting.all.count(other => other != lighting and left.any(it => it.lighting == other))
   least_left = left.sum(it => Int(it.minutes)) + relights * studio.relight
-  if minutes + least_left > studio.available { return none }
+  if studio.end_after(minutes, least_left) > studio.available { return none }
   Route { jobs, minutes, left }
 }
 

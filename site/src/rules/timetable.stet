@@ -30,6 +30,14 @@ pub fn Studio.end_after(self, start: Int, work: Int) -> Int {
   start + work + (if has_break { @break_minutes } else { 0 })
 }
 
+// The most work that fits in the booking, including the setup. A day either has time for the break
+// as well, or is over before that's due.
+pub fn Studio.working_minutes(self) -> Int {
+  claim every work: Int { (work <= result) == (with_break(work, self) <= @available) }
+
+  max(@available - @break_minutes, min(@break_by, @available))
+}
+
 // A shot to take, and what it asks of the studio.
 pub data Job is Json { shot: Shot, lighting: Lighting, minutes: ShotMinutes }
 
