@@ -63,6 +63,7 @@ input:user-invalid { border-color: var(--misleading); }
 [data-activity="move"] { --tone: light-dark(#8a5a3b, #b98563); }
 [data-activity="relight"] { --tone: light-dark(#e0a526, #e8bb55); }
 [data-activity="shoot"] { --tone: var(--repaired); }
+[data-activity="rest"] { --tone: light-dark(#9440a8, #d49ae6); }
 
 .track, .mark { print-color-adjust: exact; }
 

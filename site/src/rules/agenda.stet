@@ -7,9 +7,11 @@ pub table Activity | label: Str {
   move             | "Furniture move"
   relight          | "Lighting change"
   shoot            | "Shot"
+  rest             | "Break"
 }
 
 // `job` is the shot that the step takes or prepares for, and `slot` is its place in the timetable.
+// A break has those of the step that follows it.
 pub data Step { activity: Activity, start: Int, minutes: Int, job: Job, slot: Int }
 
 // The job that the latest chore of this kind prepared for.
@@ -29,6 +31,7 @@ spec fn can_follow(step: Step, earlier: [Step], studio: Studio) -> Bool {
       :move => step.minutes == studio.move and not has_sofa
       :relight => step.minutes == studio.relight and not has_lights
       :shoot => step.minutes == step.job.minutes and has_sofa and has_lights
+      :rest => step.minutes == studio.break_minutes
     }
 }
 
@@ -86,16 +89,36 @@ pub fn leading_chore(studio: Studio) -> Activity {
 fn add_steps(edit steps: List<Step>, slot: Slot, at: Int, studio: Studio) {
   lights_go_first = not groups_by_sofa(studio)
   if slot.changes_lights and lights_go_first {
-    add_step(edit steps, :relight, studio.relight, slot, at)
+    add_work(edit steps, :relight, studio.relight, slot, at, studio)
   }
 
-  if slot.moves_sofa { add_step(edit steps, :move, studio.move, slot, at) }
+  if slot.moves_sofa { add_work(edit steps, :move, studio.move, slot, at, studio) }
   if slot.changes_lights and not lights_go_first {
-    add_step(edit steps, :relight, studio.relight, slot, at)
+    add_work(edit steps, :relight, studio.relight, slot, at, studio)
   }
 
-  add_step(edit steps, :shoot, slot.job.minutes, slot, at)
+  add_work(edit steps, :shoot, slot.job.minutes, slot, at, studio)
 }
+
+// The break goes first, if it's still to be taken and this work would end too late for it.
+fn add_work(
+  edit steps: List<Step>,
+  activity: Activity,
+  minutes: Int,
+  slot: Slot,
+  at: Int,
+  studio: Studio,
+) {
+  if studio.break_minutes > 0
+      and next_start(steps) + minutes > studio.break_by
+      and not steps.any(it => it.activity == :rest) {
+    add_step(edit steps, :rest, studio.break_minutes, slot, at)
+  }
+
+  add_step(edit steps, activity, minutes, slot, at)
+}
+
+fn next_start(steps: [Step]) -> Int { steps.last().map(it => it.start + it.minutes) else 0 }
 
 fn add_step(edit steps: List<Step>, activity: Activity, minutes: Int, slot: Slot, at: Int) {
   claim steps
@@ -118,11 +141,11 @@ fn add_step(edit steps: List<Step>, activity: Activity, minutes: Int, slot: Slot
       == if chore == activity { some(slot.job) } else { latest(chore, old steps) }
   }
 
-  start = steps.last().map(it => it.start + it.minutes) else 0
-  steps.push(Step { activity, start, minutes, job: slot.job, slot: at })
+  steps.push(Step { activity, start: next_start(steps), minutes, job: slot.job, slot: at })
 }
 
-// The setup by itself, and then each leading chore with all that follows it.
+// The setup, and then each leading chore with all that follows it. The break stays with the step
+// before it.
 pub fn blocks(day: Timetable) -> List<List<Step>> {
   claim result.flat_map(block => block) == agenda(day)
   claim every block in result { not block.is_empty() }

@@ -42,11 +42,12 @@ pub view Outcome(plan: Plan, untaken: Int, today: Tally) {
 
 view Timeline(day: Timetable) {
   live steps = agenda(day)
+  live activities = Activity.all.filter(activity => @steps.any(it => it.activity == activity))
 
   fn spent_on(activity: Activity) -> Text {
     done = @steps.filter(step => step.activity == activity)
     minutes = "{done.sum(step => step.minutes)} min"
-    if activity == :setup { return "Setup, {minutes}" }
+    if activity is :setup | :rest { return "{activity.label}, {minutes}" }
     "{words.counted(done.size, activity.label.lower_ascii())}, {minutes}"
   }
 
@@ -65,7 +66,7 @@ view Timeline(day: Timetable) {
       }
     </div>
     <ul class="legend">
-      for activity in Activity.all key activity {
+      for activity in @activities key activity {
         <li data-activity={activity.name}><span class="mark"></span>{spent_on(activity)}</li>
       }
     </ul>

@@ -11,7 +11,8 @@ time, .minutes { font-size: 0.85rem; font-variant-numeric: tabular-nums; color: 
 .minutes { text-align: end; white-space: nowrap; }
 
 .step:first-child .task { font-size: 1rem; font-weight: 600; }
-.step:not(:first-child, [data-activity="shoot"]) .task { color: var(--muted-foreground); }
+.step:not(:first-child, [data-activity="shoot"], [data-activity="rest"]) .task { color: var(--muted-foreground); }
+.step[data-activity="rest"] .task { font-weight: 600; color: var(--tone); }
 .work > .commands { color: var(--muted-foreground); font-weight: 400; }
 
 .credit { font-size: 0.85rem; text-align: start; white-space: normal; }

@@ -129,6 +129,7 @@ view Chore(step: Step) {
     match step.activity {
       :move => <Icon name={icons.sofa}/>
       :relight => <Icon name={icons.lightbulb}/>
+      :rest => <Icon name={icons.coffee}/>
       else => <Icon name={icons.door_open}/>
     }
   </span>

@@ -11,6 +11,7 @@ pub fn instruction(step: Step, catalog: Catalog) -> Text {
     :setup => "Set up the studio"
     :move => "Carry in {catalog.range.sofa(step.job.shot.variant).title()}"
     :relight => "Set the lights: {step.job.lighting.label}"
+    :rest => "Take a break"
     :shoot =>
       "Shoot: {catalog.camera(step.job.shot.camera)?.name else panic("a job is in a known view")}"
   }
