@@ -23,6 +23,14 @@ test "a file's kept list may fill its minutes, but not overrun them" {
   }
 }
 
+test "a file's kept list needs time for its break, if it has one" {
+  (break_minutes, break_by, fits) = each((5, 69, true), (6, 69, false), (6, 70, true))
+  good = kept_catalog()
+  studio = Studio { ..good.studio, break_minutes, break_by }
+  expect is_read(Catalog { ..good, studio, kept: good.kept.map(it => KeptList { ..it, studio }) })
+    == fits
+}
+
 test "a file isn't read if its kept list is empty, or disagrees with the rest" {
   good = kept_catalog()
   var away = copy good

@@ -1,7 +1,9 @@
-import test_tabs { BrowserTab, css }
+import test_tabs { BrowserTab, css, open_tab, role }
 import ../rules/catalog { Catalog }
-import ../rules/timetable { Minutes, Studio }
-import ../shop { headline, open_shoot, small_catalog, steps }
+import ../shop {
+  drop, enter, exported, headline, mark_all, open_shoot, pick, saved_catalog, shots_by_name,
+  small_catalog, steps,
+}
 
 with test_tabs
 
@@ -13,9 +15,24 @@ fn one_sofa() -> Catalog {
   catalog
 }
 
-fn open_with_break(break_minutes: Minutes, break_by: Minutes) -> BrowserTab {
-  catalog = one_sofa()
-  open_shoot(Catalog { ..catalog, studio: Studio { ..catalog.studio, break_minutes, break_by } })
+fn set_break(tab: BrowserTab, break_minutes: Int, break_by: Int) {
+  enter(tab, "Break minutes", "{break_minutes}")
+  enter(tab, "Break by minutes", "{break_by}")
+}
+
+fn open_with_break(break_minutes: Int, break_by: Int) -> BrowserTab {
+  tab = open_shoot(one_sofa())
+  set_break(tab, break_minutes, break_by)
+  tab
+}
+
+fn fields(tab: BrowserTab) -> (Text, Text) {
+  (tab.value("Break minutes"), tab.value("Break by minutes"))
+}
+
+fn reload(tab: BrowserTab) {
+  tab.reload()
+  tab.click(role(:tab, "Shoot day"))
 }
 
 fn studio_time(tab: BrowserTab) -> Text { tab.texts(css(".timeline strong"))[0] }
@@ -76,8 +93,8 @@ test "a break before a shot leaves the sofa and the lights in place" {
     "1:05 Shoot: Side",
   ]
   expect legend(tab) == work + ["Break, 20 min"]
-  expect steps(open_with_break(20, 49))
-    == nonstop[..5].list() + ["0:45 Take a break", "1:05 Shoot: Side"]
+  set_break(tab, 20, 49)
+  expect steps(tab) == nonstop[..5].list() + ["0:45 Take a break", "1:05 Shoot: Side"]
 }
 
 test "a list that's finished in time has no break, and nor has one whose break is 0" {
@@ -91,4 +108,73 @@ test "the setup comes first, however early the break is due" {
   expect steps(tab)[..3]
     == ["0:00 Set up the studio", "0:10 Take a break", "0:30 Carry in Small · Rust · Oak"]
   expect tab.texts(css(".end-of-day time")) == ["1:10"]
+}
+
+test "a day with several sofas has one break" {
+  tab = open_shoot(small_catalog())
+  enter(tab, "Available minutes", "240")
+  set_break(tab, 30, 60)
+  expect headline(tab) == "5 shots would repair 6 listings with 400 visits."
+  expect studio_time(tab) == "135 of 240 min"
+  starts = tab.texts(css(".step[data-activity=rest] time"))
+  expect starts.size == 1 and starts[0] <= "1:00"
+}
+
+test "a day that the break makes too short says so" {
+  tab = open_with_break(70, 49)
+  expect studio_time(tab) == "120 of 120 min"
+  enter(tab, "Break minutes", "71")
+  expect headline(tab) == "The day is too short to repair a listing."
+  expect tab.has_text(css(".idle"), "The break takes some of the day too.")
+  enter(tab, "Available minutes", "49")
+  expect not tab.has_text(css(".idle"), "The break")
+}
+
+test "the break's fields are undone and redone, and take only the minutes of a day" {
+  tab = open_with_break(20, 40)
+  tab.click("Undo last change")
+  expect fields(tab) == ("20", "240") and steps(tab) == nonstop
+  tab.press("ctrl+shift+z")
+  expect fields(tab) == ("20", "40") and steps(tab) == break_at_40
+  for field in ["Break minutes", "Break by minutes"] {
+    for nonsense in ["1441", "-1"] { enter(tab, field, nonsense) }
+  }
+
+  expect steps(tab) == break_at_40
+  reload(tab)
+  expect fields(tab) == ("20", "40")
+  set_break(tab, 1440, 1440)
+  reload(tab)
+  expect fields(tab) == ("1440", "1440") and steps(tab) == nonstop
+}
+
+test "a backup has the break" {
+  tab = open_with_break(20, 40)
+  backup = exported(tab, "Save a backup")
+  set_break(tab, 5, 10)
+  pick(tab, "Open a backup…")
+  drop(tab, backup)
+  tab.click(role(:tab, "Shoot day"))
+  expect fields(tab) == ("20", "40") and steps(tab) == break_at_40
+}
+
+test "a kept list keeps its break, and marking it attaches just its shots" {
+  tab = open_with_break(20, 40)
+  tab.click("Keep this list")
+  reload(tab)
+  expect steps(tab) == break_at_40
+  mark_all(tab)
+  expect shots_by_name(saved_catalog(tab))
+    == (
+      shots_by_name(one_sofa()) + ["Small · Rust · Oak: Front", "Small · Rust · Oak: Side"]
+    ).sorted()
+  expect fields(tab) == ("20", "40")
+}
+
+test "the sample has no break, and its list ends at 7:50" {
+  set_time_limit(120s)
+  tab = open_tab("/")
+  tab.click("Plan a shoot")
+  expect fields(tab) == ("0", "240") and headline(tab).starts_with("21 shots ")
+  expect tab.texts(css(".end-of-day time")) == ["7:50"]
 }

@@ -212,6 +212,8 @@ test "the studio's minutes can't change while a list is kept" {
     ("Setup minutes", "9"),
     ("Furniture move minutes", "14"),
     ("Lighting change minutes", "4"),
+    ("Break minutes", "5"),
+    ("Break by minutes", "30"),
   )
   was = tab.value(field)
   enter(tab, field, minutes)
@@ -314,7 +316,7 @@ test "a backup from before there were breaks has none, and its kept list is as i
   tab = open_shoot(other_range())
   open_backup(tab, before_breaks)
   expect is_kept(tab) and saved_catalog(tab) == kept_catalog()
-  expect (saved_catalog(tab).studio.break_minutes, saved_catalog(tab).studio.break_by) == (0, 240)
+  expect (tab.value("Break minutes"), tab.value("Break by minutes")) == ("0", "240")
   expect tab.texts(css(".step time"))
     == ["0:00", "0:10", "0:25", "0:30", "0:40", "0:45", "0:50", "1:05"]
 }

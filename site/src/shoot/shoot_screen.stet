@@ -83,10 +83,13 @@ fn why_no_shots() -> (Text, Text) {
     )
   }
 
-  (
-    "The day is too short to repair a listing.",
-    "It needs time to set up, carry a sofa in, light it and take every view that it lacks.",
-  )
+  var advice =
+    "It needs time to set up, carry a sofa in, light it and take every view that it lacks."
+  if store.catalog.studio.working_minutes() < store.catalog.studio.available {
+    advice += " The break takes some of the day too."
+  }
+
+  ("The day is too short to repair a listing.", advice)
 }
 
 view AfterMap(plan: Plan) {

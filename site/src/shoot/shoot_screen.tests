@@ -70,3 +70,11 @@ test "an empty list says why it's empty" {
   tab.click("Allow Large · Moss · Steel")
   expect headline(tab) == "1 shot would repair 2 listings with 120 visits."
 }
+
+test "in a short window, the studio's form scrolls by itself, so none of it is out of reach" {
+  tab = open_shoot(small_catalog())
+  tab.resize(1280, 400)
+  expect tab.bounding_box(css(".controls")).height <= 400.0
+  tab.resize(360, 400)
+  expect tab.bounding_box(css(".controls")).height > 400.0
+}

@@ -1,4 +1,4 @@
-// How long the studio is booked for, and how long its chores take.
+// How long the studio is booked for, how long its chores take, and the crew's break.
 import ../parts/words
 import ../rules/timetable { Minutes }
 import ../store
@@ -32,6 +32,18 @@ pub view StudioForm() {
       hint="Each time the lights are set"
       minutes={@studio.relight}
       on.change={store.change(it => it.studio.relight = value)}
+    />
+    <MinutesField
+      label="Break"
+      hint="Its length, or 0 for none"
+      minutes={@studio.break_minutes}
+      on.change={store.change(it => it.studio.break_minutes = value)}
+    />
+    <MinutesField
+      label="Break by"
+      hint="Its latest start, from 0:00"
+      minutes={@studio.break_by}
+      on.change={store.change(it => it.studio.break_by = value)}
     />
     <AwaySofas/>
   </aside>
