@@ -1,6 +1,6 @@
 // A timetable spelled out as the things that the crew does, one after another.
 import ./running_order { groups_by_sofa }
-import ./timetable { Job, Slot, Studio, Timetable }
+import ./timetable { Job, Slot, Studio, Timetable, break_in, work_in }
 
 pub table Activity | label: Str {
   setup            | "Setup"
@@ -20,19 +20,45 @@ spec fn latest(chore: Activity, steps: [Step]) -> Job? {
   if step.activity == chore { step.job } else { latest(chore, steps[..steps.size - 1]) }
 }
 
+spec fn breaks_in(steps: [Step]) -> Int { steps.count(it => it.activity == :rest) }
+
+// The break is taken once, and in time unless the setup is too long. Work comes after it just when
+// that would otherwise end after `break_by`.
+spec fn heeds_the_break(step: Step, earlier: [Step], studio: Studio) -> Bool {
+  end = step.start + step.minutes
+  match step.activity {
+    :setup => true
+    :rest => breaks_in(earlier) == 0 and step.start <= max(studio.break_by, studio.setup)
+    _ if breaks_in(earlier) > 0 => end - studio.break_minutes > studio.break_by
+    else => end <= studio.break_by or studio.break_minutes == 0
+  }
+}
+
+// A crew that has done the earlier steps is able to do this, and needs to.
+spec fn is_called_for(
+  activity: Activity,
+  minutes: Int,
+  job: Job,
+  earlier: [Step],
+  studio: Studio,
+) -> Bool {
+  has_sofa = latest(:move, earlier)?.shot.variant == job.shot.variant
+  has_lights = latest(:relight, earlier)?.lighting == job.lighting
+  match activity {
+    :setup => minutes == studio.setup
+    :move => minutes == studio.move and not has_sofa
+    :relight => minutes == studio.relight and not has_lights
+    :shoot => minutes == job.minutes and has_sofa and has_lights
+    :rest => minutes == studio.break_minutes > 0
+  }
+}
+
 // A crew that has done the earlier steps can do this one when it says, and needs to.
 spec fn can_follow(step: Step, earlier: [Step], studio: Studio) -> Bool {
-  has_sofa = latest(:move, earlier)?.shot.variant == step.job.shot.variant
-  has_lights = latest(:relight, earlier)?.lighting == step.job.lighting
   step.start == earlier.sum(it => it.minutes)
     and (step.activity == :setup) == earlier.is_empty()
-    and match step.activity {
-      :setup => step.minutes == studio.setup
-      :move => step.minutes == studio.move and not has_sofa
-      :relight => step.minutes == studio.relight and not has_lights
-      :shoot => step.minutes == step.job.minutes and has_sofa and has_lights
-      :rest => step.minutes == studio.break_minutes
-    }
+    and heeds_the_break(step, earlier, studio)
+    and is_called_for(step.activity, step.minutes, step.job, earlier, studio)
 }
 
 spec fn can_be_followed(steps: [Step], studio: Studio) -> Bool {
@@ -41,6 +67,21 @@ spec fn can_be_followed(steps: [Step], studio: Studio) -> Bool {
 
 spec fn shots_in(steps: [Step]) -> [Int] {
   steps.filter(it => it.activity == :shoot).map(it => it.slot)
+}
+
+// The list so far can be followed, and has had its break just if its work has gone past `break_by`.
+spec fn is_under_way(steps: [Step], studio: Studio) -> Bool {
+  last = steps.last() else return false
+  end = last.start + last.minutes
+  can_be_followed(steps, studio)
+    and end == steps.sum(it => it.minutes)
+    and steps.all(it => 0 <= it.start <= it.start + it.minutes <= end)
+    and (if steps.size == 1 { end == studio.setup } else { end >= studio.setup })
+    and if studio.break_minutes > 0 and steps.size > 1 and end > studio.break_by {
+      breaks_in(steps) == 1 and end - studio.break_minutes > studio.break_by
+    } else {
+      breaks_in(steps) == 0
+    }
 }
 
 pub fn agenda(day: Timetable) -> List<Step> {
@@ -56,6 +97,12 @@ pub fn agenda(day: Timetable) -> List<Step> {
     0 <= step.start <= step.start + step.minutes <= day.studio.available
   }
 
+  // A crew that wants a break gets just one on any day that runs past its time, and isn't kept in
+  // the studio only to take it.
+  claim breaks_in(result)
+    == if day.studio.break_minutes > 0 and day.minutes() > day.studio.break_by { 1 } else { 0 }
+  claim if result.last() is some(last) { last.activity == :shoot }
+
   first = day.slots.first() else return []
   var steps: List<Step> = [
     Step { activity: :setup, start: 0, minutes: day.studio.setup, job: first.job, slot: 0 },
@@ -63,16 +110,17 @@ pub fn agenda(day: Timetable) -> List<Step> {
   for at, slot in day.slots {
     invariant steps.sum(step => step.minutes)
       == if at == 0 { day.studio.setup } else { day.slots[at - 1].end }
-    invariant steps.last() is some(last)
-      and last.start + last.minutes == steps.sum(it => it.minutes)
-    invariant not steps.is_empty() and can_be_followed(steps, day.studio)
+    invariant is_under_way(steps, day.studio)
+    invariant if at == 0 {
+      steps.size == 1
+    } else {
+      steps.size > 1 and steps.last()?.activity == :shoot
+    }
+
     invariant latest(:move, steps)?.shot.variant == day.slots.get(at - 1)?.job.shot.variant
     invariant latest(:relight, steps)?.lighting == day.slots.get(at - 1)?.job.lighting
     invariant shots_in(steps) == range_list(0, at)
     invariant every step in steps { day.slots.get(step.slot)?.job == step.job }
-    invariant every step in steps {
-      0 <= step.start <= step.start + step.minutes <= day.studio.available
-    }
 
     add_steps(edit steps, slot, at, day.studio)
     prove range_list(0, at + 1) == range_list(0, at) + [at]
@@ -87,6 +135,21 @@ pub fn leading_chore(studio: Studio) -> Activity {
 }
 
 fn add_steps(edit steps: List<Step>, slot: Slot, at: Int, studio: Studio) {
+  proved require is_under_way(steps, studio) and steps.sum(it => it.minutes) == slot.start
+  proved require (steps.size == 1) == (slot.start == studio.setup)
+  proved require slot.end == slot.start + work_in(slot, studio) + break_in(slot, studio)
+  proved require slot.moves_sofa == (latest(:move, steps)?.shot.variant != slot.job.shot.variant)
+  proved require slot.changes_lights == (latest(:relight, steps)?.lighting != slot.job.lighting)
+  claim is_under_way(steps, studio) and steps.sum(it => it.minutes) == slot.end
+  claim steps.size > 1 and steps.last()?.activity == :shoot
+  claim every step in steps {
+    (old steps).has(step) or (step.job == slot.job and step.slot == at)
+  }
+
+  claim shots_in(steps) == shots_in(old steps) + [at]
+  claim latest(:move, steps)?.shot.variant == slot.job.shot.variant
+  claim latest(:relight, steps)?.lighting == slot.job.lighting
+
   lights_go_first = not groups_by_sofa(studio)
   if slot.changes_lights and lights_go_first {
     add_work(edit steps, :relight, studio.relight, slot, at, studio)
@@ -109,6 +172,31 @@ fn add_work(
   at: Int,
   studio: Studio,
 ) {
+  spec start = (old steps).sum(it => it.minutes)
+  proved require is_under_way(steps, studio) and minutes >= 0
+  proved require is_called_for(activity, minutes, slot.job, steps, studio)
+  proved require activity is :move | :relight | :shoot
+  claim is_under_way(steps, studio) and steps.size > 1 and steps.last()?.activity == activity
+  claim steps.sum(it => it.minutes)
+    == start
+      + minutes
+      + if breaks_in(old steps) == 0 and start + minutes > studio.break_by {
+        studio.break_minutes
+      } else {
+        0
+      }
+
+  claim every step in steps {
+    (old steps).has(step) or (step.job == slot.job and step.slot == at)
+  }
+
+  claim shots_in(steps)
+    == if activity == :shoot { shots_in(old steps) + [at] } else { shots_in(old steps) }
+  claim latest(:move, steps)
+    == if activity == :move { some(slot.job) } else { latest(:move, old steps) }
+  claim latest(:relight, steps)
+    == if activity == :relight { some(slot.job) } else { latest(:relight, old steps) }
+
   if studio.break_minutes > 0
       and next_start(steps) + minutes > studio.break_by
       and not steps.any(it => it.activity == :rest) {
@@ -130,6 +218,7 @@ fn add_step(edit steps: List<Step>, activity: Activity, minutes: Int, slot: Slot
 
   claim shots_in(steps)
     == if activity == :shoot { shots_in(old steps) + [at] } else { shots_in(old steps) }
+  claim breaks_in(steps) == breaks_in(old steps) + (if activity == :rest { 1 } else { 0 })
   claim every studio: Studio {
     if can_be_followed(old steps, studio) and can_follow(steps[steps.size - 1], old steps, studio) {
       can_be_followed(steps, studio)

@@ -79,14 +79,14 @@ pub type Timetable { pub readonly studio: Studio, pub readonly slots: List<Slot>
     last.end == with_break(@studio.setup + @slots.sum(slot => work_in(slot, @studio)), @studio)
   }
 
-spec fn work_in(slot: Slot, studio: Studio) -> Int {
+pub spec fn work_in(slot: Slot, studio: Studio) -> Int {
   (if slot.moves_sofa { studio.move } else { 0 })
     + (if slot.changes_lights { studio.relight } else { 0 })
     + slot.job.minutes
 }
 
 // The break is in the first slot that would otherwise end after `break_by`.
-spec fn break_in(slot: Slot, studio: Studio) -> Int {
+pub spec fn break_in(slot: Slot, studio: Studio) -> Int {
   is_still_owed = slot.start == studio.setup or slot.start <= studio.break_by
   if is_still_owed and slot.start + work_in(slot, studio) > studio.break_by {
     studio.break_minutes
