@@ -117,13 +117,13 @@ pub fn agenda(day: Timetable) -> List<Step> {
       steps.size > 1 and steps.last()?.activity == :shoot
     }
 
+    invariant shots_in(steps) == range_list(0, at)
+
+    // The last shot's sofa and lights are still in place, even after a break.
     invariant latest(:move, steps)?.shot.variant == day.slots.get(at - 1)?.job.shot.variant
     invariant latest(:relight, steps)?.lighting == day.slots.get(at - 1)?.job.lighting
-    invariant shots_in(steps) == range_list(0, at)
-    invariant every step in steps { day.slots.get(step.slot)?.job == step.job }
 
     add_steps(edit steps, slot, at, day.studio)
-    prove range_list(0, at + 1) == range_list(0, at) + [at]
   }
 
   steps

@@ -112,13 +112,6 @@ pub spec fn end_of(jobs: [Job], studio: Studio) -> Int {
   if jobs.is_empty() { studio.setup } else { with_break(work_of(jobs, studio), studio) }
 }
 
-proof fn more_jobs_end_later(jobs: [Job], count: Int, studio: Studio) {
-  require 0 <= count <= jobs.size
-  claim end_of(jobs[..count], studio) <= end_of(jobs, studio)
-
-  if count < jobs.size { more_jobs_end_later(jobs[..jobs.size - 1], count, studio) }
-}
-
 // Takes the jobs in order, and stops at the first that there's no time for.
 pub fn Timetable.new(studio: Studio, jobs: [Job]) -> Timetable {
   claim result.studio == studio
@@ -135,7 +128,6 @@ pub fn Timetable.new(studio: Studio, jobs: [Job]) -> Timetable {
 
     slot = slot_after(slots.last(), job, studio)
     prove slot.end == end_of(jobs[..done + 1], studio)
-    proof more_jobs_end_later(jobs, done + 1, studio)
     if slot.end > studio.available { break }
     slots.push(slot)
   }
