@@ -189,16 +189,20 @@ nothing of a call that panics or never ends, and nothing of what's drawn.
 - **A row of *Export pictures* is Accurate just when its picture matches the listing** in every
   feature that the view reveals (picture_sheet.stet). Looking up that picture's file name, and
   writing the rows, are only tested.
-- **A proposal fits the available minutes,** with its setup, every move, every change of lights,
-  and for each shot the minutes and lighting of its own view (timetable.stet, planner.stet).
+- **A proposal fits the available minutes,** with its setup, any break, every move, every change of
+  lights, and for each shot the minutes and lighting of its own view (timetable.stet, planner.stet).
 - **A sofa that's ruled out is never in a proposal** (planner.stet, promise.stet).
 - **The listed steps can be followed.** The setup comes first, and each step starts as the one
   before it ends. Each shot is taken once, with its sofa and its lights in place, and no chore
-  brings what's already there (agenda.stet).
+  brings what's already there, even after a break (agenda.stet).
+- **A list has one break if it runs past Break by, and otherwise none.** With a Break of 0 it never
+  has one. The break has its full length, comes just before the first step after the setup that
+  would otherwise end after Break by, and is never the last step. It starts by Break by, or else as
+  soon as the setup ends (agenda.stet).
 - **A proposal repairs something, and wins at least a listing's visits,** whenever there's time to
   set up, bring in that listing's own sofa, and take the views that it lacks, setting each lighting
-  once (single_repair.stet, planner.stet). A listing whose sofa is ruled out needs stand-ins, and
-  finding those is only tested.
+  once and having the break if it's due (single_repair.stet, planner.stet). A listing whose sofa is
+  ruled out needs stand-ins, and finding those is only tested.
 
 ### Checked at run time
 
@@ -209,8 +213,9 @@ fails it panics and isn't saved. A save or a backup that fails it isn't opened.
 
 **That a kept list stays true is checked at every change,** which is refused if it wouldn't, and as
 part of soundness. The check is proved to pass just when the list has shots, has the studio's own
-minutes and fits them, gives each shot its view's minutes and lighting, and needs only sofas that
-are listed and can be brought in (kept_list.stet). What's proved of a kept list above relies on it.
+minutes and fits them with any break, gives each shot its view's minutes and lighting, and needs
+only sofas that are listed and can be brought in (kept_list.stet). What's proved of a kept list
+above relies on it.
 
 The proofs that a ruled-out sofa stays off the list, that a shot has its own view's minutes, and
 that a picture is nearest rely on variants and ids being distinct. The check is proved to ensure it.
@@ -220,12 +225,16 @@ that a picture is nearest rely on variants and ids being distinct. The check is 
 - **How good the plan is.** The search is a heuristic, and can miss the best day even in a small
   range. A model that tries every possible list (every_day.tests) is run on 400 shops of up to ten
   listings and four views, with about a third of the sofas ruled out. The search finds the best day
-  in all but one, where it repairs 178 visits of a possible 201. It also does on 60 shops of six
-  listings. On the sample, each day from one hour to twelve is checked to win at least 98% of what
-  any shorter one does. Generated tests check that it wastes no shot.
+  in all but one, where it repairs 178 visits of a possible 201. With a break added to each, it
+  again misses one, with 297 of 298. It finds the best day on 60 shops of six listings. On the
+  sample, each day from one hour to twelve is checked to win at least 98% of what any shorter one
+  does. Generated tests check that it wastes no shot.
+- **That a break doesn't otherwise change which shots are chosen.** On the sample, they're those of
+  a day with no break and as much time to work in. With a Break of 0, that's the whole day.
 - **That the day is empty only if no list at all could repair a listing,** with stand-ins too. It's
-  compared with trying every list, on the shortest day that would do and on one a minute shorter. On
-  that shortest day it also repairs a listing that has more visits than all the rest.
+  compared with trying every list, with and without a break, on the shortest day that would do and
+  on one a minute shorter. On that shortest day, with no break, it also repairs a listing that has
+  more visits than all the rest.
 - **The grouping.** Whichever is slower to change, the sofa or the lights, is set up once, and the
   other is left in place where the order allows. That may not be the very quickest order. A day
   that only just has time for one repair by stand-ins takes their quickest order instead.
