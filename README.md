@@ -149,60 +149,79 @@ browser's own Print command keeps nothing.
 ## The rules, and how they're checked
 
 The rules are in site/src/rules, which has no vars or views. A proof covers every input, but says
-nothing of a call that panics or never ends, and nothing of what's drawn.
+nothing of a call that panics or never ends.
+
+That a button acts just once, and on the sofa or the list that's showing, is only tested. So are
+saving, drawing, printing and downloading.
 
 ### Proved
 
+#### Pictures
+
 - **A borrowed picture is accurate just when every feature that its view reveals matches,** and a
   listing is accurate just when all of its views are (variant.stet, camera.stet, borrowing.stet).
+  Accuracy goes by the sofa that a shot is attached to. Nothing checks that its file exists, or
+  shows that sofa.
 - **No listing shows a misleading picture while an accurate one is attached anywhere in the
   catalog,** even to a sofa that can't be brought in. It never shows one that isn't attached
   (audit.stet, borrowing.stet).
-- **No picture that's as suitable is nearer,** by the shortest walk up and down the outline
+- **A listing borrows the nearest accurate picture, or if there's none, the nearest wrong one**
   (borrowing.stet, outline.stet). Which of two that are as near is chosen is only tested.
 - **The whole range's totals count each listing once,** under its own verdict (audit.stet).
-- **A recorded shot is attached to its sofa's listing,** if that and its view are still there. No
-  listing loses a shot, and none gains another. Marking shots as taken keeps every file name and
-  photo that's there (catalog.stet). That a new photo is kept with its name is only tested.
+
+#### The shoot list
+
+- **A proposal fits the available minutes,** counting its setup, any break, every move, every change
+  of lights, and each shot at its own view's minutes (timetable.stet, planner.stet).
+- **A sofa that's ruled out is never in a proposal** (planner.stet, promise.stet).
+- **The listed steps can be followed.** The setup comes first, and each step starts as the one
+  before it ends. Each planned shot has one step, with its sofa and its lights in place. Neither is
+  brought in or set when it's already there, even after a break (agenda.stet). That no shot is
+  planned twice, or for nothing, is only tested.
+- **A list has one break if it runs past Break by, and otherwise none.** With a Break of 0 it never
+  has one. The break has its full length, and comes just before the first step that would otherwise
+  end after Break by. It's never before the setup, and never the last step. So it starts by Break
+  by, or else as soon as the setup ends (agenda.stet).
 - **Each listing that a shoot repairs is credited exactly once,** to the shot that finishes the
-  repair, and no other listing is. The visits that are promised are theirs, and only shots that are
-  in the timetable earn credit (credit.stet, planner.stet).
+  repair, and no other listing is. The promised visits are those listings' visits, and only shots
+  on the list earn credit (credit.stet, planner.stet).
 - **A shoot wins just what the page now promises for it,** whether it's kept or proposed. Once it's
   marked as taken, the listings that turn accurate are those that were credited, none turns the
   other way, and the accurate visits grow by the promised number (promise.stet).
-- **A kept list gives back the very timetable that was kept** (kept_list.stet, promise.stet). A shot
-  on it counts as taken just when its sofa has one in that view, and then earns nothing
+- **A proposal is never worse than repairing just one listing with its own sofa.** If the day has
+  time for that, with any break, the proposal repairs something, and wins at least that listing's
+  visits (single_repair.stet, planner.stet). Nothing more is proved of how good the day is, or of
+  finding other sofas to stand in for one that's ruled out.
+
+#### Keeping a list, and marking shots
+
+- **A kept list has the shots and times that it was kept with** (kept_list.stet, promise.stet). A
+  shot on it counts as taken just when its sofa has one in that view, and then earns nothing
   (standing.stet, promise.stet).
-- **Marking a kept list attaches its shots and no others, keeps every photo, and ends the list.**
-  Discarding it changes nothing else, and keeping never replaces a list that's kept (catalog.stet).
-  That other edits leave the list alone is only tested.
-- ***Attach a photo* attaches nothing until its shot has been checked** in the catalog that gets it
-  (app.stet). That the check compares the right names, with the range that the photo was chosen in,
-  is only tested.
-- **An import never detaches a shot, and gives each listing just the shots in its own row.** A shot
-  that's given no other name keeps its name and its preview, and rows that only repeat what's there
-  change nothing (listing_update.stet). Reading the cells, finding a row's sofa by its names, and
-  adding every sofa that's new are only tested.
-- **A batch of photos changes nothing but previews,** each on the shot that it was matched to. One is
-  added only if that shot is as it was, and no other has its name (photo_library.stet). Matching the
-  files, listing the range's shots by name, and that no good photo is skipped are only tested.
-- **A row of *Export pictures* is Accurate just when its picture matches the listing** in every
-  feature that the view reveals (picture_sheet.stet). Looking up that picture's file name, and
-  writing the rows, are only tested.
-- **A proposal fits the available minutes,** with its setup, any break, every move, every change of
-  lights, and for each shot the minutes and lighting of its own view (timetable.stet, planner.stet).
-- **A sofa that's ruled out is never in a proposal** (planner.stet, promise.stet).
-- **The listed steps can be followed.** The setup comes first, and each step starts as the one
-  before it ends. Each shot is taken once, with its sofa and its lights in place, and no chore
-  brings what's already there, even after a break (agenda.stet).
-- **A list has one break if it runs past Break by, and otherwise none.** With a Break of 0 it never
-  has one. The break has its full length, comes just before the first step after the setup that
-  would otherwise end after Break by, and is never the last step. It starts by Break by, or else as
-  soon as the setup ends (agenda.stet).
-- **A proposal repairs something, and wins at least a listing's visits,** whenever there's time to
-  set up, bring in that listing's own sofa, and take the views that it lacks, setting each lighting
-  once and having the break if it's due (single_repair.stet, planner.stet). A listing whose sofa is
-  ruled out needs stand-ins, and finding those is only tested.
+- **Marking a kept list attaches its shots and no others, and ends the list.** Discarding it changes
+  nothing else, and keeping never replaces a list that's kept (catalog.stet). That other edits leave
+  the list alone is only tested.
+- **A shot that's marked as taken, or given a photo, is attached to its own sofa's listing,** if that
+  and its view are still there. No listing loses a shot, and none gains another. Marking keeps every
+  file name and photo that's there (catalog.stet). That a new photo is kept with its name is only
+  tested.
+- ***Attach a photo* attaches nothing until a check of its shot has passed** (app.stet). That the
+  check notices a sofa or view that was removed or renamed while the photo was being read is only
+  tested.
+
+#### Imports, photos and exports
+
+- **An import never detaches a shot, and adds to a listing just the shots that its own row gives.**
+  A shot that's given no other name keeps its name and its preview, and rows that only repeat what's
+  there change nothing (listing_update.stet). That another name does replace a shot is only tested.
+  So are reading the cells, finding a row's sofa by its names, and adding every sofa that's new.
+- **A batch of photos changes nothing but previews,** each on the shot that it was matched to. A
+  photo is added only if that shot hasn't changed meanwhile, and no other shot has its file name
+  (photo_library.stet). Finding the shots that have a file's name, and that no good photo is
+  skipped, are only tested.
+- **A row of *Export pictures* is Accurate just when the sofa pictured matches the listing** in every
+  feature that the view reveals (picture_sheet.stet). That each listing has a row for each view, and
+  that it names the right file, are only tested.
 
 ### Checked at run time
 
