@@ -60,3 +60,67 @@ README.md allows each of these, but each was seen, and could hurt.
    list is then planned afresh at each change, so *Mark all as taken* may not mark the crew's shots.
 7. ***Add photos* skips bouclé.png if its é is stored as two characters,** as a Mac may do, and the
    sheet has it as one. It says that no shot has that name, though the two look the same.
+
+## 2027-01-09, a second review, at bf7db84
+
+Two more bugs were found. The code hasn't changed since the review above, so its bug stands too.
+
+### What was tried
+
+All of it was done on the built page, in Chromium, and mostly where the first review didn't look.
+
+- **720 random commands on 24 shops,** such as dragging, ungrouping, nesting, renaming and removing.
+  The totals, the table and the *Nest by* preview agreed with a separate model. No move lost a
+  listing or a shot, and Undo and Redo brought back every state exactly.
+- **354 random shoot lists.** None had a needless shot, or the spare time to add one more listing's
+  own shots. Where there were few enough stops to try every order, none was quicker.
+- **A click while a field is still being typed in,** Ctrl+Z in a field, the table's search and
+  filters, and a change from a second window while a photo is being chosen.
+- **Full storage, a slow load,** and photos that are turned, cut short, empty or of 100 megapixels.
+- **2,000 listings,** with 2,000 fabrics, with 24 views and nearly every sofa ruled out, or with the
+  most visits allowed. No plan took over 4 seconds, and no import over 7.
+
+### Bug 1: after typing the minutes, one click on *Can't bring it* rules out a different sofa
+
+- **Input:** on the sample, go to Shoot day and type 240 in Available, without pressing Enter. Click
+  *Can't bring it* once, beside Chaise end · Teal velvet · Oak taper, the third sofa.
+- **Right answer:** that sofa is ruled out and no other, as happens if Enter is pressed first. It's
+  the one that was showing beside the button, and the person said nothing of any other.
+- **What it did:** it ruled out Chaise end · **Ivory bouclé** · Oak taper, and still listed "Carry in
+  Chaise end · Teal velvet · Oak taper" at 1:04. So the crew is sent for the sofa that can't come.
+  The only sign is the name in the toast.
+- **In the shop,** type 50 and click beside Small · Rust · Oak, and Large · Moss · Steel is ruled
+  out. That survives a reload, and is exported as No. A tap does the same.
+- **Break does it too.** After typing 30 there, a click was tried beside each of the sample's 13
+  sofas. Three were right, three ruled out another sofa, and seven did nothing and said nothing.
+
+This takes just one click, so ignoring the second half of a double click won't mend it.
+
+### Bug 2: a photo that's being chosen can be attached to another range's sofa
+
+- **Input:** in the shop, open Small · Rust · Oak, click *Attach a photo* under Front, and leave the
+  file chooser open. In a second window, open a backup of `other_range()` from shop.tests, whose
+  fabrics are Teal and Plum. Go back, and choose rust-front.png.
+- **Right answer:** nothing is attached, and the page says so. README.md says that "shots are
+  attached only to the sofas and views that they were chosen for", and that nothing is attached if
+  one is removed or renamed while the page is asking.
+- **What it did:** without a warning, it attached the photo to Small · **Plum** · Oak. pictures.csv
+  gives rust-front.png, Accurate, as the Front of both Small · Plum listings.
+- **If the second window renames Rust,** the photo is attached too. If it removes Rust, nothing is
+  attached, but the page doesn't say so.
+
+### For the owner to decide
+
+Nothing rules these out, but each was seen, and could mislead.
+
+1. **Removing a fabric drops shots that other listings borrow, and doesn't say so.** On the sample,
+   remove Moss velvet. The toast says only "and its 12 listings", but they held every Leg detail
+   shot, so none of the other 348 is accurate any more. Should it warn, or keep those shots?
+2. **In *Add variants*, Enter after a misspelled name adds everything.** Add the fabrics Teal and
+   Plum to the shop, type "Tael" under Fabric, and press Enter. All eight Teal and Plum listings are
+   added. With "Teal", Enter only picks that fabric.
+3. **The filter Gets wrong: Fabric leaves out listings that get something else wrong too.** On the
+   sample it offers 53, while *Nest by* says that 72 show the wrong fabric.
+4. **An imported fabric is filed under Linen, and stays there when its weave is set.** On the sample,
+   import 2-seater · Sky velvet · Oak taper, and make it Velvet. It still borrows Oat linen's
+   pictures, until it's dragged or the whole outline is nested again.
