@@ -160,6 +160,12 @@ pub fn shots_by_name(catalog: Catalog) -> List<Text> {
     .sorted()
 }
 
+// The sofas that can't be brought in, by name.
+pub fn ruled_out(catalog: Catalog) -> List<Text> {
+  away = catalog.listings().filter(it => not it.is_available)
+  away.map(it => catalog.range.sofa(it.variant).title()).sorted()
+}
+
 pub fn saved_catalog(tab: BrowserTab) -> Catalog {
   read_catalog(tab.stored(:local, "catalog") else "") else panic("it's sound")
 }
