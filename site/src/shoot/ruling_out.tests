@@ -1,4 +1,5 @@
-import test_tabs { wait }
+import test_tabs { BrowserTab, css, wait }
+import ../rules/sample { sample_catalog }
 import ../shop { headline, open_shoot, ruled_out, saved_catalog, small_catalog }
 
 with test_tabs
@@ -19,4 +20,23 @@ test "two separate clicks rule out two sofas" {
   tab.click("Can't bring Large · Rust · Oak")
   expect ruled_out(saved_catalog(tab)) == ["Large · Rust · Oak", "Small · Rust · Oak"]
   expect headline(tab) == "3 shots would repair 3 listings with 150 visits."
+}
+
+// The sofas that the list sends for.
+fn carried_in(tab: BrowserTab) -> List<Text> {
+  tab.texts(css("[data-activity=move] .task")).map(it => it.replace("Carry in ", ""))
+}
+
+test "whichever sofa on the list is double-clicked, just that one is ruled out" {
+  set_time_limit(120s)
+  tab = open_shoot(sample_catalog())
+  (sofas, already) = (carried_in(tab), ruled_out(sample_catalog()))
+  expect sofas.size == 13 and already.size == 9
+  for sofa in sofas {
+    tab.double_click("Can't bring {sofa}")
+    expect ruled_out(saved_catalog(tab)) == (already + [sofa]).sorted()
+    tab.click("Undo last change")
+    expect saved_catalog(tab) == sample_catalog()
+    wait(10s)  // A toast could cover the next button.
+  }
 }
