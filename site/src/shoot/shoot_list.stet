@@ -135,14 +135,19 @@ view Chore(step: Step) {
   </span>
   <div class="work">
     <span class="task">{spreadsheet.instruction(step, store.catalog)}</span>
-    if step.activity == :move { <RuleOut variant={step.job.shot.variant}/> }
+    if step.activity == :move {
+      // Each sofa has its own button, so a press that began beside one can't end beside another.
+      <RuleOut key={step.job.shot.variant} variant={step.job.shot.variant}/>
+    }
   </div>
 }
 
 view RuleOut(variant: Variant) {
   live title = store.catalog.range.sofa(variant).title()
 
-  fn rule_out() {
+  fn rule_out(click: PointerEvent) {
+    // The second half of a double click would rule out the sofa that took this one's place.
+    if click.click_count > 1 { return }
     id = store.audit.findings.first_where(it => it.listing.variant == variant)?.id else return
     news = "Planned again without {@title}."
     store.change_and_tell(news, it => it.change_listing(id, away => away.is_available = false))
@@ -152,7 +157,7 @@ view RuleOut(variant: Variant) {
     type="button"
     class="ghost small commands"
     aria-label="Can't bring {@title}"
-    on.click={rule_out()}
+    on.click={rule_out(event)}
   >
     "Can't bring it"
   </button>
