@@ -1,4 +1,4 @@
-import test_tabs { BrowserTab, css, wait }
+import test_tabs { BrowserTab, css, role, wait }
 import ../rules/sample { sample_catalog }
 import ../shop { headline, open_shoot, ruled_out, saved_catalog, small_catalog }
 
@@ -39,4 +39,38 @@ test "whichever sofa on the list is double-clicked, just that one is ruled out" 
     expect saved_catalog(tab) == sample_catalog()
     wait(10s)  // A toast could cover the next button.
   }
+}
+
+fn press(tab: BrowserTab, target: Str, how: Str) {
+  if how == "tap" { tab.tap(target) } else { tab.click(target) }
+}
+
+test "minutes that are still being typed take effect, and the chosen sofa is ruled out" {
+  tab = open_shoot(small_catalog())
+  tab.type("Available minutes", "50")
+  press(tab, "Can't bring Small · Rust · Oak", each("click", "tap"))
+  expect ruled_out(saved_catalog(tab)) == ["Small · Rust · Oak"]
+  tab.reload()
+  tab.click(role(:tab, "Shoot day"))
+  expect tab.value("Available minutes") == "50" and tab.is_visible("1 sofa can't be brought in")
+  expect headline(tab) == "1 shot would repair 2 listings with 120 visits."
+}
+
+test "on the sample too, a sofa that's ruled out after typing leaves the list" {
+  sofa = "Chaise end · Teal velvet · Oak taper"
+  tab = open_shoot(sample_catalog())
+  tab.type("Available minutes", "240")
+  tab.click("Can't bring {sofa}")
+  expect ruled_out(saved_catalog(tab)) == (ruled_out(sample_catalog()) + [sofa]).sorted()
+  expect not carried_in(tab).has(sofa)
+  expect headline(tab) == "9 shots would repair 22 listings with 12,048 visits."
+}
+
+test "Download keeps the list for the minutes that are still being typed" {
+  tab = open_shoot(small_catalog())
+  tab.type("Available minutes", "50")
+  tab.click("Download")
+  expect saved_catalog(tab).kept?.studio.available == 50
+  expect tab.downloads()[0].text().lines().filter(it => it.contains("Shoot: "))
+    == ["0:30,5,Shoot: Side,Large · Moss · Steel,2,120"]
 }
