@@ -1,6 +1,7 @@
+import json
 import test_tabs { BrowserTab, css, role, wait }
 import ../rules/sample { sample_catalog }
-import ../shop { headline, open_shoot, ruled_out, saved_catalog, small_catalog }
+import ../shop { enter, headline, open_shoot, other_range, ruled_out, saved_catalog, small_catalog }
 
 with test_tabs
 
@@ -73,4 +74,77 @@ test "Download keeps the list for the minutes that are still being typed" {
   expect saved_catalog(tab).kept?.studio.available == 50
   expect tab.downloads()[0].text().lines().filter(it => it.contains("Shoot: "))
     == ["0:30,5,Shoot: Side,Large · Moss · Steel,2,120"]
+}
+
+// Each of these changes the shop's list, and the last leaves none.
+const typings: List<(Text, Text)> = [
+  ("Available", "480"),
+  ("Setup", "35"),
+  ("Furniture move", "0"),
+  ("Lighting change", "20"),
+  ("Break by", "20"),
+  ("Available", "10"),
+]
+
+test "whatever is being typed, a press does just what it would after Enter" {
+  set_time_limit(120s)
+  var catalog = small_catalog()
+  catalog.studio.break_minutes = 30
+  (field, minutes) = typings[each(0..typings.size)]
+  tab = open_shoot(catalog)
+  sofas = carried_in(tab)
+  enter(tab, "{field} minutes", minutes)
+  entered = saved_catalog(tab)
+  expect sofas.size == 2 and carried_in(tab) != sofas
+  for sofa in sofas {
+    for how in ["click", "tap"] {
+      tab.click("Undo last change")
+      tab.type("{field} minutes", minutes)
+      press(tab, "Can't bring {sofa}", how)
+      expect ruled_out(saved_catalog(tab)) == [sofa]
+      tab.click("Undo")
+      expect saved_catalog(tab) == entered
+    }
+  }
+}
+
+test "while a break is being typed, whichever sofa is clicked is the one that's ruled out" {
+  set_time_limit(120s)
+  tab = open_shoot(sample_catalog())
+  tab.resize(1280, 600)
+  (sofas, already) = (carried_in(tab), ruled_out(sample_catalog()))
+  expect sofas.size == 13
+  for sofa in sofas {
+    tab.type("Break minutes", "30")
+    tab.click("Can't bring {sofa}")
+    expect ruled_out(saved_catalog(tab)) == (already + [sofa]).sorted()
+    expect saved_catalog(tab).studio.break_minutes == 30
+    tab.click("Undo")
+    tab.click("Undo last change")
+  }
+}
+
+type Meanwhile = other_day | other_range | no_listing
+
+test "whatever another window does during the press, no other sofa is ruled out" {
+  set_time_limit(120s)
+  (meanwhile, is_heard) = (Meanwhile.all[each(0..Meanwhile.all.size)], each(true, false))
+  var catalog = small_catalog()
+  tab = open_shoot(catalog)
+  match meanwhile {
+    :other_day => catalog.studio.available = 50
+    :other_range => catalog = other_range()
+    :no_listing => catalog.nodes.retain(it => it.listing()?.visits != 120)
+  }
+
+  tab.hover("Can't bring Small · Rust · Oak")
+  tab.pointer_down()
+  tab.store(:local, "catalog", json.encode(catalog), is_heard: is_heard)
+  tab.pointer_up()
+  if meanwhile == :other_day and not is_heard {
+    expect ruled_out(saved_catalog(tab)) == ["Small · Rust · Oak"]
+  } else {
+    expect saved_catalog(tab) == catalog
+    expect is_heard or tab.has_text(css(".toast"), "The range changed in the meantime.")
+  }
 }
