@@ -334,8 +334,31 @@ pub fn Catalog.check_shots(self, seen: Catalog, shots: [Shot]) {
 
 // What the page calls a shot's sofa and its view, if that sofa is listed and the view is here.
 fn Catalog.names_of(self, shot: Shot) -> (Text, Text)? {
-  if not @nodes.any(it => it.listing()?.variant == shot.variant) { return none }
-  (@range.sofa(shot.variant).title(), try @camera(shot.camera)?.name)
+  (try @title_of(shot.variant), try @camera(shot.camera)?.name)
+}
+
+fn Catalog.title_of(self, variant: Variant) -> Text? {
+  if not @nodes.any(it => it.listing()?.variant == variant) { return none }
+  @range.sofa(variant).title()
+}
+
+// Rules out the sofa that was chosen by this title, unless it has gone or its ids are now another's.
+pub fn Catalog.rule_out(edit self, variant: Variant, title: Str) {
+  claim succeeds == ((old self).title_of(variant) == title)
+  claim if fails { self == old self }
+  claim self == Catalog { ..old self, nodes: @nodes } and @nodes.size == old @nodes.size
+  claim if succeeds {
+    every at, node in old @nodes {
+      @nodes[at] == if node.content is :listing(was) and was.variant == variant {
+        Node { ..node, content: :listing(Listing { ..was, is_available: false }) }
+      } else {
+        node
+      }
+    }
+  }
+
+  if @title_of(variant) != title { fail Refusal.list_changed }
+  @change_listings(listing => if listing.variant == variant { listing.is_available = false })
 }
 
 pub fn Catalog.is_true_to_kept_list(self) -> Bool {

@@ -1,4 +1,5 @@
 // The shoot list, as the crew would follow it.
+import browser
 import icons { Icon }
 import widgets/dialog
 import widgets/menus
@@ -136,28 +137,36 @@ view Chore(step: Step) {
   <div class="work">
     <span class="task">{spreadsheet.instruction(step, store.catalog)}</span>
     if step.activity == :move {
+      variant = step.job.shot.variant
+      title = store.catalog.range.sofa(variant).title()
+
       // Each sofa has its own button, so a press that began beside one can't end beside another.
-      <RuleOut key={step.job.shot.variant} variant={step.job.shot.variant}/>
+      <RuleOut key={(variant, title)} variant={variant} title={title}/>
     }
   </div>
 }
 
-view RuleOut(variant: Variant) {
-  live title = store.catalog.range.sofa(variant).title()
-
+view RuleOut(variant: Variant, title: Text) {
   fn rule_out(click: PointerEvent) {
     // The second half of a double click would rule out the sofa that took this one's place.
     if click.click_count > 1 { return }
-    id = store.audit.findings.first_where(it => it.listing.variant == variant)?.id else return
-    news = "Planned again without {@title}."
-    store.change_and_tell(news, it => it.change_listing(id, away => away.is_available = false))
+
+    // Taking the focus enters any minutes that are being typed, as a step of their own.
+    if browser.event_of(click.handle)?.current_target?.as<HTMLElement>() is some(button) {
+      button.focus(prevent_scroll: true)
+    }
+
+    await next_draw()
+    store.change_and_tell("Planned again without {title}.", it => it.rule_out(variant, title))
   }
 
+  // The focus waits for the click, or the list could be planned again under the pointer.
   <button
     type="button"
     class="ghost small commands"
-    aria-label="Can't bring {@title}"
-    on.click={rule_out(event)}
+    aria-label="Can't bring {title}"
+    on.mousedown={event.prevent_default()}
+    on.click={await rule_out(event)}
   >
     "Can't bring it"
   </button>
