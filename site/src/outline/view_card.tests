@@ -1,0 +1,95 @@
+import json
+import test_tabs { BrowserTab, becomes_true, css }
+import ../rules/catalog { Catalog }
+import ../rules/examples { front }
+import ../rules/listing { Attachment }
+import ../shop {
+  attach_photo, drop, exported, open_listing, open_shop, pick, picture, saved_catalog,
+  small_catalog,
+}
+
+with test_tabs
+
+// Picks a photo in the file chooser that was opened for this view.
+fn choose(tab: BrowserTab, camera: Str, name: Str) {
+  tab.add_file(name, "image/png", picture())
+  tab.type(css(".view[aria-label={camera}] input[type=file]"), name)
+}
+
+fn give(tab: BrowserTab, camera: Str, name: Str, how: Str = "chosen") {
+  if how == "chosen" {
+    tab.click("Attach a photo: {camera}")
+    choose(tab, camera, name)
+  } else {
+    tab.add_file(name, "image/png", picture())
+    tab.drop_files(css(".view[aria-label={camera}]"), [name])
+  }
+}
+
+fn is_told(tab: BrowserTab, message: Str) -> Bool {
+  becomes_true(5s, () => tab.is_visible(message))
+}
+
+// Each shot that has a photo, with its file name.
+fn photographed(tab: BrowserTab) -> List<Text> {
+  catalog = saved_catalog(tab)
+  catalog.listings().flat_map(listing => {
+    sofa = catalog.range.sofa(listing.variant).title()
+    listing.attachments
+      .filter(it => it.file is not none)
+      .map(it => "{sofa}, {catalog.camera(it.camera)?.name else ""}: {it.name}")
+  })
+}
+
+fn comes_to_have(tab: BrowserTab, photos: [Text]) -> Bool {
+  becomes_true(5s, () => photographed(tab) == photos)
+}
+
+const name_is_taken =
+  "The file name a.jpg belongs to the Front of Small · Moss · Oak, so nothing was attached."
+
+test "a photo is refused if another shot has its name, even one of the same sofa" {
+  set_time_limit(120s)
+  (sofa, camera) = each(("Small · Rust · Oak", "Front"), ("Small · Moss · Oak", "Side"))
+  tab = open_shop()
+  pictures = exported(tab, "Export pictures")
+  open_listing(tab, sofa)
+  give(tab, camera, "a.jpg", how: each("chosen", "dropped"))
+  expect is_told(tab, name_is_taken)
+  expect saved_catalog(tab) == small_catalog() and tab.is_disabled("Undo last change")
+  expect exported(tab, "Export pictures") == pictures
+}
+
+test "a shot can have a photo with its own name, and other capitals make another name" {
+  tab = open_shop()
+  attach_photo(tab, "Small · Moss · Oak", "Front", "a.jpg")
+  attach_photo(tab, "Small · Rust · Oak", "Front", "A.jpg")
+  expect comes_to_have(tab, [
+    "Small · Moss · Oak, Front: a.jpg",
+    "Small · Rust · Oak, Front: A.jpg",
+  ])
+}
+
+// Small Rust Oak has a Front called a.jpg, as Small Moss Oak does.
+fn with_shared_name() -> Catalog {
+  var catalog = small_catalog()
+  catalog.change_listings(it => if it.visits == 120 {
+    it.attach(Attachment { camera: front.id, name: "a.jpg" })
+  })
+
+  catalog
+}
+
+test "shots that already share a name can each have a photo with it, and a third can't" {
+  tab = open_shop()
+  pick(tab, "Open a backup…")
+  drop(tab, json.encode(with_shared_name()))
+  for sofa in ["Small · Moss · Oak", "Small · Rust · Oak", "Large · Rust · Oak"] {
+    open_listing(tab, sofa)
+    give(tab, "Front", "a.jpg")
+  }
+
+  expect is_told(tab, name_is_taken)
+  expect photographed(tab)
+    == ["Small · Moss · Oak, Front: a.jpg", "Small · Rust · Oak, Front: a.jpg"]
+}
