@@ -1,3 +1,4 @@
+import unicode
 import widgets/dialog
 import widgets/shortcuts
 import widgets/tabs
@@ -9,6 +10,10 @@ import ./outline/outline_screen { OutlineScreen }
 import ./parts/photos { PhotoProgress }
 import ./parts/reports { Reports }
 import ./rules/catalog { Catalog }
+import ./rules/listing { Listing }
+import ./rules/listing_sheet { apply_sheet }
+import ./rules/photo_library { is_free_for }
+import ./rules/sample { sample_catalog }
 import ./setup/cameras_screen { CamerasScreen }
 import ./setup/range_screen { RangeScreen }
 import ./shoot/shoot_screen { ShootScreen }
@@ -23,6 +28,13 @@ claim before Catalog.record_shot(current, shot, _, file) {
       checked == current and shots.has(shot)
     }
 }
+
+// No command gives a shot another's file name. An import has a claim of its own.
+claim before Catalog.record_shot(current, shot, name, _) {
+  is_free_for(unicode.trim(name), shot, current)
+}
+
+claim never uses Listing.attach except [Catalog.record_shot, apply_sheet, sample_catalog]
 
 // No command can mark a day's shots without heeding the kept list.
 claim never uses Catalog.record_shots except [Catalog.mark_all_taken]

@@ -7,7 +7,7 @@ import ./camera { Camera }
 import ./catalog { Catalog, Refusal, max_listings }
 import ./listing { Attachment, Visits }
 import ./listing_update { GivenShot, Update, apply_updates }
-import ./photo_library { shots_by_file }
+import ./photo_library { shares_no_new_name, shots_by_file }
 import ./variant { Feature, Variant }
 
 pub data SheetRow { number: Int, size: Text, fabric: Text, legs: Text, update: Update }
@@ -159,6 +159,8 @@ fn read_visits(text: Str) -> Visits? {
 
 // Updates each row's listing, after adding it and its options if they're new.
 pub fn apply_sheet(edit catalog: Catalog, rows: [SheetRow]) {
+  claim if succeeds { shares_no_new_name(old catalog, catalog) }
+
   before = copy catalog
   var updates = Map<Variant, Update>(), row_numbers = Map<Variant, Int>()
   for row in rows {
@@ -178,6 +180,8 @@ pub fn apply_sheet(edit catalog: Catalog, rows: [SheetRow]) {
 
 // One file can't show two sofas, but names that were already shared may stay.
 fn check_new_names(before: Catalog, after: Catalog, row_numbers: Map<Variant, Int>) {
+  claim if succeeds { shares_no_new_name(before, after) }
+
   earlier = shots_by_file(before)
   for name, holders in shots_by_file(after) {
     if holders.size == 1 { continue }

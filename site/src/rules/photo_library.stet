@@ -11,6 +11,32 @@ pub data NamedShot { shot: Shot, sofa: Text, view_name: Text, attachment: Attach
 
 pub fn NamedShot.title(self) -> Text { "the {@view_name} of {@sofa}" }
 
+// The shot is attached, and this is the name of its file.
+pub spec fn is_filed_as(name: Str, shot: Shot, catalog: Catalog) -> Bool {
+  name != "" and any listing in catalog.listings() {
+    listing.variant == shot.variant
+      and listing.attachments.any(it => it.camera == shot.camera and it.file_name() == name)
+  }
+}
+
+// One file can't show two sofas, so a shot may have a name only if it has it already, or none does.
+pub spec fn is_free_for(name: Str, shot: Shot, catalog: Catalog) -> Bool {
+  is_filed_as(name, shot, catalog) or every other: Shot { not is_filed_as(name, other, catalog) }
+}
+
+// Any two shots that share a file name afterward both had it before.
+pub spec fn shares_no_new_name(before: Catalog, after: Catalog) -> Bool {
+  every name: Text {
+    every one: Shot {
+      every other: Shot {
+        if one != other and is_filed_as(name, one, after) and is_filed_as(name, other, after) {
+          is_filed_as(name, one, before)
+        }
+      }
+    }
+  }
+}
+
 spec fn is_shot_called(name: Str, named: NamedShot, shots: [NamedShot]) -> Bool {
   name != "" and shots.has(named) and named.attachment.file_name() == name
 }
@@ -21,6 +47,13 @@ pub fn shots_by_file(catalog: Catalog) -> Map<Text, List<NamedShot>> {
     every named: NamedShot {
       (result.has(name) and result[name].has(named))
         == is_shot_called(name, named, named_shots(catalog))
+    }
+  }
+
+  claim every name: Text {
+    every shot: Shot {
+      (result.has(name) and result[name].any(it => it.shot == shot))
+        == is_filed_as(name, shot, catalog)
     }
   }
 

@@ -1,5 +1,6 @@
 import ../shop { other_range, small_catalog }
 import ./examples { front, side }
+import ./sample { sample_catalog }
 
 // The shop has Small Moss Oak first, with a.jpg and b.jpg, and then Small Moss Steel, with no
 // shots.
@@ -30,6 +31,10 @@ test "no file is for a shot that has no name" {
   var catalog = small_catalog()
   catalog.record_shot(shot_of(catalog, 1, side.id))
   expect outcomes(catalog, [each("", " ", "(no file)")]) == ["no_shot"]
+}
+
+test "no two of the sample's shots share a file name" {
+  expect shots_by_file(sample_catalog()).all((_, holders) => holders.size == 1)
 }
 
 fn preview_for(name: Str) -> Preview {
