@@ -4,7 +4,7 @@ import uuid
 import widgets/toasts
 import ../rules/camera { Shot }
 import ../rules/catalog { Catalog }
-import ../rules/photo_library { Preview, Skip, add_previews, match_files }
+import ../rules/photo_library { NameTaken, Preview, Skip, add_previews, match_files, record_photo }
 import ../store
 import ./reports
 import ./words
@@ -15,8 +15,8 @@ const longest_side = 720
 var files_done = 0
 var files_chosen = 0
 
-// Attaches a file as this shot, unless it isn't a picture or there's no room for it. `seen`
-// is the catalog in which the shot was chosen.
+// Attaches a file as this shot, unless it isn't a picture, there's no room for it or another shot
+// has its name. `seen` is the catalog in which the shot was chosen.
 pub action attach_photo(shot: Shot, seen: Catalog, file: File) {
   queue if running
 
@@ -32,10 +32,15 @@ pub action attach_photo(shot: Shot, seen: Catalog, file: File) {
     return
   }
 
-  store.change(it => {
-    it.check_shots(seen, [shot])
-    it.record_shot(shot, name: name, file: key)
-  })
+  is_attached = store.change(
+    it => record_photo(edit it, seen, shot, name, key)
+  ) catch NameTaken(taken) {
+    message = "The file name {name} belongs to {taken.holder.title()}, so nothing was attached."
+    toasts.show(message, kind: :error)
+    false
+  }
+
+  if not is_attached { _ = await Storage.set_file(key, none) }
 }
 
 // Makes each file the preview of the shot that has its name in `seen`. The range isn't touched

@@ -253,6 +253,15 @@ pub fn Catalog.record_shot(edit self, shot: Shot, name: Str = "", file: Text? = 
   claim has_recorded(old self, self, [shot])
   claim if file is none { keeps_photos(old self, self) }
 
+  // No other shot gets a name or a photo.
+  claim every now in @listings() {
+    every held in now.attachments {
+      (now.variant == shot.variant and held == Attachment { camera: shot.camera, name, file })
+        or (old self).listings()
+          .any(was => was.variant == now.variant and was.attachments.has(held))
+    }
+  }
+
   if @camera(shot.camera) is none { return }
   attachment = Attachment { camera: shot.camera, name, file }
   @change_listings(listing => {
@@ -323,9 +332,16 @@ pub fn Catalog.mark_all_taken(edit self, seen: Catalog, proposed: [Shot]) {
   @record_shots(shots)
 }
 
+// The shot's sofa and its view are here, under the names that they had in `seen`.
+pub spec fn Catalog.still_has(self, shot: Shot, seen: Catalog) -> Bool {
+  @names_of(shot) is not none and @names_of(shot) == seen.names_of(shot)
+}
+
 // Refuses shots that were chosen in `seen`, unless they're still of the same sofas and views. Their
 // ids alone can't tell, since another range uses the same ones.
 pub fn Catalog.check_shots(self, seen: Catalog, shots: [Shot]) {
+  claim succeeds == shots.all(it => @still_has(it, seen))
+
   for shot in shots {
     names = @names_of(shot)
     if names is none or names != seen.names_of(shot) { fail Refusal.range_changed }
@@ -342,18 +358,20 @@ fn Catalog.title_of(self, variant: Variant) -> Text? {
   @range.sofa(variant).title()
 }
 
-// Rules out the sofa that was chosen by this title, unless it has gone or its ids are now another's.
+// Rules out the sofa that was chosen by this title, unless it has gone or its ids are now
+// another's.
 pub fn Catalog.rule_out(edit self, variant: Variant, title: Str) {
   claim succeeds == ((old self).title_of(variant) == title)
   claim if fails { self == old self }
   claim self == Catalog { ..old self, nodes: @nodes } and @nodes.size == old @nodes.size
   claim if succeeds {
     every at, node in old @nodes {
-      @nodes[at] == if node.content is :listing(was) and was.variant == variant {
-        Node { ..node, content: :listing(Listing { ..was, is_available: false }) }
-      } else {
-        node
-      }
+      @nodes[at]
+        == if node.content is :listing(was) and was.variant == variant {
+          Node { ..node, content: :listing(Listing { ..was, is_available: false }) }
+        } else {
+          node
+        }
     }
   }
 

@@ -1,7 +1,7 @@
 // The shots in a catalog by the names of their files, and which photo belongs to which.
 import unicode
 import ./camera { Shot }
-import ./catalog { Catalog }
+import ./catalog { Catalog, has_recorded }
 import ./listing { Attachment, Listing }
 import ./outline { Node }
 
@@ -83,6 +83,26 @@ fn named_shots(catalog: Catalog) -> List<NamedShot> {
       attachment,
     })
   })
+}
+
+// A photo was refused, since this other shot has its file name.
+pub data NameTaken { holder: NamedShot }
+
+// Makes the photo that's stored under `key` the shot that was chosen in `seen`.
+pub fn record_photo(edit catalog: Catalog, seen: Catalog, shot: Shot, name: Str, key: Str) {
+  claim shares_no_new_name(old catalog, catalog)
+  claim if succeeds { has_recorded(old catalog, catalog, [shot]) } else { catalog == old catalog }
+  claim succeeds
+    == ((old catalog).still_has(shot, seen) and is_free_for(unicode.trim(name), shot, old catalog))
+
+  catalog.check_shots(seen, [shot])
+  if shots_by_file(catalog).get(unicode.trim(name)) is some(holders)
+      and holders.all(it => it.shot != shot)
+      and holders.first() is some(holder) {
+    fail NameTaken { holder }
+  }
+
+  catalog.record_shot(shot, name: name, file: key)
 }
 
 // Why a photo wasn't added.

@@ -33,6 +33,20 @@ test "no file is for a shot that has no name" {
   expect outcomes(catalog, [each("", " ", "(no file)")]) == ["no_shot"]
 }
 
+test "a photo's name is trimmed before it's compared, and so is a shot's" {
+  var catalog = small_catalog()
+  seen = copy catalog
+  record_photo(edit catalog, seen, shot_of(catalog, 1, side.id), " d.jpg", "first")
+  name = each("a.jpg ", "d.jpg", "\u{a0}d.jpg")
+  expect record_photo(
+    edit catalog,
+    seen,
+    shot_of(seen, 1, front.id),
+    name,
+    "second",
+  ) fails NameTaken { .. }
+}
+
 test "no two of the sample's shots share a file name" {
   expect shots_by_file(sample_catalog()).all((_, holders) => holders.size == 1)
 }
