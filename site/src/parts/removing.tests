@@ -1,6 +1,12 @@
 import test_tabs { BrowserTab, css, role }
+import ../rules/audit { Audit }
+import ../rules/camera { Shot }
+import ../rules/catalog { Catalog }
+import ../rules/examples { front, side }
 import ../rules/sample { sample_catalog }
-import ../shop { open_listing, open_shop, open_with, totals }
+import ../shop {
+  open_listing, open_shop, open_with, saved_catalog, shots_by_name, small_catalog, totals,
+}
 
 with test_tabs
 
@@ -51,4 +57,69 @@ test "if no shots go, only the listings are told of" {
   tab = open_shop()
   remove_option(tab, "Rust")
   expect tab.is_visible("Removed Rust and its 4 listings.")
+}
+
+// The shop with shots of Rust too, some of which do the same job as another.
+fn well_pictured() -> Catalog {
+  var catalog = small_catalog()
+  for listing in catalog.listings() {
+    if listing.visits is 30 | 110 | 120 {
+      catalog.record_shots([front, side].map(it => Shot {
+        variant: listing.variant,
+        camera: it.id,
+      }))
+    }
+  }
+
+  catalog
+}
+
+// What the message should end with, by the shots and the verdicts before and after.
+fn expected_ending(before: Catalog, after: Catalog) -> Text {
+  shots = shots_by_name(before).size - shots_by_name(after).size
+  if shots == 0 { return "" }
+  was = Audit(before)
+  spoiled = Audit(after).findings.count(
+    it => it.gallery.verdict != :accurate and was.finding(it.id)?.gallery.verdict == :accurate
+  )
+  others = match spoiled {
+    0 => "no other listing lost its accuracy"
+    1 => "1 other listing is no longer accurate"
+    else => "{spoiled} other listings are no longer accurate"
+  }
+
+  " {shots.with_noun("shot", "shots")} went too, and {others}."
+}
+
+fn check_and_undo(tab: BrowserTab, removed: Str) {
+  expect tab.is_visible("Removed {removed}.{expected_ending(well_pictured(), saved_catalog(tab))}")
+  tab.click("Undo")
+  expect saved_catalog(tab) == well_pictured()
+}
+
+test "whichever option is removed, the message counts what was lost" {
+  set_time_limit(120s)
+  tab = open_with(well_pictured())
+  for name in ["Small", "Large", "Moss", "Rust", "Oak", "Steel"] {
+    remove_option(tab, name)
+    check_and_undo(tab, "{name} and its 4 listings")
+  }
+}
+
+test "whichever row of the outline is removed, the message counts what was lost" {
+  set_time_limit(120s)
+  tab = open_with(well_pictured())
+  (size, fabric) = (each("Small", "Large"), each("Moss", "Rust"))
+  for title in ["{size} · {fabric} · Oak", "{size} · {fabric} · Steel"] {
+    open_listing(tab, title)
+    tab.click("Remove listing")
+    check_and_undo(tab, title)
+  }
+
+  for (group, count) in [(size, 4), (fabric, 2)] {
+    open_listing(tab, "{size} · {fabric} · Oak")
+    tab.click(css(".crumbs button", text: group))
+    tab.click("Remove group")
+    check_and_undo(tab, "{group} and its {count} listings")
+  }
 }
