@@ -8,10 +8,12 @@ import ./listings/listings_screen { ListingsScreen }
 import ./navigation { Screen }
 import ./outline/outline_screen { OutlineScreen }
 import ./parts/photos { PhotoProgress }
+import ./parts/removing
 import ./parts/reports { Reports }
 import ./rules/catalog { Catalog }
 import ./rules/listing { Listing }
 import ./rules/listing_sheet { apply_sheet }
+import ./rules/outline
 import ./rules/photo_library { is_free_for }
 import ./rules/sample { sample_catalog }
 import ./setup/cameras_screen { CamerasScreen }
@@ -38,6 +40,10 @@ claim never uses Listing.attach except [Catalog.record_shot, apply_sheet, sample
 
 // No command can mark a day's shots without heeding the kept list.
 claim never uses Catalog.record_shots except [Catalog.mark_all_taken]
+
+// Listings are removed only by the command that tells of their shots.
+claim never uses outline.remove except [removing.remove]
+claim never uses outline.remove_listings except [removing.remove]
 
 view Page() {
   var listener = shortcuts.Listener()

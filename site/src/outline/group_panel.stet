@@ -1,6 +1,6 @@
 // One group: its name, what can be done with it, and how its listings are doing.
 import icons { Icon }
-import ../parts/words
+import ../parts/removing
 import ../rules/outline
 import ../store
 import ./add_dialog { AddDialog }
@@ -13,11 +13,6 @@ pub view GroupPanel(id: Int) {
 
   fn ungroup() {
     store.change_and_tell("Ungrouped {@name}.", it => outline.ungroup(edit it.nodes, id))
-  }
-
-  fn remove() {
-    news = "Removed {@name} and its {words.listings(@findings.size)}."
-    store.change_and_tell(news, it => outline.remove(edit it.nodes, id))
   }
 
   <div class="row group">
@@ -33,7 +28,7 @@ pub view GroupPanel(id: Int) {
     <button type="button" class="ghost small" on.click={ungroup()}>
       <Icon name={icons.ungroup}/>"Ungroup"
     </button>
-    <button type="button" class="ghost small" on.click={remove()}>
+    <button type="button" class="ghost small" on.click={removing.remove(@name, :group(id))}>
       <Icon name={icons.trash_2}/>"Remove group"
     </button>
   </div>

@@ -1,8 +1,8 @@
 // One listing: what it shows in each camera view, and where each picture comes from.
 import icons { Icon }
+import ../parts/removing
 import ../parts/words
 import ../rules/audit { Finding }
-import ../rules/outline
 import ../store
 import ./view_card { ViewCard }
 
@@ -25,11 +25,6 @@ pub view ListingPanel(finding: Finding) {
 }
 
 view Settings(finding: Finding) {
-  fn remove() {
-    (id, title) = (finding.id, finding.sofa.title())
-    store.change_and_tell("Removed {title}.", it => outline.remove(edit it.nodes, id))
-  }
-
   <div class="settings">
     <label class="visits">
       "Visits"
@@ -48,7 +43,11 @@ view Settings(finding: Finding) {
       />
       "Can be brought to the studio"
     </label>
-    <button type="button" class="ghost small end" on.click={remove()}>
+    <button
+      type="button"
+      class="ghost small end"
+      on.click={removing.remove(finding.sofa.title(), :listing(finding.id))}
+    >
       <Icon name={icons.trash_2}/>"Remove listing"
     </button>
   </div>

@@ -75,6 +75,8 @@ test "ungrouping keeps a group's listings, and removing it doesn't" {
   tab.click("Undo last change")
   tab.click(row("Large"))
   tab.click("Remove group")
-  expect tab.is_visible("Removed Large and its 4 listings.")
+  expect tab.is_visible(
+    "Removed Large and its 4 listings. 1 shot went too, and no other listing lost its accuracy."
+  )
   expect totals(tab) == ["Accurate 1 listing · 400 visits", "Misleading 3 listings · 200 visits"]
 }

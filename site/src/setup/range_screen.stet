@@ -1,6 +1,7 @@
 // The options that the sofa is sold in.
 import icons { Icon }
 import ../outline/add_dialog { AddDialog }
+import ../parts/removing
 import ../parts/words
 import ../rules/catalog { tidy_name }
 import ../rules/range { Choice }
@@ -90,12 +91,6 @@ view Options(feature: Feature) {
 }
 
 view OptionCard(feature: Feature, choice: Choice) {
-  fn remove() {
-    count = store.audit.findings.count(it => it.listing.variant.option(feature) == choice.id)
-    news = "Removed {choice.name} and its {words.listings(count)}."
-    store.change_and_tell(news, it => it.remove_option(feature, choice.id))
-  }
-
   <li class="sheet option">
     <div class="title">
       <input
@@ -108,7 +103,7 @@ view OptionCard(feature: Feature, choice: Choice) {
         class="ghost icon"
         aria-label="Remove {choice.name}"
         data-tip="Remove, with its listings"
-        on.click={remove()}
+        on.click={removing.remove(choice.name, :option(feature, choice.id))}
       >
         <Icon name={icons.trash_2}/>
       </button>
