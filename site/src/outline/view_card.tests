@@ -1,11 +1,11 @@
 import json
-import test_tabs { BrowserTab, becomes_true, css }
+import test_tabs { BrowserTab, becomes_true, css, open_tab, role }
 import ../rules/catalog { Catalog }
 import ../rules/examples { front }
 import ../rules/listing { Attachment }
 import ../shop {
-  attach_photo, drop, exported, open_listing, open_shop, pick, picture, saved_catalog,
-  small_catalog,
+  attach_photo, drop, enter, exported, other_range, open_listing, open_shop, pick, picture,
+  saved_catalog, small_catalog,
 }
 
 with test_tabs
@@ -92,4 +92,42 @@ test "shots that already share a name can each have a photo with it, and a third
   expect is_told(tab, name_is_taken)
   expect photographed(tab)
     == ["Small · Moss · Oak, Front: a.jpg", "Small · Rust · Oak, Front: a.jpg"]
+}
+
+const range_changed = "The range changed in the meantime, so nothing was attached."
+
+// Leaves the file chooser open.
+fn start_choosing() -> BrowserTab {
+  tab = open_shop()
+  open_listing(tab, "Small · Rust · Oak")
+  tab.click("Attach a photo: Front")
+  tab
+}
+
+test "a photo isn't attached if a second window takes its sofa away while it's being chosen" {
+  set_time_limit(120s)
+  (tab, second) = (start_choosing(), open_tab("/"))
+  second.click(role(:tab, "Range"))
+  match each("replace", "rename", "remove") {
+    "replace" => {
+      pick(second, "Open a backup…")
+      drop(second, json.encode(other_range()))
+    }
+    "rename" => enter(second, "Name of Rust", "Brick")
+    else => second.click("Remove Rust")
+  }
+
+  left = saved_catalog(second)
+  choose(tab, "Front", "rust-front.png")
+  expect is_told(tab, range_changed)
+  expect left != small_catalog() and saved_catalog(tab) == left
+}
+
+test "a photo is attached beside the visits that a second window set while it was being chosen" {
+  (tab, second) = (start_choosing(), open_tab("/"))
+  open_listing(second, "Small · Rust · Oak")
+  enter(second, "Visits", "121")
+  choose(tab, "Front", "rust-front.png")
+  expect comes_to_have(tab, ["Small · Rust · Oak, Front: rust-front.png"])
+  expect tab.value("Visits") == "121"
 }
