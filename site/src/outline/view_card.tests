@@ -1,6 +1,6 @@
 import json
 import test_tabs { BrowserTab, becomes_true, css, open_tab, role }
-import ../rules/catalog { Catalog }
+import ../rules/catalog { Catalog, empty_catalog }
 import ../rules/examples { front }
 import ../rules/listing { Attachment }
 import ../shop {
@@ -130,4 +130,52 @@ test "a photo is attached beside the visits that a second window set while it wa
   choose(tab, "Front", "rust-front.png")
   expect comes_to_have(tab, ["Small · Rust · Oak, Front: rust-front.png"])
   expect tab.value("Visits") == "121"
+}
+
+table Meanwhile | spares_shot: Bool {
+  new_size_name | false
+  new_legs_name | false
+  new_view_name | false
+  no_listing    | false
+  no_view       | false
+  empty_range   | false
+  new_nesting   | true
+  no_steel      | true
+}
+
+fn shop_after(meanwhile: Meanwhile) -> Catalog {
+  var catalog = small_catalog()
+  (sizes, legs) = (catalog.range.ids(:size), catalog.range.ids(:legs))
+  match meanwhile {
+    :new_size_name => catalog.rename_option(:size, sizes[0], "Tiny")
+    :new_legs_name => catalog.rename_option(:legs, legs[0], "Ash")
+    :new_view_name => catalog.rename_camera(front.id, "Back")
+    :no_listing => catalog.nodes.retain(it => it.listing()?.visits != 120)
+    :no_view => catalog.remove_camera(front.id)
+    :empty_range => catalog = empty_catalog()
+    :new_nesting => catalog.nest_by([:legs])
+    :no_steel => catalog.remove_option(:legs, legs[1])
+  }
+
+  catalog
+}
+
+test "whatever happens while a photo is being chosen, it goes to its shot or the page says why not" {
+  set_time_limit(120s)
+  meanwhile = Meanwhile.all[each(0..Meanwhile.all.size)]
+  tab = start_choosing()
+  tab.store(:local, "catalog", json.encode(shop_after(meanwhile)))
+  choose(tab, "Front", "rust-front.png")
+  if meanwhile.spares_shot {
+    expect comes_to_have(tab, ["Small · Rust · Oak, Front: rust-front.png"])
+  } else {
+    expect is_told(tab, range_changed) and saved_catalog(tab) == shop_after(meanwhile)
+  }
+}
+
+test "a photo goes to the sofa that it was chosen for, even if another is showing by then" {
+  tab = start_choosing()
+  open_listing(tab, "Large · Rust · Steel")
+  choose(tab, "Front", "rust-front.png")
+  expect comes_to_have(tab, ["Small · Rust · Oak, Front: rust-front.png"])
 }

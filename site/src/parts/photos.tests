@@ -161,3 +161,22 @@ test "another tab's edits are kept too, and a shot that it changed gets no photo
   tab.click("Undo last change")
   expect saved_catalog(tab) == edited
 }
+
+test "a batch isn't added to another range that was opened while it was being chosen" {
+  is_replaced = each(true, false)
+  tab = open_shop()
+  pick(tab, "Add photos…")
+  tab.click("Choose photos")
+  if is_replaced { tab.store(:local, "catalog", json.encode(other_range())) }
+  tab.add_file("a.jpg", "image/png", picture())
+  tab.type(css("dialog input[type=file]"), "a.jpg")
+  if is_replaced {
+    expect report(tab) == [
+      "Added 0 photos, and skipped 1.",
+      "a.jpg: Its shot changed while the photos were being read.",
+    ]
+    expect saved_catalog(tab) == other_range()
+  } else {
+    expect report(tab) == ["Added 1 photo."] and with_previews(tab) == ["a.jpg"]
+  }
+}
