@@ -7,6 +7,7 @@ import widgets/tooltips
 import ./listings/listings_screen { ListingsScreen }
 import ./navigation { Screen }
 import ./outline/outline_screen { OutlineScreen }
+import ./parts/photo_chooser { PhotoChooser }
 import ./parts/photos { PhotoProgress }
 import ./parts/removing
 import ./parts/reports { Reports }
@@ -82,6 +83,7 @@ view Page() {
         }
       </tabs.Panel>
     </main>
+    <PhotoChooser/>
     <dialog.ConfirmDialog/>
     <toasts.ToastList/>
     <tooltips.Tooltips delay={100ms}/>

@@ -88,10 +88,13 @@ pub view FileMenu() {
 view OpenDialog(source: Source, on.close) {
   var problem = ""
 
-  fn choose(files: [File]) {
+  // The range as it was when the file chooser opened.
+  var seen: Catalog? = none
+
+  fn choose(files: [File], chosen_in: Catalog) {
     first = files.first() else return
     if source != :photos { return open(first) }
-    photos.add_photos(store.catalog, files)
+    photos.add_photos(chosen_in, files)
     on.close()
   }
 
@@ -111,12 +114,13 @@ view OpenDialog(source: Source, on.close) {
     <div class="stack">
       <h2>{source.title}</h2>
       <p class="muted">{source.advice}</p>
-      <uploads.DropZone class="empty" on.files={choose(value)}>
+      <uploads.DropZone class="empty" on.files={choose(value, store.catalog)}>
         <uploads.FileButton
           class="primary"
           accept={source.accept}
           multiple={source == :photos}
-          on.files={choose(value)}
+          on.click={@seen = store.catalog}
+          on.files={choose(value, @seen else store.catalog)}
         >
           if source == :photos { "Choose photos" } else { "Choose a file" }
         </uploads.FileButton>

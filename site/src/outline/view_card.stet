@@ -3,6 +3,7 @@ import icons { Icon }
 import uploads
 import ../navigation
 import ../parts/comparison { Comparison }
+import ../parts/photo_chooser { choose_photo }
 import ../parts/photos
 import ../rules/audit { Finding }
 import ../rules/borrowing { Picture, Showing, distance }
@@ -49,15 +50,14 @@ pub view ViewCard(finding: Finding, camera: Camera, showing: Showing) {
       }
     </p>
     <footer>
-      <uploads.FileButton
+      <button
+        type="button"
         class="small"
-        accept="image/*"
-        multiple={false}
         aria-label="Attach a photo: {camera.name}"
-        on.files={attach(value)}
+        on.click={choose_photo(@shot)}
       >
         <Icon name={icons.image_plus}/>"Attach a photo"
-      </uploads.FileButton>
+      </button>
       <button
         type="button"
         class="ghost small"

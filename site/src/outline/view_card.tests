@@ -10,16 +10,16 @@ import ../shop {
 
 with test_tabs
 
-// Picks a photo in the file chooser that was opened for this view.
-fn choose(tab: BrowserTab, camera: Str, name: Str) {
+// Picks a photo in the file chooser that's open.
+fn choose(tab: BrowserTab, name: Str) {
   tab.add_file(name, "image/png", picture())
-  tab.type(css(".view[aria-label={camera}] input[type=file]"), name)
+  tab.type(css("input[type=file]"), name)
 }
 
 fn give(tab: BrowserTab, camera: Str, name: Str, how: Str = "chosen") {
   if how == "chosen" {
     tab.click("Attach a photo: {camera}")
-    choose(tab, camera, name)
+    choose(tab, name)
   } else {
     tab.add_file(name, "image/png", picture())
     tab.drop_files(css(".view[aria-label={camera}]"), [name])
@@ -118,7 +118,7 @@ test "a photo isn't attached if a second window takes its sofa away while it's b
   }
 
   left = saved_catalog(second)
-  choose(tab, "Front", "rust-front.png")
+  choose(tab, "rust-front.png")
   expect is_told(tab, range_changed)
   expect left != small_catalog() and saved_catalog(tab) == left
 }
@@ -127,7 +127,7 @@ test "a photo is attached beside the visits that a second window set while it wa
   (tab, second) = (start_choosing(), open_tab("/"))
   open_listing(second, "Small · Rust · Oak")
   enter(second, "Visits", "121")
-  choose(tab, "Front", "rust-front.png")
+  choose(tab, "rust-front.png")
   expect comes_to_have(tab, ["Small · Rust · Oak, Front: rust-front.png"])
   expect tab.value("Visits") == "121"
 }
@@ -165,7 +165,7 @@ test "whatever happens while a photo is being chosen, it goes to its shot or the
   meanwhile = Meanwhile.all[each(0..Meanwhile.all.size)]
   tab = start_choosing()
   tab.store(:local, "catalog", json.encode(shop_after(meanwhile)))
-  choose(tab, "Front", "rust-front.png")
+  choose(tab, "rust-front.png")
   if meanwhile.spares_shot {
     expect comes_to_have(tab, ["Small · Rust · Oak, Front: rust-front.png"])
   } else {
@@ -176,6 +176,6 @@ test "whatever happens while a photo is being chosen, it goes to its shot or the
 test "a photo goes to the sofa that it was chosen for, even if another is showing by then" {
   tab = start_choosing()
   open_listing(tab, "Large · Rust · Steel")
-  choose(tab, "Front", "rust-front.png")
+  choose(tab, "rust-front.png")
   expect comes_to_have(tab, ["Small · Rust · Oak, Front: rust-front.png"])
 }
