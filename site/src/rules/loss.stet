@@ -1,7 +1,8 @@
 // What a removal cost, which is found by comparing the range before it and after.
-import ./camera { is_shown_truly }
+import ./camera { Camera, Shot, is_shown_truly }
 import ./catalog { Catalog }
 import ./listing { existing_shots, is_fully_pictured, their_shots_decide }
+import ./variant { Variant, appearance, looking_alike_is_accuracy }
 
 pub data Loss {
   listings: Int,
@@ -38,13 +39,43 @@ pub fn Loss.new(before: Catalog, after: Catalog) -> Loss {
     their_shots_decide(listing.variant, after.cameras, left, remaining)
   }
 
-  still_here = Set.of(left)
+  (still_here, sofas) = (Set.of(left), remaining.map(it => it.variant))
+  was_accurate = shown_truly(sofas, before.cameras, had)
+  is_accurate = shown_truly(sofas, after.cameras, left)
   Loss {
     listings: earlier.size - remaining.size,
     shots: had.count(shot => not still_here.has(shot)),
     spoiled: remaining.count(
-      it => is_shown_truly(it.variant, before.cameras, had)
-        and not is_shown_truly(it.variant, after.cameras, left)
+      it => was_accurate.has(it.variant) and not is_accurate.has(it.variant)
     ),
   }
+}
+
+// Asking `is_shown_truly` of each sofa would take seconds in a large range.
+fn shown_truly(sofas: [Variant], cameras: [Camera], shots: [Shot]) -> Set<Variant> {
+  claim every sofa in sofas { result.has(sofa) == is_shown_truly(sofa, cameras, shots) }
+
+  var shown = sofas.list()
+  for done, camera in cameras {
+    invariant every sofa in sofas {
+      shown.has(sofa) == cameras[..done].all(seen => shots.any(it => it.suits(seen, sofa)))
+    }
+
+    taken = shots.filter(it => it.camera == camera.id)
+    looks = Set.of(taken.map(it => appearance(camera.reveals, it.variant)))
+    prove every sofa in sofas {
+      looks.has(appearance(camera.reveals, sofa)) == shots.any(it => it.suits(camera, sofa))
+    } by {
+      prove every shot in shots {
+        (appearance(camera.reveals, shot.variant) == appearance(camera.reveals, sofa))
+          == variant.is_accurate(camera.reveals, shot.variant, sofa)
+      } by {
+        looking_alike_is_accuracy(camera.reveals, shot.variant, sofa)
+      }
+    }
+
+    shown.retain(sofa => looks.has(appearance(camera.reveals, sofa)))
+  }
+
+  Set.of(shown)
 }
