@@ -2,7 +2,7 @@
 import ./camera { Camera, Shot, is_shown_truly }
 import ./catalog { Catalog }
 import ./listing { existing_shots, is_fully_pictured, their_shots_decide }
-import ./variant { Variant, appearance, looking_alike_is_accuracy }
+import ./variant { Variant, appearance }
 
 pub data Loss {
   listings: Int,
@@ -65,13 +65,6 @@ fn shown_truly(sofas: [Variant], cameras: [Camera], shots: [Shot]) -> Set<Varian
     looks = Set.of(taken.map(it => appearance(camera.reveals, it.variant)))
     prove every sofa in sofas {
       looks.has(appearance(camera.reveals, sofa)) == shots.any(it => it.suits(camera, sofa))
-    } by {
-      prove every shot in shots {
-        (appearance(camera.reveals, shot.variant) == appearance(camera.reveals, sofa))
-          == variant.is_accurate(camera.reveals, shot.variant, sofa)
-      } by {
-        looking_alike_is_accuracy(camera.reveals, shot.variant, sofa)
-      }
     }
 
     shown.retain(sofa => looks.has(appearance(camera.reveals, sofa)))
