@@ -27,6 +27,9 @@ It's written in Stet, whose pages are experimental. It has only been tried in Ch
 - **File** imports listings from a CSV file, adds their photos, exports the listings or the files
   that the shop should show, and saves and opens backups.
 
+Removing a size, fabric, leg style, group or listing removes its listings' shots too. If any go, the
+page counts them, and the remaining listings that were accurate and no longer are, and offers Undo.
+
 Changes are saved in the browser as they're made, and the last hundred can be undone until the page
 is closed.
 
@@ -53,11 +56,14 @@ An import is one step to undo. The page then counts the new listings, the shots 
 replaced, and the sofas ruled out and allowed. It names any size, fabric or legs that were added,
 until that's dismissed.
 
+*Attach a photo* refuses a photo, chosen or dropped, whose file name another shot has, and says
+which sofa and view that is. A shot can always be given a photo with the name that it already has.
+
 *Add photos* makes each chosen photo the preview of the shot that has its file name, and adds no
 shots. A file is skipped if it can't be read or kept, if no shot or several have its name, if
-another chosen file does, or if its shot changes while the photos are being read. The page can be
-edited meanwhile. Those skipped are listed, with the reason, until that's dismissed. The batch is
-one step to undo.
+another chosen file does, or if its shot changes while the photos are being chosen or read. It goes
+by the names that the shots had when the file chooser opened. The page can be edited meanwhile.
+Those skipped are listed, with the reason, until that's dismissed. The batch is one step to undo.
 
 *Export listings* ends with Can be brought and a Shot column for each view, which has only the
 sofa's own shot. Importing it unedited changes nothing.
@@ -108,15 +114,35 @@ browser's own Print command keeps nothing.
 
 ## Limits
 
-- **The day is nearly the best, and not always the very best.** A longer day can win a little less
-  than a shorter one. An exact search would be far slower.
+- **The day isn't always the best, and on a large range it can fall well short.** With 2,000
+  listings, a review found one that repaired 3,041 visits where another list repaired 3,899, so it
+  was 22% short. The worst that it found was 6% short at 360 listings, and 1% on the sample. None of
+  these is a bound. A longer day can also win a little less than a shorter one. An exact search
+  would be far slower.
 - **A backup holds the names of photos, and not the photos,** so another browser shows sketches in
   their place. Only a small preview of each is kept. It stays in the browser's storage after its
   shot is detached, so that Undo can bring it back, and is never cleared.
 - **A batch of photos is added only once they've all been read,** so closing the page first adds
   none. A hundred of 24 megapixels took 14 seconds, and 6,560 small ones took two minutes.
-- **Two shots can still come to share a file name,** through *Attach a photo*. pictures.csv then
-  gives that name for both, and only Sofa pictured tells them apart.
+- **Shots that already share a file name, in a save or a backup, go on sharing it.** pictures.csv
+  gives that name for each, and only Sofa pictured tells them apart.
+- **A shot without a name can take a good file out of pictures.csv.** The nearest accurate shot is
+  shown, named or not. So marking a listing's own shot as taken turns the file that it was borrowing
+  into `(no file)`, which the shop can't show.
+- **Any text in a Shot column is taken for a file name,** even the `#N/A` that a failed lookup
+  leaves. It then counts as a shot.
+- **An import ignores a heading that's nearly right, without a word,** such as "Can be brought in" or
+  "Shots for Front".
+- **An accent that's stored as two characters makes a different file name,** though it looks the
+  same. So *Add photos* can skip a Mac's bouclé.png, and say that no shot has that name.
+- **Undo can end a list that the crew already has, without a word,** since keeping it is a step. The
+  day is then planned afresh, so *Mark all as taken* may not mark the crew's shots.
+- **In *Add variants*, Enter after a misspelled name adds the variants at once,** as though that name
+  hadn't been typed. That can be every combination that's missing.
+- **The filter Gets wrong: Fabric leaves out listings that get something else wrong too.** On the
+  sample it offers 53 of the 72 that show the wrong fabric.
+- **An imported fabric is filed under Linen, and stays there when its weave is set.** It borrows from
+  the linens until it's dragged, or the outline is nested again.
 - **The range is in the browser's ordinary storage.** A browser that's killed can lose the last
   minute of changes, and a reload loses what's still being typed in a field. A save that can't be
   read is set aside under the key `catalog.unread` at the next change, and the page can't hand it
@@ -140,9 +166,13 @@ browser's own Print command keeps nothing.
 - **Renaming an option renames the groups that are named after it.** Where a fabric shares its name
   with a leg style or a weave, a group goes with whichever more of its listings have.
 - **Shots are attached only to the sofas and views that they were chosen for.** If one is removed or
-  renamed while the page is asking, or reading a photo, nothing is attached, and the page says so.
-  The same goes if another tab keeps or ends a list while the page is asking.
-- **File names are trimmed, and otherwise compared exactly,** in *Add photos* as in an import.
+  renamed while the page is asking, the file chooser is open or a photo is being read, nothing is
+  attached, and the page says so. The same goes if another tab keeps or ends a list while the page
+  is asking. A sofa in another range is the same one only if its ids and its names all match.
+- ***Can't bring it* rules out the sofa that was beside it when it was pressed,** and a double click
+  acts once. Minutes that are still being typed take effect first, as their own step to undo. If
+  another window moves that sofa on the list while the button is held, the press does nothing.
+- **File names are trimmed, and otherwise compared exactly,** for a photo as in an import.
 - **Naming a shot that had no name counts as replacing it.** A new listing with No counts as ruled
   out, and one with Yes doesn't count as allowed, since that's how listings start.
 
@@ -174,6 +204,8 @@ saving, drawing, printing and downloading.
 - **A proposal fits the available minutes,** counting its setup, any break, every move, every change
   of lights, and each shot at its own view's minutes (timetable.stet, planner.stet).
 - **A sofa that's ruled out is never in a proposal** (planner.stet, promise.stet).
+- **Ruling out a sofa from the list changes that sofa alone,** and is refused just when it's no longer
+  listed under the same name (catalog.stet).
 - **The listed steps can be followed.** The setup comes first, and each step starts as the one
   before it ends. Each planned shot has one step, with its sofa and its lights in place. Neither is
   brought in or set when it's already there, even after a break (agenda.stet). That no shot is
@@ -205,9 +237,11 @@ saving, drawing, printing and downloading.
   and its view are still there. No listing loses a shot, and none gains another. Marking keeps every
   file name and photo that's there (catalog.stet). That a new photo is kept with its name is only
   tested.
-- ***Attach a photo* attaches nothing until a check of its shot has passed** (app.stet). That the
-  check notices a sofa or view that was removed or renamed while the photo was being read is only
-  tested.
+- ***Attach a photo* attaches nothing until a check of its shot has passed** (app.stet). A photo that
+  has been read is attached just when its sofa and its view still have the names that they had in
+  the range where it was chosen, and its file name is free or already that shot's
+  (photo_library.stet). Looking those names up, and that the page remembers the range from when the
+  button was pressed, are only tested.
 
 #### Imports, photos and exports
 
@@ -215,6 +249,8 @@ saving, drawing, printing and downloading.
   A shot that's given no other name keeps its name and its preview, and rows that only repeat what's
   there change nothing (listing_update.stet). That another name does replace a shot is only tested.
   So are reading the cells, finding a row's sofa by its names, and adding every sofa that's new.
+- **No photo or import makes two shots newly share a file name** (photo_library.stet,
+  listing_sheet.stet, app.stet). That the refusal names the right shot is only tested.
 - **A batch of photos changes nothing but previews,** each on the shot that it was matched to. A
   photo is added only if that shot hasn't changed meanwhile, and no other shot has its file name
   (photo_library.stet). Finding the shots that have a file's name, and that no good photo is
@@ -222,6 +258,13 @@ saving, drawing, printing and downloading.
 - **A row of *Export pictures* is Accurate just when the sofa pictured matches the listing** in every
   feature that the view reveals (picture_sheet.stet). That each listing has a row for each view, and
   that it names the right file, are only tested.
+
+#### Removing
+
+- **A removal counts every shot that went, and just the remaining listings that were accurate and no
+  longer are** (loss.stet). Only the command that tells of them may call the functions that remove
+  listings (app.stet). That its message gives those counts is only tested. Replacing the whole range
+  isn't a removal, and counts nothing.
 
 ### Checked at run time
 
@@ -272,7 +315,7 @@ that a picture is nearest rely on variants and ids being distinct. The check is 
 ## Stet's parts
 
 The page uses the look, icons, uploads, tree_view, data_table, sortable, undo, dialog, toasts, tabs,
-menus, tooltips, shortcuts and MultiSelect. It leaves out four that might have fitted:
+menus, tooltips, shortcuts and MultiSelect. It leaves out five that might have fitted:
 
 - **panes,** since the outline stays put while the page scrolls beside it, and goes above it on a
   phone. Panes fill a box of fixed size.
@@ -280,4 +323,6 @@ menus, tooltips, shortcuts and MultiSelect. It leaves out four that might have f
   sorting or filtering would make wrong.
 - **uploads' queue, for *Add photos*,** since it follows files on their way to a server, and can't
   give these reasons for skipping one. Its drop zone and button are used.
+- **uploads' button, for *Attach a photo*,** since its file chooser goes when the shot's card does.
+  The page couldn't then say that the photo wasn't attached.
 - **zoomable,** since the sketches and previews have no finer detail to show.
