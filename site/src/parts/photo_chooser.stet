@@ -28,7 +28,7 @@ pub view PhotoChooser() {
       accept="image/*"
       aria-label="Photo to attach"
       hidden
-      on.mount={await element.click()}
+      on.mount={element.show_picker()}
       on.change={finish(request, event.files.first())}
       on.cancel={finish(request, none)}
     />
