@@ -30,3 +30,10 @@ test "a double click keeps the list, and doesn't discard it again" {
   tab.double_click("Keep this list")
   expect tab.is_visible("Discard this list")
 }
+
+test "a double click opens one file chooser" {
+  tab = open_shop()
+  open_listing(tab, "Small · Rust · Oak")
+  tab.double_click("Attach a photo: Front")
+  expect tab.count(css("input[type=file]")) == 1
+}

@@ -54,7 +54,7 @@ pub view ViewCard(finding: Finding, camera: Camera, showing: Showing) {
         type="button"
         class="small"
         aria-label="Attach a photo: {camera.name}"
-        on.click={choose_photo(@shot)}
+        on.click={if event.click_count <= 1 { choose_photo(@shot) }}
       >
         <Icon name={icons.image_plus}/>"Attach a photo"
       </button>
