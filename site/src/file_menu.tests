@@ -1,17 +1,17 @@
 import json
 import test_tabs { css, role }
 import ./shop {
-  drop, exported, import_sheet, open_shop, opening_totals, pick, small_catalog, totals,
+  drop, exported, import_sheet, open_backup, open_shop, opening_totals, pick, small_catalog, totals,
+  visits_heading,
 }
 
 with test_tabs
 
 test "a bad import changes nothing, and a good one can follow it" {
   tab = open_shop()
-  pick(tab, "Import listings…")
-  drop(tab, "Size,Fabric,Legs,Visits\nSmall,Moss,Oak,500\nSmall,Teal,Oak,lots")
+  import_sheet(tab, [visits_heading, "Small,Moss,Oak,500", "Small,Teal,Oak,lots"])
   expect tab.has_text(css("dialog .alert"), "Row 3 needs a whole number of visits.")
-  drop(tab, "Size,Fabric,Legs,Visits\nSmall,Moss,Oak,500\nSmall,Teal,Oak,7")
+  drop(tab, "{visits_heading}\nSmall,Moss,Oak,500\nSmall,Teal,Oak,7")
   expect tab.is_visible(
     "Imported 2 listings, with 1 new. Attached 0 shots, and replaced 0. Ruled out 0 sofas, and allowed 0."
   )
@@ -63,8 +63,7 @@ test "a backup brings a range back after starting over" {
   tab.click(role(:button, "Replace"))
   expect tab.is_visible("There are no listings yet.")
 
-  pick(tab, "Open a backup…")
-  drop(tab, "[]")
+  open_backup(tab, "[]")
   expect tab.has_text(css("dialog .alert"), "That isn't a backup from this page.")
   drop(tab, tab.downloads()[0].text())
   expect totals(tab) == opening_totals
@@ -72,8 +71,7 @@ test "a backup brings a range back after starting over" {
 
 test "a backup whose parts disagree is refused, and the range stays" {
   tab = open_shop()
-  pick(tab, "Open a backup…")
-  drop(tab, json.encode(Catalog { ..small_catalog(), cameras: [] }))
+  open_backup(tab, json.encode(Catalog { ..small_catalog(), cameras: [] }))
   expect tab.has_text(css("dialog .alert"), "That isn't a backup from this page.")
   tab.click("Cancel")
   expect totals(tab) == opening_totals

@@ -1,4 +1,3 @@
-import json
 import test_tabs { BrowserTab, becomes_true, css, open_tab, role, wait }
 import ./rules/audit { Audit }
 import ./rules/catalog { Catalog }
@@ -6,7 +5,8 @@ import ./rules/sample { sample_catalog }
 import ./rules/variant { Feature }
 import ./shop {
   attach_photo, enter, exported, headline, import_sheet, kept_catalog, mark_all, news, open_listing,
-  open_shoot, open_shop, opening_totals, pick, saved_catalog, small_catalog, steps, totals,
+  open_shoot, open_shop, opening_totals, pick, save_elsewhere, saved_catalog, small_catalog, steps,
+  totals,
 }
 
 with test_tabs
@@ -146,7 +146,7 @@ test "an import is checked against what another tab has just saved" {
   tab = open_shop()
   var latest = small_catalog()
   latest.rename_camera(latest.cameras[0].id, "Back")
-  tab.store(:local, "catalog", json.encode(latest), is_heard: false)
+  save_elsewhere(tab, latest, is_heard: false)
   import_sheet(tab, [shots_heading, "Small,Rust,Oak,d.jpg,"])
   expect tab.has_text(css("dialog .alert"), "The column Shot for Front isn't for a view")
   expect saved_catalog(tab) == latest

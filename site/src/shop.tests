@@ -114,6 +114,19 @@ pub fn import_sheet(tab: BrowserTab, lines: [Str]) {
   drop(tab, lines.join("\n"))
 }
 
+pub const visits_heading = "Size,Fabric,Legs,Visits"
+
+pub fn open_backup(tab: BrowserTab, text: Str) {
+  pick(tab, "Open a backup…")
+  drop(tab, text)
+}
+
+// Saves a catalog as another tab would. If that isn't heard, the page comes upon it only when it
+// next makes a change.
+pub fn save_elsewhere(tab: BrowserTab, catalog: Catalog, is_heard: Bool = true) {
+  tab.store(:local, "catalog", json.encode(catalog), is_heard: is_heard)
+}
+
 // The text of the file that this command downloads.
 pub fn exported(tab: BrowserTab, command: Str) -> Text {
   pick(tab, command)

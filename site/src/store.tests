@@ -1,7 +1,8 @@
 import json
 import test_tabs { BrowserTab, open_blank_tab, open_tab, role }
 import ./shop {
-  drop, enter, open_listing, open_shop, open_with, opening_totals, pick, small_catalog, totals,
+  enter, import_sheet, open_backup, open_listing, open_shop, open_with, opening_totals,
+  small_catalog, totals, visits_heading,
 }
 
 with test_tabs
@@ -34,8 +35,7 @@ test "a toast's Undo doesn't take back a later change" {
 test "an import that changes nothing doesn't offer to take back the change before it" {
   tab = open_shop()
   set_visits(tab, "Small · Moss · Oak", "401")
-  pick(tab, "Import listings…")
-  drop(tab, "Size,Fabric,Legs,Visits\nLarge,Moss,Oak,200")
+  import_sheet(tab, [visits_heading, "Large,Moss,Oak,200"])
   expect tab.is_visible(
     "Imported 1 listing, with 0 new. Attached 0 shots, and replaced 0. Ruled out 0 sofas, and allowed 0."
   )
@@ -50,15 +50,10 @@ type Later = nothing | edited | edited_back | edit_undone
 
 fn make_told_change(tab: BrowserTab, told: Told) {
   match told {
-    :same_visits | :new_visits => {
-      pick(tab, "Import listings…")
-      visits = if told == :same_visits { 200 } else { 9 }
-      drop(tab, "Size,Fabric,Legs,Visits\nLarge,Moss,Oak,{visits}")
-    }
-    :same_backup | :old_backup => {
-      pick(tab, "Open a backup…")
-      drop(tab, if told == :same_backup { saved_text(tab) } else { json.encode(small_catalog()) })
-    }
+    :same_visits => import_sheet(tab, [visits_heading, "Large,Moss,Oak,200"])
+    :new_visits => import_sheet(tab, [visits_heading, "Large,Moss,Oak,9"])
+    :same_backup => open_backup(tab, saved_text(tab))
+    :old_backup => open_backup(tab, json.encode(small_catalog()))
     :removal => {
       open_listing(tab, "Large · Rust · Steel")
       tab.click("Remove listing")

@@ -4,8 +4,8 @@ import ../rules/catalog { Catalog, empty_catalog }
 import ../rules/examples { front }
 import ../rules/listing { Attachment }
 import ../shop {
-  attach_photo, drop, enter, exported, other_range, open_listing, open_shop, pick, picture,
-  saved_catalog, small_catalog,
+  attach_photo, enter, exported, open_backup, open_listing, open_shop, other_range, picture,
+  save_elsewhere, saved_catalog, small_catalog,
 }
 
 with test_tabs
@@ -82,8 +82,7 @@ fn with_shared_name() -> Catalog {
 
 test "shots that already share a name can each have a photo with it, and a third can't" {
   tab = open_shop()
-  pick(tab, "Open a backup…")
-  drop(tab, json.encode(with_shared_name()))
+  open_backup(tab, json.encode(with_shared_name()))
   for sofa in ["Small · Moss · Oak", "Small · Rust · Oak", "Large · Rust · Oak"] {
     open_listing(tab, sofa)
     give(tab, "Front", "a.jpg")
@@ -109,10 +108,7 @@ test "a photo isn't attached if a second window takes its sofa away while it's b
   (tab, second) = (start_choosing(), open_tab("/"))
   second.click(role(:tab, "Range"))
   match each("replace", "rename", "remove") {
-    "replace" => {
-      pick(second, "Open a backup…")
-      drop(second, json.encode(other_range()))
-    }
+    "replace" => open_backup(second, json.encode(other_range()))
     "rename" => enter(second, "Name of Rust", "Brick")
     else => second.click("Remove Rust")
   }
@@ -164,7 +160,7 @@ test "whatever happens while a photo is being chosen, it goes to its shot or the
   set_time_limit(120s)
   meanwhile = Meanwhile.all[each(0..Meanwhile.all.size)]
   tab = start_choosing()
-  tab.store(:local, "catalog", json.encode(shop_after(meanwhile)))
+  save_elsewhere(tab, shop_after(meanwhile))
   choose(tab, "rust-front.png")
   if meanwhile.spares_shot {
     expect comes_to_have(tab, ["Small · Rust · Oak, Front: rust-front.png"])

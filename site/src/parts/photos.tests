@@ -1,8 +1,7 @@
-import json
 import test_tabs { BrowserTab, becomes_true, css, wait }
 import ../shop {
-  open_listing, open_shop, opening_totals, other_range, enter, import_sheet, pick, picture,
-  saved_catalog, small_catalog, kept_catalog, totals,
+  enter, import_sheet, kept_catalog, open_listing, open_shop, opening_totals, other_range, pick,
+  picture, save_elsewhere, saved_catalog, small_catalog, totals,
 }
 
 with test_tabs
@@ -40,7 +39,7 @@ test "a photo isn't attached in another range that was opened while it was being
 
   // A step waits for the photo to be read, so the other range is saved first, unheard. The page
   // comes upon it only once the reading is over.
-  tab.store(:local, "catalog", json.encode(other_range()), is_heard: false)
+  save_elsewhere(tab, other_range(), is_heard: false)
   tab.drop_files(css(".view[aria-label=Front]"), ["d.jpg"])
   expect becomes_true(5s, () => tab.has_text(css(".toast"), "nothing was attached"))
   expect saved_catalog(tab) == other_range()
@@ -151,7 +150,7 @@ test "another tab's edits are kept too, and a shot that it changed gets no photo
   })
 
   // As above, the page comes upon these edits only once the reading is over.
-  tab.store(:local, "catalog", json.encode(edited), is_heard: false)
+  save_elsewhere(tab, edited, is_heard: false)
   add_files(tab, ["a.jpg", "c.jpg"])
   expect report(tab) == [
     "Added 1 photo, and skipped 1.",
@@ -167,7 +166,7 @@ test "a batch isn't added to another range that was opened while it was being ch
   tab = open_shop()
   pick(tab, "Add photos…")
   tab.click("Choose photos")
-  if is_replaced { tab.store(:local, "catalog", json.encode(other_range())) }
+  if is_replaced { save_elsewhere(tab, other_range()) }
   tab.add_file("a.jpg", "image/png", picture())
   tab.type(css("dialog input[type=file]"), "a.jpg")
   if is_replaced {

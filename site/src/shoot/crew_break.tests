@@ -1,7 +1,7 @@
 import test_tabs { BrowserTab, css, open_tab, role }
 import ../rules/catalog { Catalog }
 import ../shop {
-  drop, enter, exported, headline, mark_all, open_shoot, pick, saved_catalog, shots_by_name,
+  enter, exported, headline, mark_all, open_backup, open_shoot, saved_catalog, shots_by_name,
   small_catalog, steps,
 }
 
@@ -152,8 +152,7 @@ test "a backup has the break" {
   tab = open_with_break(20, 40)
   backup = exported(tab, "Save a backup")
   set_break(tab, 5, 10)
-  pick(tab, "Open a backup…")
-  drop(tab, backup)
+  open_backup(tab, backup)
   tab.click(role(:tab, "Shoot day"))
   expect fields(tab) == ("20", "40") and steps(tab) == break_at_40
 }

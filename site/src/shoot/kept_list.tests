@@ -3,8 +3,9 @@ import test_tabs { BrowserTab, css, open_tab, role }
 import ../rules/kept_list { KeptList }
 import ../rules/promise { plan_for }
 import ../shop {
-  attach_photo, drop, enter, headline, kept_catalog, opening_totals, other_range, mark_all,
-  open_listing, open_shoot, pick, saved_catalog, shots_by_name, small_catalog, steps, totals,
+  attach_photo, drop, enter, headline, import_sheet, kept_catalog, mark_all, open_backup,
+  open_listing, open_shoot, other_range, pick, save_elsewhere, saved_catalog, shots_by_name,
+  small_catalog, steps, totals, visits_heading,
 }
 
 with test_tabs
@@ -30,7 +31,7 @@ test "a kept list outlasts new visits and a reload, and discarding it attaches n
   tab = open_shoot(small_catalog())
   given = steps(tab)
   tab.click("Print")
-  import_rows(tab, "Large,Rust,Steel,900\nSmall,Rust,Oak,20")
+  import_sheet(tab, [visits_heading, "Large,Rust,Steel,900", "Small,Rust,Oak,20"])
   tab.reload()
   expect is_kept(tab) and steps(tab) == given
   expect headline(tab) == "3 shots would repair 3 listings with 140 visits."
@@ -147,8 +148,8 @@ type Edit =
 
 fn make_edit(tab: BrowserTab, wanted: Edit) {
   (place, control) = match wanted {
-    :import_visits => return import_rows(tab, "Large,Rust,Steel,900")
-    :add_listing => return import_rows(tab, "Large,Teal,Oak,900")
+    :import_visits => return import_sheet(tab, [visits_heading, "Large,Rust,Steel,900"])
+    :add_listing => return import_sheet(tab, [visits_heading, "Large,Teal,Oak,900"])
     :lengthen_day => return enter(tab, "Available minutes", "600")
     :slow_view => {
       tab.click(role(:tab, "Camera views"))
@@ -166,11 +167,6 @@ fn make_edit(tab: BrowserTab, wanted: Edit) {
 
   if place == "Camera views" { tab.click(role(:tab, place)) } else { open_listing(tab, place) }
   tab.click(control)
-}
-
-fn import_rows(tab: BrowserTab, rows: Str) {
-  pick(tab, "Import listings…")
-  drop(tab, "Size,Fabric,Legs,Visits\n{rows}")
 }
 
 // The shots in a downloaded list, as `shots_by_name` gives them.
@@ -284,11 +280,6 @@ test "a view that isn't on the kept list can be changed and removed" {
   expect is_kept(tab) and saved_catalog(tab).cameras.size == 2
 }
 
-fn open_backup(tab: BrowserTab, text: Str) {
-  pick(tab, "Open a backup…")
-  drop(tab, text)
-}
-
 test "a kept list goes and comes with its range" {
   tab = open_shoot(small_catalog())
   given = steps(tab)
@@ -328,7 +319,7 @@ test "nothing is marked if another tab keeps or ends a list while the question i
   second = open_tab("/")
   second.click(role(:tab, "Shoot day"))
   if was_kept { second.click("Discard this list") }
-  import_rows(second, "Large,Rust,Steel,900")
+  import_sheet(second, [visits_heading, "Large,Rust,Steel,900"])
   if not was_kept { second.click("Keep this list") }
   latest = saved_catalog(second)
   first.click("Mark as taken")
@@ -341,7 +332,7 @@ test "a tab that's out of date neither hands out its list nor discards a newer o
   var latest = other_range()
   latest.studio.available = 35
   latest.kept = KeptList(plan_for(latest).day)
-  tab.store(:local, "catalog", json.encode(latest), is_heard: false)
+  save_elsewhere(tab, latest, is_heard: false)
   tab.click(command)
   expect tab.has_text(css(".toast"), "Check the list") and tab.downloads().is_empty()
   expect saved_catalog(tab) == latest

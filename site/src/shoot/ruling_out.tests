@@ -1,7 +1,8 @@
-import json
 import test_tabs { BrowserTab, css, role, wait }
 import ../rules/sample { sample_catalog }
-import ../shop { enter, headline, open_shoot, other_range, ruled_out, saved_catalog, small_catalog }
+import ../shop {
+  enter, headline, open_shoot, other_range, ruled_out, save_elsewhere, saved_catalog, small_catalog,
+}
 
 with test_tabs
 
@@ -139,7 +140,7 @@ test "whatever another window does during the press, no other sofa is ruled out"
 
   tab.hover("Can't bring Small · Rust · Oak")
   tab.pointer_down()
-  tab.store(:local, "catalog", json.encode(catalog), is_heard: is_heard)
+  save_elsewhere(tab, catalog, is_heard: is_heard)
   tab.pointer_up()
   if meanwhile == :other_day and not is_heard {
     expect ruled_out(saved_catalog(tab)) == ["Small · Rust · Oak"]

@@ -1,10 +1,9 @@
-import json
 import test_tabs { css }
 import ../rules/camera { Shot }
 import ../rules/examples { side }
 import ../shop {
-  enter, open_listing, open_shoot, opening_totals, other_range, saved_catalog, shots_by_name,
-  small_catalog, steps, totals,
+  enter, open_listing, open_shoot, opening_totals, other_range, save_elsewhere, saved_catalog,
+  shots_by_name, small_catalog, steps, totals,
 }
 
 with test_tabs
@@ -68,7 +67,7 @@ test "marking the shots as taken keeps a photo that was attached while the quest
     name: "d.jpg",
     file: "photo-1",
   )
-  tab.store(:local, "catalog", json.encode(catalog))
+  save_elsewhere(tab, catalog)
   tab.click("Mark as taken")
   open_listing(tab, "Large · Moss · Steel")
   expect tab.texts(css(".source"))[1] == "Its own shot, d.jpg"
@@ -78,7 +77,7 @@ test "marking the shots as taken keeps a photo that was attached while the quest
 test "shots aren't marked in another range that was opened while the question was open" {
   tab = open_shoot(small_catalog())
   tab.click("Mark all as taken")
-  tab.store(:local, "catalog", json.encode(other_range()))
+  save_elsewhere(tab, other_range())
   tab.click("Mark as taken")
   expect totals(tab) == opening_totals
 }
@@ -98,7 +97,7 @@ test "whatever another tab does meanwhile, just the listed shots are marked, or 
     else => catalog.remove_camera(side.id)
   }
 
-  tab.store(:local, "catalog", json.encode(catalog))
+  save_elsewhere(tab, catalog)
   tab.click("Mark as taken")
   saved = saved_catalog(tab)
   if meanwhile == "visits" {
