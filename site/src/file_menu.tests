@@ -1,8 +1,8 @@
 import json
 import test_tabs { css, role }
 import ./shop {
-  drop, exported, import_sheet, open_backup, open_shop, opening_totals, pick, small_catalog, totals,
-  visits_heading,
+  drop_file, exported, import_sheet, open_backup, open_shop, opening_totals, pick, small_catalog,
+  totals, visits_heading,
 }
 
 with test_tabs
@@ -11,7 +11,7 @@ test "a bad import changes nothing, and a good one can follow it" {
   tab = open_shop()
   import_sheet(tab, [visits_heading, "Small,Moss,Oak,500", "Small,Teal,Oak,lots"])
   expect tab.has_text(css("dialog .alert"), "Row 3 needs a whole number of visits.")
-  drop(tab, "{visits_heading}\nSmall,Moss,Oak,500\nSmall,Teal,Oak,7")
+  drop_file(tab, "{visits_heading}\nSmall,Moss,Oak,500\nSmall,Teal,Oak,7")
   expect tab.is_visible(
     "Imported 2 listings, with 1 new. Attached 0 shots, and replaced 0. Ruled out 0 sofas, and allowed 0."
   )
@@ -65,7 +65,7 @@ test "a backup brings a range back after starting over" {
 
   open_backup(tab, "[]")
   expect tab.has_text(css("dialog .alert"), "That isn't a backup from this page.")
-  drop(tab, tab.downloads()[0].text())
+  drop_file(tab, tab.downloads()[0].text())
   expect totals(tab) == opening_totals
 }
 

@@ -4,9 +4,9 @@ import ./rules/catalog { Catalog }
 import ./rules/sample { sample_catalog }
 import ./rules/variant { Feature }
 import ./shop {
-  attach_photo, enter, exported, headline, import_sheet, kept_catalog, mark_all, news, open_listing,
-  open_shoot, open_shop, opening_totals, pick, save_elsewhere, saved_catalog, small_catalog, steps,
-  totals,
+  comes_to_say, enter, exported, give_photo, headline, import_sheet, kept_catalog, mark_all, news,
+  open_listing, open_shoot, open_shop, opening_totals, pick, save_elsewhere, saved_catalog,
+  small_catalog, steps, totals,
 }
 
 with test_tabs
@@ -80,7 +80,8 @@ fn shows_photo(tab: BrowserTab) -> Bool {
 test "a shot keeps its preview until an import gives it another name" {
   set_time_limit(120s)
   tab = open_shop()
-  attach_photo(tab, "Small · Rust · Oak", "Front", "d.jpg")
+  give_photo(tab, "Small · Rust · Oak", "Front", "d.jpg")
+  expect comes_to_say(tab, "Its own shot, d.jpg")
   for cell in ["d.jpg", "", "(no file)"] {
     import_sheet(tab, [shots_heading, "Small,Rust,Oak,{cell},"])
     expect tab.is_visible("Its own shot, d.jpg") and shows_photo(tab)

@@ -104,21 +104,21 @@ pub fn pick(tab: BrowserTab, item: Str) {
 }
 
 // Gives a file to the dialog that asks for one.
-pub fn drop(tab: BrowserTab, text: Str) {
-  tab.add_file("chosen.txt", "text/plain", text.bytes)
+pub fn drop_file(tab: BrowserTab, contents: [u8]) {
+  tab.add_file("chosen.txt", "text/plain", contents)
   tab.drop_files(css("dialog .drop-zone"), ["chosen.txt"])
 }
 
 pub fn import_sheet(tab: BrowserTab, lines: [Str]) {
   pick(tab, "Import listings…")
-  drop(tab, lines.join("\n"))
+  drop_file(tab, lines.join("\n"))
 }
 
 pub const visits_heading = "Size,Fabric,Legs,Visits"
 
 pub fn open_backup(tab: BrowserTab, text: Str) {
   pick(tab, "Open a backup…")
-  drop(tab, text)
+  drop_file(tab, text)
 }
 
 // Saves a catalog as another tab would. If that isn't heard, the page comes upon it only when it
@@ -141,13 +141,43 @@ pub fn news(tab: BrowserTab) -> Text {
 const one_pixel =
   "iVBORw0KGgoAAAANSUhEUgAAAAEAAAABCAIAAACQd1PeAAAADElEQVR4nGOIKnIHAAI9ARTXlbviAAAAAElFTkSuQmCC"
 
-pub fn picture() -> List<u8> { codec.from_base64(one_pixel) else panic("it's base64") }
+fn picture() -> List<u8> { codec.from_base64(one_pixel) else panic("it's base64") }
 
-pub fn attach_photo(tab: BrowserTab, title: Str, camera: Str, name: Str) {
-  open_listing(tab, title)
+// Drops files with these names on the target. All are pictures, apart from `broken`.
+pub fn drop_photos(tab: BrowserTab, target: Str, names: [Str], broken: Str = "") {
+  for name in names {
+    contents = if name == broken { "not a picture".bytes.list() } else { picture() }
+    tab.add_file(name, "image/png", contents)
+  }
+
+  tab.drop_files(target, names)
+}
+
+// Picks a photo in the file chooser that's open.
+pub fn answer_chooser(tab: BrowserTab, name: Str) {
   tab.add_file(name, "image/png", picture())
-  tab.drop_files(css(".view[aria-label={camera}]"), [name])
-  expect becomes_true(5s, () => tab.is_visible("Its own shot, {name}"))
+  tab.type(css("input[type=file]"), name)
+}
+
+pub fn view_card(camera: Str) -> Text { css(".view[aria-label={camera}]") }
+
+pub type Handover = dropped | chosen
+
+// Opens a listing, and gives a photo to one of its views. The page may refuse it.
+pub fn give_photo(tab: BrowserTab, title: Str, camera: Str, name: Str, how: Handover = :dropped) {
+  open_listing(tab, title)
+  match how {
+    :dropped => drop_photos(tab, view_card(camera), [name])
+    :chosen => {
+      tab.click("Attach a photo: {camera}")
+      answer_chooser(tab, name)
+    }
+  }
+}
+
+// Reading a file takes time, so this waits for the text.
+pub fn comes_to_say(tab: BrowserTab, text: Str) -> Bool {
+  becomes_true(5s, () => tab.is_visible(text))
 }
 
 pub fn mark_all(tab: BrowserTab) {

@@ -4,31 +4,12 @@ import ../rules/catalog { Catalog, empty_catalog }
 import ../rules/examples { front }
 import ../rules/listing { Attachment }
 import ../shop {
-  attach_photo, enter, exported, open_backup, open_listing, open_shop, other_range, picture,
-  save_elsewhere, saved_catalog, small_catalog,
+  Handover, answer_chooser, comes_to_say, drop_photos, enter, exported, give_photo, open_backup,
+  open_listing, open_shop, opening_totals, other_range, save_elsewhere, saved_catalog,
+  small_catalog, totals, view_card,
 }
 
 with test_tabs
-
-// Picks a photo in the file chooser that's open.
-fn choose(tab: BrowserTab, name: Str) {
-  tab.add_file(name, "image/png", picture())
-  tab.type(css("input[type=file]"), name)
-}
-
-fn give(tab: BrowserTab, camera: Str, name: Str, how: Str = "chosen") {
-  if how == "chosen" {
-    tab.click("Attach a photo: {camera}")
-    choose(tab, name)
-  } else {
-    tab.add_file(name, "image/png", picture())
-    tab.drop_files(css(".view[aria-label={camera}]"), [name])
-  }
-}
-
-fn is_told(tab: BrowserTab, message: Str) -> Bool {
-  becomes_true(5s, () => tab.is_visible(message))
-}
 
 // Each shot that has a photo, with its file name.
 fn photographed(tab: BrowserTab) -> List<Text> {
@@ -45,6 +26,24 @@ fn comes_to_have(tab: BrowserTab, photos: [Text]) -> Bool {
   becomes_true(5s, () => photographed(tab) == photos)
 }
 
+test "an attached photo is lent to a relative, and is still there after a reload" {
+  tab = open_shop()
+  give_photo(tab, "Large · Moss · Steel", "Side", "steel.png")
+  expect comes_to_say(tab, "Its own shot, steel.png")
+  tab.reload()
+  open_listing(tab, "Small · Moss · Steel")
+  expect becomes_true(5s, () => tab.count(css(".view[aria-label=Side] img[alt='steel.png']")) == 1)
+  expect tab.texts(css(".pill")) == ["Accurate", "Accurate"]
+}
+
+test "a file that isn't a picture is refused, and fixes nothing" {
+  tab = open_shop()
+  open_listing(tab, "Large · Moss · Steel")
+  drop_photos(tab, view_card("Side"), ["notes.png"], broken: "notes.png")
+  expect comes_to_say(tab, "notes.png isn't a picture that this browser can read.")
+  expect totals(tab) == opening_totals
+}
+
 const name_is_taken =
   "The file name a.jpg belongs to the Front of Small · Moss · Oak, so nothing was attached."
 
@@ -53,17 +52,18 @@ test "a photo is refused if another shot has its name, even one of the same sofa
   (sofa, camera) = each(("Small · Rust · Oak", "Front"), ("Small · Moss · Oak", "Side"))
   tab = open_shop()
   pictures = exported(tab, "Export pictures")
-  open_listing(tab, sofa)
-  give(tab, camera, "a.jpg", how: each("chosen", "dropped"))
-  expect is_told(tab, name_is_taken)
+  give_photo(tab, sofa, camera, "a.jpg", how: each(Handover.chosen, Handover.dropped))
+  expect comes_to_say(tab, name_is_taken)
   expect saved_catalog(tab) == small_catalog() and tab.is_disabled("Undo last change")
   expect exported(tab, "Export pictures") == pictures
 }
 
 test "a shot can have a photo with its own name, and other capitals make another name" {
   tab = open_shop()
-  attach_photo(tab, "Small · Moss · Oak", "Front", "a.jpg")
-  attach_photo(tab, "Small · Rust · Oak", "Front", "A.jpg")
+  give_photo(tab, "Small · Moss · Oak", "Front", "a.jpg")
+  expect comes_to_say(tab, "Its own shot, a.jpg")
+  give_photo(tab, "Small · Rust · Oak", "Front", "A.jpg")
+  expect comes_to_say(tab, "Its own shot, A.jpg")
   expect comes_to_have(tab, [
     "Small · Moss · Oak, Front: a.jpg",
     "Small · Rust · Oak, Front: A.jpg",
@@ -84,16 +84,26 @@ test "shots that already share a name can each have a photo with it, and a third
   tab = open_shop()
   open_backup(tab, json.encode(with_shared_name()))
   for sofa in ["Small · Moss · Oak", "Small · Rust · Oak", "Large · Rust · Oak"] {
-    open_listing(tab, sofa)
-    give(tab, "Front", "a.jpg")
+    give_photo(tab, sofa, "Front", "a.jpg", how: :chosen)
   }
 
-  expect is_told(tab, name_is_taken)
+  expect comes_to_say(tab, name_is_taken)
   expect photographed(tab)
     == ["Small · Moss · Oak, Front: a.jpg", "Small · Rust · Oak, Front: a.jpg"]
 }
 
 const range_changed = "The range changed in the meantime, so nothing was attached."
+
+test "a photo isn't attached in another range that was opened while it was being read" {
+  tab = open_shop()
+  open_listing(tab, "Small · Rust · Oak")
+
+  // A step waits for the photo to be read, so the other range is saved first, unheard. The page
+  // comes upon it only once the reading is over.
+  save_elsewhere(tab, other_range(), is_heard: false)
+  drop_photos(tab, view_card("Front"), ["d.jpg"])
+  expect comes_to_say(tab, range_changed) and saved_catalog(tab) == other_range()
+}
 
 // Leaves the file chooser open.
 fn start_choosing() -> BrowserTab {
@@ -114,8 +124,8 @@ test "a photo isn't attached if a second window takes its sofa away while it's b
   }
 
   left = saved_catalog(second)
-  choose(tab, "rust-front.png")
-  expect is_told(tab, range_changed)
+  answer_chooser(tab, "rust-front.png")
+  expect comes_to_say(tab, range_changed)
   expect left != small_catalog() and saved_catalog(tab) == left
 }
 
@@ -123,7 +133,7 @@ test "a photo is attached beside the visits that a second window set while it wa
   (tab, second) = (start_choosing(), open_tab("/"))
   open_listing(second, "Small · Rust · Oak")
   enter(second, "Visits", "121")
-  choose(tab, "rust-front.png")
+  answer_chooser(tab, "rust-front.png")
   expect comes_to_have(tab, ["Small · Rust · Oak, Front: rust-front.png"])
   expect tab.value("Visits") == "121"
 }
@@ -161,17 +171,17 @@ test "whatever happens while a photo is being chosen, it goes to its shot or the
   meanwhile = Meanwhile.all[each(0..Meanwhile.all.size)]
   tab = start_choosing()
   save_elsewhere(tab, shop_after(meanwhile))
-  choose(tab, "rust-front.png")
+  answer_chooser(tab, "rust-front.png")
   if meanwhile.spares_shot {
     expect comes_to_have(tab, ["Small · Rust · Oak, Front: rust-front.png"])
   } else {
-    expect is_told(tab, range_changed) and saved_catalog(tab) == shop_after(meanwhile)
+    expect comes_to_say(tab, range_changed) and saved_catalog(tab) == shop_after(meanwhile)
   }
 }
 
 test "a photo goes to the sofa that it was chosen for, even if another is showing by then" {
   tab = start_choosing()
   open_listing(tab, "Large · Rust · Steel")
-  choose(tab, "rust-front.png")
+  answer_chooser(tab, "rust-front.png")
   expect comes_to_have(tab, ["Small · Rust · Oak, Front: rust-front.png"])
 }

@@ -3,9 +3,9 @@ import test_tabs { BrowserTab, css, open_tab, role }
 import ../rules/kept_list { KeptList }
 import ../rules/promise { plan_for }
 import ../shop {
-  attach_photo, drop, enter, headline, import_sheet, kept_catalog, mark_all, open_backup,
-  open_listing, open_shoot, other_range, pick, save_elsewhere, saved_catalog, shots_by_name,
-  small_catalog, steps, totals, visits_heading,
+  comes_to_say, drop_file, enter, give_photo, headline, import_sheet, kept_catalog, mark_all,
+  open_backup, open_listing, open_shoot, other_range, pick, save_elsewhere, saved_catalog,
+  shots_by_name, small_catalog, steps, totals, visits_heading,
 }
 
 with test_tabs
@@ -54,7 +54,8 @@ test "after a photo is attached, it's still the downloaded list that's marked" {
   tab = open_shoot(small_catalog())
   given = steps(tab)
   tab.click("Download")
-  attach_photo(tab, "Small · Rust · Oak", "Front", "d.jpg")
+  give_photo(tab, "Small · Rust · Oak", "Front", "d.jpg")
+  expect comes_to_say(tab, "Its own shot, d.jpg")
   expect is_kept(tab) and steps(tab) == given and credits(tab) == first_taken
   expect headline(tab) == "2 shots would repair 3 listings with 240 visits."
   mark_all(tab)
@@ -296,7 +297,7 @@ test "a kept list goes and comes with its range" {
   expect tab.has_text(css("dialog .alert"), "That isn't a backup from this page.")
   older = json.encode(small_catalog())
   expect not older.contains("kept")
-  drop(tab, older)
+  drop_file(tab, older)
   expect not is_kept(tab) and saved_catalog(tab) == small_catalog()
 }
 
