@@ -15,12 +15,14 @@
 import codec
 import json
 import test_tabs { BrowserTab, becomes_true, css, open_blank_tab, role }
+import ./rules/camera { Camera, Shot }
 import ./rules/catalog { Catalog, empty_catalog, read_catalog }
 import ./rules/examples { front, side }
 import ./rules/kept_list { KeptList }
+import ./rules/listing { Attachment, Listing, existing_shots }
 import ./rules/promise { plan_for }
-import ./rules/listing { Attachment, existing_shots }
 import ./rules/timetable { Studio }
+import ./rules/variant { Variant }
 
 pub fn small_catalog() -> Catalog {
   var catalog = Catalog {
@@ -39,11 +41,41 @@ pub fn small_catalog() -> Catalog {
     catalog.change_listing(ids[at], it => it.visits = visits)
   }
 
-  for (at, camera, name) in [(0, front, "a.jpg"), (0, side, "b.jpg"), (4, front, "c.jpg")] {
-    catalog.change_listing(ids[at], it => it.attach(Attachment { camera: camera.id, name }))
-  }
-
+  set_shot(edit catalog, "Small · Moss · Oak", front, "a.jpg")
+  set_shot(edit catalog, "Small · Moss · Oak", side, "b.jpg")
+  set_shot(edit catalog, "Large · Moss · Oak", front, "c.jpg")
   catalog
+}
+
+// The listed sofa that the page calls `title`.
+pub fn variant_of(catalog: Catalog, title: Str) -> Variant {
+  catalog.listings().first_where(it => catalog.range.sofa(it.variant).title() == title)?.variant
+    else panic("it's listed")
+}
+
+pub fn shot_of(catalog: Catalog, title: Str, camera: Camera) -> Shot {
+  Shot { variant: variant_of(catalog, title), camera: camera.id }
+}
+
+pub fn change_sofa(edit catalog: Catalog, title: Str, change: fn(edit Listing)) {
+  variant = variant_of(catalog, title)
+  catalog.change_listings(listing => if listing.variant == variant { change(edit listing) })
+}
+
+// Puts a shot there without any of the page's checks.
+pub fn set_shot(
+  edit catalog: Catalog,
+  title: Str,
+  camera: Camera,
+  name: Str = "",
+  file: Text? = none,
+) {
+  change_sofa(edit catalog, title, it => it.attach(Attachment { camera: camera.id, name, file }))
+}
+
+pub fn remove_sofa(edit catalog: Catalog, title: Str) {
+  variant = variant_of(catalog, title)
+  catalog.nodes.retain(it => it.listing()?.variant != variant)
 }
 
 // The shop with its proposal kept. That's the Front and the Side of Small Rust Oak, and then the

@@ -2,11 +2,10 @@ import json
 import test_tabs { BrowserTab, becomes_true, css, open_tab, role }
 import ../rules/catalog { Catalog, empty_catalog }
 import ../rules/examples { front }
-import ../rules/listing { Attachment }
 import ../shop {
   Handover, answer_chooser, comes_to_say, drop_photos, enter, exported, give_photo, open_backup,
-  open_listing, open_shop, opening_totals, other_range, save_elsewhere, saved_catalog,
-  small_catalog, totals, view_card,
+  open_listing, open_shop, opening_totals, other_range, remove_sofa, save_elsewhere, saved_catalog,
+  set_shot, small_catalog, totals, view_card,
 }
 
 with test_tabs
@@ -73,10 +72,7 @@ test "a shot can have a photo with its own name, and other capitals make another
 // Small Rust Oak has a Front called a.jpg, as Small Moss Oak does.
 fn with_shared_name() -> Catalog {
   var catalog = small_catalog()
-  catalog.change_listings(it => if it.visits == 120 {
-    it.attach(Attachment { camera: front.id, name: "a.jpg" })
-  })
-
+  set_shot(edit catalog, "Small · Rust · Oak", front, "a.jpg")
   catalog
 }
 
@@ -156,7 +152,7 @@ fn shop_after(meanwhile: Meanwhile) -> Catalog {
     :new_size_name => catalog.rename_option(:size, sizes[0], "Tiny")
     :new_legs_name => catalog.rename_option(:legs, legs[0], "Ash")
     :new_view_name => catalog.rename_camera(front.id, "Back")
-    :no_listing => catalog.nodes.retain(it => it.listing()?.visits != 120)
+    :no_listing => remove_sofa(edit catalog, "Small · Rust · Oak")
     :no_view => catalog.remove_camera(front.id)
     :empty_range => catalog = empty_catalog()
     :new_nesting => catalog.nest_by([:legs])

@@ -1,11 +1,10 @@
 import test_tabs { BrowserTab, css, role }
 import ../rules/audit { Audit }
-import ../rules/camera { Shot }
 import ../rules/catalog { Catalog }
 import ../rules/examples { front, side }
 import ../rules/sample { sample_catalog }
 import ../shop {
-  open_listing, open_shop, open_with, saved_catalog, shots_by_name, small_catalog, totals,
+  open_listing, open_shop, open_with, saved_catalog, set_shot, shots_by_name, small_catalog, totals,
 }
 
 with test_tabs
@@ -62,13 +61,8 @@ test "if no shots go, only the listings are told of" {
 // The shop with shots of Rust too, some of which do the same job as another.
 fn well_pictured() -> Catalog {
   var catalog = small_catalog()
-  for listing in catalog.listings() {
-    if listing.visits is 30 | 110 | 120 {
-      catalog.record_shots([front, side].map(it => Shot {
-        variant: listing.variant,
-        camera: it.id,
-      }))
-    }
+  for title in ["Small · Rust · Oak", "Small · Rust · Steel", "Large · Rust · Oak"] {
+    for camera in [front, side] { set_shot(edit catalog, title, camera) }
   }
 
   catalog

@@ -1,4 +1,4 @@
-import ../shop { kept_catalog }
+import ../shop { change_sofa, kept_catalog, remove_sofa }
 import ./catalog { Catalog, read_catalog }
 import ./examples { SmallListing, SmallStudio, catalog_of, front, side }
 import ./promise { plan_for }
@@ -33,15 +33,15 @@ test "a file's kept list needs time for its break, if it has one" {
 
 test "a file isn't read if its kept list is empty, or disagrees with the rest" {
   good = kept_catalog()
-  var away = copy good
-  away.change_listings(it => it.is_available = it.visits != 70)
-  var no_side = copy good
+  var away = copy good, unlisted = copy good, no_side = copy good
+  change_sofa(edit away, "Large · Moss · Steel", it => it.is_available = false)
+  remove_sofa(edit unlisted, "Large · Moss · Steel")
   no_side.remove_camera(side.id)
   expect is_read(good)
   for bad in [
     away,
     no_side,
-    Catalog { ..good, nodes: good.nodes.filter(it => it.listing()?.visits != 70) },
+    unlisted,
     Catalog { ..good, cameras: [front, Camera { ..side, minutes: 4 }] },
     Catalog { ..good, cameras: [front, Camera { ..side, lighting: :spot }] },
     Catalog { ..good, studio: Studio { ..good.studio, move: 14 } },

@@ -1,12 +1,6 @@
-import ../shop { other_range, small_catalog }
+import ../shop { change_sofa, other_range, set_shot, shot_of, small_catalog }
 import ./examples { front, side }
 import ./sample { sample_catalog }
-
-// The shop has Small Moss Oak first, with a.jpg and b.jpg, and then Small Moss Steel, with no
-// shots.
-fn shot_of(catalog: Catalog, listing: Int, camera: Int) -> Shot {
-  Shot { variant: catalog.listings()[listing].variant, camera }
-}
 
 fn outcomes(catalog: Catalog, names: [Text]) -> List<Text> {
   match_files(catalog, names).map(it => match it {
@@ -22,26 +16,32 @@ test "a file is for the one shot that has its name, capitals included" {
 
 test "a name that two files have, or two shots, is skipped each time" {
   var catalog = small_catalog()
-  catalog.record_shot(shot_of(catalog, 1, side.id), name: " c.jpg")
+  set_shot(edit catalog, "Small · Moss · Steel", side, " c.jpg")
   expect outcomes(catalog, ["a.jpg", "c.jpg", " a.jpg", "b.jpg"])
     == ["chosen_twice", "several_shots", "chosen_twice", "the Side of Small · Moss · Oak"]
 }
 
 test "no file is for a shot that has no name" {
   var catalog = small_catalog()
-  catalog.record_shot(shot_of(catalog, 1, side.id))
+  set_shot(edit catalog, "Small · Moss · Steel", side)
   expect outcomes(catalog, [each("", " ", "(no file)")]) == ["no_shot"]
 }
 
 test "a photo's name is trimmed before it's compared, and so is a shot's" {
   var catalog = small_catalog()
   seen = copy catalog
-  record_photo(edit catalog, seen, shot_of(catalog, 1, side.id), " d.jpg", "first")
+  record_photo(
+    edit catalog,
+    seen,
+    shot_of(catalog, "Small · Moss · Steel", side),
+    " d.jpg",
+    "first",
+  )
   name = each("a.jpg ", "d.jpg", "\u{a0}d.jpg")
   expect record_photo(
     edit catalog,
     seen,
-    shot_of(seen, 1, front.id),
+    shot_of(seen, "Small · Moss · Steel", front),
     name,
     "second",
   ) fails NameTaken { .. }
@@ -60,17 +60,17 @@ type Meanwhile = renamed | photographed | detached | moved | shared | view_renam
 
 test "a photo whose shot has changed meanwhile is skipped, and the change stays" {
   var catalog = small_catalog()
-  (own, relative) = (shot_of(catalog, 0, front.id), shot_of(catalog, 1, front.id))
+  (own, relative) = ("Small · Moss · Oak", "Small · Moss · Steel")
   meanwhile = Meanwhile.all[each(0..Meanwhile.all.size)]
   if meanwhile is :renamed | :detached | :moved {
-    catalog.change_listings(it => if it.variant == own.variant { it.detach(front.id) })
+    change_sofa(edit catalog, own, it => it.detach(front.id))
   }
 
   match meanwhile {
-    :renamed => catalog.record_shot(own, name: "f.jpg")
-    :photographed => catalog.record_shot(own, name: "a.jpg", file: "newer")
+    :renamed => set_shot(edit catalog, own, front, "f.jpg")
+    :photographed => set_shot(edit catalog, own, front, "a.jpg", file: "newer")
     :detached => {}
-    :moved | :shared => catalog.record_shot(relative, name: "a.jpg")
+    :moved | :shared => set_shot(edit catalog, relative, front, "a.jpg")
     :view_renamed => catalog.rename_camera(front.id, "Back")
     :other_range => catalog = other_range()
   }

@@ -1,8 +1,8 @@
 import test_tabs { BrowserTab, css, open_tab, role }
 import ../rules/catalog { Catalog }
 import ../shop {
-  enter, exported, headline, mark_all, open_backup, open_shoot, saved_catalog, shots_by_name,
-  small_catalog, steps,
+  change_sofa, enter, exported, headline, mark_all, open_backup, open_shoot, saved_catalog,
+  shots_by_name, small_catalog, steps,
 }
 
 with test_tabs
@@ -11,7 +11,8 @@ with test_tabs
 fn one_sofa() -> Catalog {
   var catalog = small_catalog()
   catalog.studio.available = 120
-  catalog.change_listings(it => it.is_available = it.visits == 120)
+  catalog.change_listings(it => it.is_available = false)
+  change_sofa(edit catalog, "Small · Rust · Oak", it => it.is_available = true)
   catalog
 }
 

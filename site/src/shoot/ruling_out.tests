@@ -1,7 +1,8 @@
 import test_tabs { BrowserTab, css, role, wait }
 import ../rules/sample { sample_catalog }
 import ../shop {
-  enter, headline, open_shoot, other_range, ruled_out, save_elsewhere, saved_catalog, small_catalog,
+  enter, headline, open_shoot, other_range, remove_sofa, ruled_out, save_elsewhere, saved_catalog,
+  small_catalog,
 }
 
 with test_tabs
@@ -135,7 +136,7 @@ test "whatever another window does during the press, no other sofa is ruled out"
   match meanwhile {
     :other_day => catalog.studio.available = 50
     :other_range => catalog = other_range()
-    :no_listing => catalog.nodes.retain(it => it.listing()?.visits != 120)
+    :no_listing => remove_sofa(edit catalog, "Small · Rust · Oak")
   }
 
   tab.hover("Can't bring Small · Rust · Oak")

@@ -1,9 +1,8 @@
 import test_tabs { css }
-import ../rules/camera { Shot }
 import ../rules/examples { side }
 import ../shop {
-  enter, open_listing, open_shoot, opening_totals, other_range, save_elsewhere, saved_catalog,
-  shots_by_name, small_catalog, steps, totals,
+  enter, open_listing, open_shoot, opening_totals, other_range, remove_sofa, save_elsewhere,
+  saved_catalog, set_shot, shots_by_name, small_catalog, steps, totals,
 }
 
 with test_tabs
@@ -61,12 +60,7 @@ test "marking the shots as taken keeps a photo that was attached while the quest
   var catalog = small_catalog()
   tab = open_shoot(catalog)
   tab.click("Mark all as taken")
-  steel = catalog.listings().first_where(it => it.visits == 70) else panic("it's in the shop")
-  catalog.record_shot(
-    Shot { variant: steel.variant, camera: side.id },
-    name: "d.jpg",
-    file: "photo-1",
-  )
+  set_shot(edit catalog, "Large · Moss · Steel", side, "d.jpg", file: "photo-1")
   save_elsewhere(tab, catalog)
   tab.click("Mark as taken")
   open_listing(tab, "Large · Moss · Steel")
@@ -93,7 +87,7 @@ test "whatever another tab does meanwhile, just the listed shots are marked, or 
     "other sofas" => catalog = other_range()
     "other views" => catalog.rename_camera(side.id, "Back")
     "no sofa" => catalog.remove_option(:legs, catalog.range.legs[1].id)
-    "no listing" => catalog.nodes.retain(it => it.listing()?.visits != 70)
+    "no listing" => remove_sofa(edit catalog, "Large · Moss · Steel")
     else => catalog.remove_camera(side.id)
   }
 
