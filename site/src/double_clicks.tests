@@ -1,3 +1,4 @@
+// Double clicks on Can't bring it are tested in shoot/ruling_out.tests.
 import test_tabs { css, role }
 import ./shop { open_listing, open_shop }
 
@@ -15,13 +16,6 @@ test "a double click marks a shot as taken, and doesn't detach it again" {
   open_listing(tab, "Large · Moss · Steel")
   tab.double_click("Mark as taken: Side")
   expect tab.texts(css(".pill")) == ["Accurate", "Accurate"]
-}
-
-test "a double click rules out one sofa, and not its replacement" {
-  tab = open_shop()
-  tab.click(role(:tab, "Shoot day"))
-  tab.double_click("Can't bring Large · Moss · Steel")
-  expect tab.is_visible("1 sofa can't be brought in")
 }
 
 test "a double click keeps the list, and doesn't discard it again" {

@@ -11,6 +11,7 @@ test "a double click rules out one sofa, and one Undo brings it back" {
   tab = open_shoot(small_catalog())
   tab.double_click("Can't bring Small · Rust · Oak")
   expect ruled_out(saved_catalog(tab)) == ["Small · Rust · Oak"]
+  expect tab.is_visible("1 sofa can't be brought in")
   expect headline(tab) == "3 shots would repair 3 listings with 230 visits."
   tab.click("Undo last change")
   expect saved_catalog(tab) == small_catalog()
