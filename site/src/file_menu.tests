@@ -1,8 +1,8 @@
 import json
 import test_tabs { css, role }
 import ./shop {
-  drop_file, exported, import_sheet, open_backup, open_shop, opening_totals, pick, small_catalog,
-  totals, visits_heading,
+  drop_file, enter, exported, import_sheet, open_backup, open_shop, opening_totals, pick,
+  saved_catalog, small_catalog, totals, visits_heading,
 }
 
 with test_tabs
@@ -75,4 +75,34 @@ test "a backup whose parts disagree is refused, and the range stays" {
   expect tab.has_text(css("dialog .alert"), "That isn't a backup from this page.")
   tab.click("Cancel")
   expect totals(tab) == opening_totals
+}
+
+test "a file that's too large, or isn't UTF-8, is refused, and its dialog stays open" {
+  set_time_limit(120s)
+  (command, size, byte) = each(
+    ("Import listings…", 10_000_001, u8('a')),
+    ("Open a backup…", 10_000_001, u8('a')),
+    ("Import listings…", 4, u8(0xff)),
+  )
+  tab = open_shop()
+  pick(tab, command)
+  drop_file(tab, List.filled(size, byte))
+  expect tab.texts(css("dialog .alert"))
+    == ["That isn't a UTF-8 text file of up to 10 MB. Nothing was changed."]
+  expect saved_catalog(tab) == small_catalog()
+}
+
+test "a backup is named after its range, and only the CSV files have a byte order mark" {
+  tab = open_shop()
+  tab.click(role(:tab, "Range"))
+  for name in ["  Spring range ", " "] { enter(tab, "Name of the range", name) }
+  expect tab.is_visible("Give it a name.")
+  for command in ["Save a backup", "Export listings", "Export pictures"] { pick(tab, command) }
+  tab.click(role(:tab, "Shoot day"))
+  tab.click("Download")
+  files = tab.downloads()
+  expect files.map(it => it.name)
+    == ["Spring range.json", "listings.csv", "pictures.csv", "shoot-list.csv"]
+  expect files.map(it => it.body.starts_with("\u{feff}")) == [false, true, true, true]
+  expect files[1..].map(it => it.text().lines().size) == [9, 17, 9]
 }

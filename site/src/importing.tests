@@ -179,6 +179,21 @@ test "an import can take a kept list's shots, but can't rule out its sofas" {
     .has("Small,Moss,Steel,Side,h.jpg,Large · Moss · Steel,Accurate")
 }
 
+test "a kept list whose shots have all been imported is finished, and they keep their names" {
+  tab = open_shoot(small_catalog())
+  tab.click("Keep this list")
+  import_sheet(tab, [shots_heading, "Small,Rust,Oak,d.jpg,e.jpg", "Large,Moss,Steel,,f.jpg"])
+  tab.click("Mark all as taken")
+  expect tab.is_visible("Mark this list as taken?")
+  tab.click("Mark as taken")
+  expect tab.is_visible("Finished the list.")
+  expect headline(tab) == "2 shots would repair 3 listings with 160 visits."
+  open_listing(tab, "Small · Rust · Oak")
+  expect tab.texts(css(".source")) == ["Its own shot, d.jpg", "Its own shot, e.jpg"]
+  open_listing(tab, "Large · Moss · Steel")
+  expect tab.texts(css(".source"))[1] == "Its own shot, f.jpg"
+}
+
 fn verdicts(catalog: Catalog) -> List<Text> {
   Audit(catalog).findings.map(it => "{it.sofa.title()}: {it.gallery.verdict.label}").sorted()
 }

@@ -43,6 +43,24 @@ test "a file that isn't a picture is refused, and fixes nothing" {
   expect totals(tab) == opening_totals
 }
 
+test "a photo that there's no room for is refused" {
+  tab = open_shop()
+  tab.set_storage_full(true)
+  give_photo(tab, "Small · Rust · Oak", "Front", "d.jpg")
+  expect comes_to_say(tab, "This browser has no room to keep d.jpg.")
+  expect tab.is_disabled("Undo last change")
+}
+
+test "a shot that was marked as taken can be given a photo, as a step of its own" {
+  tab = open_shop()
+  open_listing(tab, "Small · Rust · Oak")
+  tab.click("Mark as taken: Front")
+  drop_photos(tab, view_card("Front"), ["d.jpg"])
+  expect comes_to_say(tab, "Its own shot, d.jpg")
+  tab.click("Undo last change")
+  expect tab.texts(css(".source"))[0] == "Its own shot"
+}
+
 const name_is_taken =
   "The file name a.jpg belongs to the Front of Small · Moss · Oak, so nothing was attached."
 
@@ -67,6 +85,17 @@ test "a shot can have a photo with its own name, and other capitals make another
     "Small · Moss · Oak, Front: a.jpg",
     "Small · Rust · Oak, Front: A.jpg",
   ])
+}
+
+test "a new photo frees its shot's old name for another" {
+  tab = open_shop()
+  give_photo(tab, "Small · Moss · Oak", "Front", "d.jpg")
+  expect comes_to_say(tab, "Its own shot, d.jpg")
+  give_photo(tab, "Small · Rust · Oak", "Front", "a.jpg")
+  expect comes_to_say(tab, "Its own shot, a.jpg")
+  rows = exported(tab, "Export pictures").lines()
+  expect rows.has("Small,Moss,Steel,Front,d.jpg,Small · Moss · Oak,Accurate")
+  expect rows.has("Small,Rust,Steel,Front,a.jpg,Small · Rust · Oak,Accurate")
 }
 
 // Small Rust Oak has a Front called a.jpg, as Small Moss Oak does.

@@ -1,5 +1,5 @@
 import test_tabs { BrowserTab, css, role }
-import ../shop { enter, open_shop, totals }
+import ../shop { enter, headline, open_listing, open_shop, opening_totals, totals }
 
 with test_tabs
 
@@ -58,4 +58,18 @@ test "a name that's taken is refused, and so is removing the last view" {
   tab.click("Remove Side")
   expect tab.is_visible("Listings need at least one camera view.")
   expect tab.count(css(".camera")) == 1
+}
+
+test "a removed view takes its shots with it, and one Undo brings them back" {
+  tab = open_cameras()
+  tab.click("Remove Side")
+  expect tab.is_visible("Removed Side and its shots.")
+  expect totals(tab)[0] == "Accurate 4 listings · 720 visits"
+  tab.click(role(:tab, "Shoot day"))
+  expect headline(tab) == "2 shots would repair 4 listings with 280 visits."
+  expect tab.texts(css(".timeline strong")) == ["65 of 75 min"]
+  tab.click("Undo last change")
+  expect totals(tab) == opening_totals
+  open_listing(tab, "Small · Moss · Oak")
+  expect tab.texts(css(".view[aria-label=Side] .source")) == ["Its own shot, b.jpg"]
 }

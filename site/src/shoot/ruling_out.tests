@@ -26,6 +26,24 @@ test "two separate clicks rule out two sofas" {
   expect headline(tab) == "3 shots would repair 3 listings with 150 visits."
 }
 
+test "a sofa can be ruled out and brought back from the keyboard" {
+  tab = open_shoot(small_catalog())
+  tab.press_in("Can't bring Small · Rust · Oak", "enter")
+  expect tab.is_visible("Planned again without Small · Rust · Oak.")
+  expect headline(tab) == "3 shots would repair 3 listings with 230 visits."
+  tab.press("ctrl+z")
+  expect headline(tab) == "3 shots would repair 3 listings with 240 visits."
+  expect tab.is_disabled("Undo last change")
+}
+
+test "minutes that make no sense are dropped, and the chosen sofa is still ruled out" {
+  tab = open_shoot(small_catalog())
+  tab.type("Available minutes", "soon")
+  tab.click("Can't bring Small · Rust · Oak")
+  expect tab.value("Available minutes") == "75" and saved_catalog(tab).studio.available == 75
+  expect ruled_out(saved_catalog(tab)) == ["Small · Rust · Oak"]
+}
+
 // The sofas that the list sends for.
 fn carried_in(tab: BrowserTab) -> List<Text> {
   tab.texts(css("[data-activity=move] .task")).map(it => it.replace("Carry in ", ""))

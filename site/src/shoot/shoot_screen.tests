@@ -1,6 +1,6 @@
-import test_tabs { css }
+import test_tabs { css, role }
 import ../rules/catalog { empty_catalog }
-import ../shop { enter, headline, open_shoot, small_catalog }
+import ../shop { enter, headline, mark_all, open_shoot, small_catalog }
 
 with test_tabs
 
@@ -49,6 +49,20 @@ test "the slider sets the day, and a long one repairs everything" {
   expect headline(tab) == "5 shots would repair 6 listings with 400 visits."
   tab.click("Undo last change")
   expect tab.texts(css(".length strong")) == ["1 h 15 min"]
+}
+
+test "once a day has repaired everything, each screen says so" {
+  tab = open_shoot(small_catalog())
+  enter(tab, "Available minutes", "105")
+  expect headline(tab) == "5 shots would repair 6 listings with 400 visits."
+  expect tab.texts(css(".timeline strong")) == ["105 of 105 min"]
+  mark_all(tab)
+  expect headline(tab) == "There's nothing left to shoot."
+  tab.click(role(:tab, "Outline"))
+  expect headline(tab) == "Every listing shows the sofa that it sells."
+  tab.click(role(:tab, "Camera views"))
+  expect tab.texts(css(".coverage"))
+    == ["No listing lacks this view.", "No listing lacks this view."]
 }
 
 test "minutes that make no sense leave the plan alone" {
