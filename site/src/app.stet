@@ -14,6 +14,7 @@ import ./parts/reports { Reports }
 import ./rules/catalog { Catalog }
 import ./rules/listing { Listing }
 import ./rules/listing_sheet { apply_sheet }
+import ./rules/named { NamedShot }
 import ./rules/outline
 import ./rules/photo_library { is_free_for }
 import ./rules/sample { sample_catalog }
@@ -27,8 +28,8 @@ import ./toolbar { Toolbar }
 // Reading a photo takes time, so its shot is checked in the very catalog that it's attached to.
 claim before Catalog.record_shot(current, shot, _, file) {
   file is none
-    or any Catalog.check_shots(checked, _, shots) returned _ {
-      checked == current and shots.has(shot)
+    or any NamedShot.is_still_in(chosen, checked) returned true {
+      checked == current and chosen.shot() == shot
     }
 }
 

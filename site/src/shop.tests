@@ -15,11 +15,12 @@
 import codec
 import json
 import test_tabs { BrowserTab, becomes_true, css, open_blank_tab, role }
-import ./rules/camera { Camera, Shot }
+import ./rules/camera { Camera }
 import ./rules/catalog { Catalog, empty_catalog, read_catalog }
 import ./rules/examples { front, side }
 import ./rules/kept_list { KeptList }
 import ./rules/listing { Attachment, Listing, existing_shots }
+import ./rules/named { NamedShot, NamedSofa }
 import ./rules/promise { plan_for }
 import ./rules/timetable { Studio }
 import ./rules/variant { Variant }
@@ -48,13 +49,13 @@ pub fn small_catalog() -> Catalog {
 }
 
 // The listed sofa that the page calls `title`.
-pub fn variant_of(catalog: Catalog, title: Str) -> Variant {
+fn variant_of(catalog: Catalog, title: Str) -> Variant {
   catalog.listings().first_where(it => catalog.range.sofa(it.variant).title() == title)?.variant
     else panic("it's listed")
 }
 
-pub fn shot_of(catalog: Catalog, title: Str, camera: Camera) -> Shot {
-  Shot { variant: variant_of(catalog, title), camera: camera.id }
+pub fn named_shot(catalog: Catalog, title: Str, camera: Camera) -> NamedShot {
+  NamedShot(NamedSofa { variant: variant_of(catalog, title), title }, camera)
 }
 
 pub fn change_sofa(edit catalog: Catalog, title: Str, change: fn(edit Listing)) {

@@ -7,22 +7,23 @@ import ../parts/photo_chooser { choose_photo }
 import ../parts/photos
 import ../rules/audit { Finding }
 import ../rules/borrowing { Picture, Showing, distance }
-import ../rules/camera { Camera, Shot }
+import ../rules/camera { Camera }
+import ../rules/named { NamedShot, NamedSofa }
 import ../store
 
 pub view ViewCard(finding: Finding, camera: Camera, showing: Showing) {
-  live shot = Shot { variant: finding.listing.variant, camera: camera.id }
+  live named = NamedShot(NamedSofa(finding.listing.variant, finding.sofa), camera)
   live has_own = finding.listing.attachment(camera.id) is not none
   live command = if @has_own { "Detach shot" } else { "Mark as taken" }
 
   fn attach(files: [File]) {
-    if files.first() is some(file) { photos.attach_photo(@shot, store.catalog, file) }
+    if files.first() is some(file) { photos.attach_photo(@named, file) }
   }
 
   fn toggle(click: PointerEvent) {
     // The second half of a double click would take back what the first did.
     if click.click_count > 1 { return }
-    own = @shot
+    own = @named.shot()
     if @has_own {
       store.change_listing(finding.id, it => it.detach(own.camera))
     } else {
@@ -54,7 +55,7 @@ pub view ViewCard(finding: Finding, camera: Camera, showing: Showing) {
         type="button"
         class="small"
         aria-label="Attach a photo: {camera.name}"
-        on.click={if event.click_count <= 1 { choose_photo(@shot) }}
+        on.click={if event.click_count <= 1 { choose_photo(@named) }}
       >
         <Icon name={icons.image_plus}/>"Attach a photo"
       </button>

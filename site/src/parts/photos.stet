@@ -2,8 +2,8 @@
 import browser
 import uuid
 import widgets/toasts
-import ../rules/camera { Shot }
 import ../rules/catalog { Catalog }
+import ../rules/named { NamedShot }
 import ../rules/photo_library { NameTaken, Preview, Skip, add_previews, match_files, record_photo }
 import ../store
 import ./reports
@@ -16,8 +16,8 @@ var files_done = 0
 var files_chosen = 0
 
 // Attaches a file as this shot, unless it isn't a picture, there's no room for it or another shot
-// has its name. `seen` is the catalog in which the shot was chosen.
-pub action attach_photo(shot: Shot, seen: Catalog, file: File) {
+// has its name.
+pub action attach_photo(chosen: NamedShot, file: File) {
   queue if running
 
   name = Files.name(file)
@@ -33,7 +33,7 @@ pub action attach_photo(shot: Shot, seen: Catalog, file: File) {
   }
 
   is_attached = store.change(
-    it => record_photo(edit it, seen, shot, name, key)
+    it => record_photo(edit it, chosen, name, key)
   ) catch NameTaken(taken) {
     message = "The file name {name} belongs to {taken.holder.title()}, so nothing was attached."
     toasts.show(message, kind: :error)

@@ -4,6 +4,7 @@ import unicode
 import ./camera { Camera, Shot }
 import ./kept_list { KeptList }
 import ./listing { Attachment, Listing, existing_shots }
+import ./named { NamedSofa, find_shot }
 import ./nesting { Level }
 import ./outline { Node }
 import ./range { Range }
@@ -30,15 +31,16 @@ pub data Catalog {
 
 pub Catalog is Json { is_saved = true }
 
-// Why a change wasn't made.
-pub table Refusal   | message: Str {
-  blank_name        | "Give it a name."
-  name_taken        | "That name is already in use."
-  last_camera       | "Listings need at least one camera view."
-  too_many_listings | "A range can have up to 2,000 listings."
-  range_changed     | "The range changed in the meantime, so nothing was attached."
-  list_changed      | "The range changed in the meantime. Check the list, and try again."
-  list_is_kept      | "The shoot list that's kept depends on that. Discard it first, under Shoot day."
+// Why a change wasn't made. The two that are too late are named for what was being done, since
+// either can follow a change to the range or to its kept list.
+pub table Refusal    | message: Str {
+  blank_name         | "Give it a name."
+  name_taken         | "That name is already in use."
+  last_camera        | "Listings need at least one camera view."
+  too_many_listings  | "A range can have up to 2,000 listings."
+  too_late_to_attach | "The range changed in the meantime, so nothing was attached."
+  too_late_for_list  | "The range changed in the meantime. Check the list, and try again."
+  list_is_kept       | "The shoot list that's kept depends on that. Discard it first, under Shoot day."
 }
 
 pub fn empty_catalog() -> Catalog {
@@ -296,7 +298,7 @@ pub fn Catalog.keep_list(edit self, seen: Catalog, day: Timetable) {
     self == old self
   }
 
-  if self != seen { fail Refusal.list_changed }
+  if self != seen { fail Refusal.too_late_for_list }
   if @kept is none { @kept = KeptList(day) }
 }
 
@@ -305,7 +307,7 @@ pub fn Catalog.discard_list(edit self, seen: Catalog) {
   claim succeeds == (old @kept == seen.kept)
   claim self == if succeeds { Catalog { ..old self, kept: none } } else { old self }
 
-  if @kept != seen.kept { fail Refusal.list_changed }
+  if @kept != seen.kept { fail Refusal.too_late_for_list }
   @kept = none
 }
 
@@ -322,52 +324,31 @@ pub fn Catalog.mark_all_taken(edit self, seen: Catalog, proposed: [Shot]) {
   claim keeps_photos(old self, self)
 
   // A list that was kept or ended meanwhile isn't the one that the person was asked about.
-  claim if old @kept != seen.kept { fails }
-  claim if old self == seen and listed.all(it => seen.names_of(it) is not none) { succeeds }
+  claim succeeds
+    == (old @kept == seen.kept and every shot in listed {
+      find_shot(shot, seen) is some(chosen) and chosen.is_still_in(old self)
+    })
 
-  if @kept != seen.kept { fail Refusal.range_changed }
+  claim if old self == seen and listed.all(it => find_shot(it, seen) is not none) { succeeds }
+
+  if @kept != seen.kept { fail Refusal.too_late_to_attach }
   shots = @kept?.shots() else proposed.list()
-  @check_shots(seen, shots)
+  if not shots.all(it => find_shot(it, seen) is some(chosen) and chosen.is_still_in(self)) {
+    fail Refusal.too_late_to_attach
+  }
+
   @kept = none
   @record_shots(shots)
 }
 
-// The shot's sofa and its view are here, under the names that they had in `seen`.
-pub spec fn Catalog.still_has(self, shot: Shot, seen: Catalog) -> Bool {
-  @names_of(shot) is not none and @names_of(shot) == seen.names_of(shot)
-}
-
-// Refuses shots that were chosen in `seen`, unless they're still of the same sofas and views. Their
-// ids alone can't tell, since another range uses the same ones.
-pub fn Catalog.check_shots(self, seen: Catalog, shots: [Shot]) {
-  claim succeeds == shots.all(it => @still_has(it, seen))
-
-  for shot in shots {
-    names = @names_of(shot)
-    if names is none or names != seen.names_of(shot) { fail Refusal.range_changed }
-  }
-}
-
-// What the page calls a shot's sofa and its view, if that sofa is listed and the view is here.
-fn Catalog.names_of(self, shot: Shot) -> (Text, Text)? {
-  (try @title_of(shot.variant), try @camera(shot.camera)?.name)
-}
-
-fn Catalog.title_of(self, variant: Variant) -> Text? {
-  if not @nodes.any(it => it.listing()?.variant == variant) { return none }
-  @range.sofa(variant).title()
-}
-
-// Rules out the sofa that was chosen by this title, unless it has gone or its ids are now
-// another's.
-pub fn Catalog.rule_out(edit self, variant: Variant, title: Str) {
-  claim succeeds == ((old self).title_of(variant) == title)
+pub fn Catalog.rule_out(edit self, chosen: NamedSofa) {
+  claim succeeds == chosen.is_still_in(old self)
   claim if fails { self == old self }
   claim self == Catalog { ..old self, nodes: @nodes } and @nodes.size == old @nodes.size
   claim if succeeds {
     every at, node in old @nodes {
       @nodes[at]
-        == if node.content is :listing(was) and was.variant == variant {
+        == if node.content is :listing(was) and was.variant == chosen.variant {
           Node { ..node, content: :listing(Listing { ..was, is_available: false }) }
         } else {
           node
@@ -375,8 +356,8 @@ pub fn Catalog.rule_out(edit self, variant: Variant, title: Str) {
     }
   }
 
-  if @title_of(variant) != title { fail Refusal.list_changed }
-  @change_listings(listing => if listing.variant == variant { listing.is_available = false })
+  if not chosen.is_still_in(self) { fail Refusal.too_late_for_list }
+  @change_listings(listing => if listing.variant == chosen.variant { listing.is_available = false })
 }
 
 pub fn Catalog.is_true_to_kept_list(self) -> Bool {

@@ -185,12 +185,12 @@ fn check_new_names(before: Catalog, after: Catalog, row_numbers: Map<Variant, In
   earlier = shots_by_file(before)
   for name, holders in shots_by_file(after) {
     if holders.size == 1 { continue }
-    had_it = Set.of((earlier.get(name) else []).map(it => it.shot))
-    newcomer = holders.last_where(it => not had_it.has(it.shot)) else continue
-    other = holders.first_where(it => it.shot != newcomer.shot) else panic("there are several")
-    row = row_numbers[newcomer.shot.variant]
+    had_it = Set.of((earlier.get(name) else []).map(it => it.shot()))
+    newcomer = holders.last_where(it => not had_it.has(it.shot())) else continue
+    other = holders.first_where(it => it.shot() != newcomer.shot()) else panic("there are several")
+    row = row_numbers[newcomer.shot().variant]
     fail FileProblem {
-      message: "Row {row} gives {name} to {newcomer.title()}, but {other.title()} would have it too.",
+      message: "Row {row} gives {name} to {newcomer.named.title()}, but {other.named.title()} would have it too.",
     }
   }
 }

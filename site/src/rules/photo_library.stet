@@ -1,15 +1,14 @@
 // The shots in a catalog by the names of their files, and which photo belongs to which.
 import unicode
 import ./camera { Shot }
-import ./catalog { Catalog, has_recorded }
+import ./catalog { Catalog, Refusal, has_recorded }
 import ./listing { Attachment, Listing }
+import ./named { NamedShot, NamedSofa }
 import ./outline { Node }
 
-// Ids alone can't tell one shot from another, since another range uses the same ones. So this has
-// what the page calls its sofa and its view too.
-pub data NamedShot { shot: Shot, sofa: Text, view_name: Text, attachment: Attachment }
+pub data AttachedShot { named: NamedShot, attachment: Attachment }
 
-pub fn NamedShot.title(self) -> Text { "the {@view_name} of {@sofa}" }
+pub fn AttachedShot.shot(self) -> Shot { @named.shot() }
 
 // The shot is attached, and this is the name of its file.
 pub spec fn is_filed_as(name: Str, shot: Shot, catalog: Catalog) -> Bool {
@@ -37,72 +36,76 @@ pub spec fn shares_no_new_name(before: Catalog, after: Catalog) -> Bool {
   }
 }
 
-spec fn is_shot_called(name: Str, named: NamedShot, shots: [NamedShot]) -> Bool {
-  name != "" and shots.has(named) and named.attachment.file_name() == name
+spec fn is_shot_called(name: Str, attached: AttachedShot, shots: [AttachedShot]) -> Bool {
+  name != "" and shots.has(attached) and attached.attachment.file_name() == name
 }
 
 // Shots that have no name are left out.
-pub fn shots_by_file(catalog: Catalog) -> Map<Text, List<NamedShot>> {
+pub fn shots_by_file(catalog: Catalog) -> Map<Text, List<AttachedShot>> {
   claim every name: Text {
-    every named: NamedShot {
-      (result.has(name) and result[name].has(named))
-        == is_shot_called(name, named, named_shots(catalog))
+    every attached: AttachedShot {
+      (result.has(name) and result[name].has(attached))
+        == is_shot_called(name, attached, attached_shots(catalog))
     }
   }
 
   claim every name: Text {
     every shot: Shot {
-      (result.has(name) and result[name].any(it => it.shot == shot))
+      (result.has(name) and result[name].any(it => it.shot() == shot))
         == is_filed_as(name, shot, catalog)
     }
   }
 
-  shots = named_shots(catalog)
-  var found = Map<Text, List<NamedShot>>()
-  for done, named in shots {
+  shots = attached_shots(catalog)
+  var found = Map<Text, List<AttachedShot>>()
+  for done, attached in shots {
     invariant every file: Text {
-      every other: NamedShot {
+      every other: AttachedShot {
         (found.has(file) and found[file].has(other)) == is_shot_called(file, other, shots[..done])
       }
     }
 
-    name = named.attachment.file_name()
-    if not name.is_empty() { found.get_or_insert(name, []).push(named) }
+    name = attached.attachment.file_name()
+    if not name.is_empty() { found.get_or_insert(name, []).push(attached) }
   }
 
   found
 }
 
-fn named_shots(catalog: Catalog) -> List<NamedShot> {
+fn attached_shots(catalog: Catalog) -> List<AttachedShot> {
   catalog.listings().flat_map(listing => {
-    sofa = catalog.range.sofa(listing.variant).title()
-    listing.attachments.map(attachment => NamedShot {
-      shot: Shot { variant: listing.variant, camera: attachment.camera },
-      sofa,
-      view_name: catalog.camera(attachment.camera)?.name else panic("a shot is in a known view"),
-      attachment,
+    sofa = NamedSofa(listing.variant, catalog.range.sofa(listing.variant))
+    listing.attachments.map(attachment => {
+      camera = catalog.camera(attachment.camera) else panic("a shot is in a known view")
+      AttachedShot { named: NamedShot(sofa, camera), attachment }
     })
   })
+}
+
+// It's looked up by its file's name, which no other shot may have taken meanwhile.
+fn AttachedShot.is_still_in(self, by_file: Map<Text, List<AttachedShot>>) -> Bool {
+  by_file.get(@attachment.file_name()) is some([only]) and only == self
 }
 
 // A photo was refused, since this other shot has its file name.
 pub data NameTaken { holder: NamedShot }
 
-// Makes the photo that's stored under `key` the shot that was chosen in `seen`.
-pub fn record_photo(edit catalog: Catalog, seen: Catalog, shot: Shot, name: Str, key: Str) {
+// Makes the photo that's stored under `key` the shot that was chosen.
+pub fn record_photo(edit catalog: Catalog, chosen: NamedShot, name: Str, key: Str) {
+  spec shot = chosen.shot()
   claim shares_no_new_name(old catalog, catalog)
   claim if succeeds { has_recorded(old catalog, catalog, [shot]) } else { catalog == old catalog }
   claim succeeds
-    == ((old catalog).still_has(shot, seen) and is_free_for(unicode.trim(name), shot, old catalog))
+    == (chosen.is_still_in(old catalog) and is_free_for(unicode.trim(name), shot, old catalog))
 
-  catalog.check_shots(seen, [shot])
+  if not chosen.is_still_in(catalog) { fail Refusal.too_late_to_attach }
   if shots_by_file(catalog).get(unicode.trim(name)) is some(holders)
-      and holders.all(it => it.shot != shot)
+      and holders.all(it => it.shot() != chosen.shot())
       and holders.first() is some(holder) {
-    fail NameTaken { holder }
+    fail NameTaken { holder: holder.named }
   }
 
-  catalog.record_shot(shot, name: name, file: key)
+  catalog.record_shot(chosen.shot(), name: name, file: key)
 }
 
 // Why a photo wasn't added.
@@ -115,7 +118,7 @@ pub table Skip  | reason: Str {
   shot_changed  | "Its shot changed while the photos were being read."
 }
 
-pub type Match = found(NamedShot) | skipped(Skip)
+pub type Match = found(AttachedShot) | skipped(Skip)
 
 // The shot that each of the chosen files is for.
 pub fn match_files(catalog: Catalog, names: [Text]) -> List<Match> {
@@ -130,7 +133,7 @@ pub fn match_files(catalog: Catalog, names: [Text]) -> List<Match> {
 }
 
 // A photo that has been stored under `key`, and its shot as that was when the photo was chosen.
-pub data Preview { target: NamedShot, key: Text }
+pub data Preview { target: AttachedShot, key: Text }
 
 // Each shot has a preview that was meant for it, or if there's none is as it was.
 spec fn has_previews(was: Listing, now: Listing, previews: [Preview]) -> Bool {
@@ -138,11 +141,11 @@ spec fn has_previews(was: Listing, now: Listing, previews: [Preview]) -> Bool {
     and now.attachments.size == was.attachments.size
     and every at, held in was.attachments {
       spec shot = Shot { variant: was.variant, camera: held.camera }
-      if previews.all(it => it.target.shot != shot) {
+      if previews.all(it => it.target.shot() != shot) {
         now.attachments[at] == held
       } else {
         any preview in previews {
-          preview.target.shot == shot
+          preview.target.shot() == shot
             and now.attachments[at] == Attachment { ..held, file: preview.key }
         }
       }
@@ -174,22 +177,22 @@ pub fn add_previews(edit catalog: Catalog, previews: [Preview]) -> Batch {
   // A preview is added only if its shot is just as it was, and no other has its name.
   claim every preview in result.added {
     spec target = preview.target
-    every named: NamedShot {
-      is_shot_called(target.attachment.file_name(), named, named_shots(old catalog))
-        == (named == target)
+    every attached: AttachedShot {
+      is_shot_called(target.attachment.file_name(), attached, attached_shots(old catalog))
+        == (attached == target)
     }
   }
 
   by_file = shots_by_file(catalog)
-  added = previews.filter(it => it.is_current(by_file))
+  added = previews.filter(it => it.target.is_still_in(by_file))
   set_previews(edit catalog, added)
-  Batch { added, late: previews.filter(it => not it.is_current(by_file)) }
+  Batch { added, late: previews.filter(it => not it.target.is_still_in(by_file)) }
 }
 
 fn set_previews(edit catalog: Catalog, previews: [Preview]) {
   claim has_added(old catalog, catalog, previews)
 
-  keys = Map.of(previews, it => (it.target.shot, it.key))
+  keys = Map.of(previews, it => (it.target.shot(), it.key))
   catalog.change_listings(listing => {
     variant = listing.variant
     for edit attachment in listing.attachments {
@@ -198,8 +201,4 @@ fn set_previews(edit catalog: Catalog, previews: [Preview]) {
       }
     }
   })
-}
-
-fn Preview.is_current(self, by_file: Map<Text, List<NamedShot>>) -> Bool {
-  by_file.get(@target.attachment.file_name()) is some([only]) and only == @target
 }

@@ -1,10 +1,10 @@
-import ../shop { change_sofa, other_range, set_shot, shot_of, small_catalog }
+import ../shop { change_sofa, named_shot, other_range, set_shot, small_catalog }
 import ./examples { front, side }
 import ./sample { sample_catalog }
 
 fn outcomes(catalog: Catalog, names: [Text]) -> List<Text> {
   match_files(catalog, names).map(it => match it {
-    :found(named) => named.title()
+    :found(attached) => attached.named.title()
     :skipped(skip) => skip.name
   })
 }
@@ -29,22 +29,10 @@ test "no file is for a shot that has no name" {
 
 test "a photo's name is trimmed before it's compared, and so is a shot's" {
   var catalog = small_catalog()
-  seen = copy catalog
-  record_photo(
-    edit catalog,
-    seen,
-    shot_of(catalog, "Small · Moss · Steel", side),
-    " d.jpg",
-    "first",
-  )
+  record_photo(edit catalog, named_shot(catalog, "Small · Moss · Steel", side), " d.jpg", "first")
+  other = named_shot(catalog, "Small · Moss · Steel", front)
   name = each("a.jpg ", "d.jpg", "\u{a0}d.jpg")
-  expect record_photo(
-    edit catalog,
-    seen,
-    shot_of(seen, "Small · Moss · Steel", front),
-    name,
-    "second",
-  ) fails NameTaken { .. }
+  expect record_photo(edit catalog, other, name, "second") fails NameTaken { .. }
 }
 
 test "no two of the sample's shots share a file name" {

@@ -7,10 +7,10 @@ import ../navigation
 import ../parts/words
 import ../rules/agenda { Step, blocks }
 import ../rules/credit { Credit, Repair }
+import ../rules/named { NamedSofa }
 import ../rules/planner { Plan }
 import ../rules/running_order { groups_by_sofa }
 import ../rules/standing { Standing, standings }
-import ../rules/variant { Variant }
 import ../sketch/sketch { Sketch }
 import ../store
 import ./spreadsheet
@@ -138,15 +138,15 @@ view Chore(step: Step) {
     <span class="task">{spreadsheet.instruction(step, store.catalog)}</span>
     if step.activity == :move {
       variant = step.job.shot.variant
-      title = store.catalog.range.sofa(variant).title()
+      sofa = NamedSofa(variant, store.catalog.range.sofa(variant))
 
       // Each sofa has its own button, so a press that began beside one can't end beside another.
-      <RuleOut key={(variant, title)} variant={variant} title={title}/>
+      <RuleOut key={sofa} sofa={sofa}/>
     }
   </div>
 }
 
-view RuleOut(variant: Variant, title: Text) {
+view RuleOut(sofa: NamedSofa) {
   fn rule_out(click: PointerEvent) {
     // The second half of a double click would rule out the sofa that took this one's place.
     if click.click_count > 1 { return }
@@ -157,14 +157,14 @@ view RuleOut(variant: Variant, title: Text) {
     }
 
     await next_draw()
-    store.change_and_tell("Planned again without {title}.", it => it.rule_out(variant, title))
+    store.change_and_tell("Planned again without {sofa.title}.", it => it.rule_out(sofa))
   }
 
   // The focus waits for the click, or the list could be planned again under the pointer.
   <button
     type="button"
     class="ghost small commands"
-    aria-label="Can't bring {title}"
+    aria-label="Can't bring {sofa.title}"
     on.mousedown={event.prevent_default()}
     on.click={await rule_out(event)}
   >
