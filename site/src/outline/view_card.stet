@@ -2,6 +2,7 @@
 import icons { Icon }
 import uploads
 import ../navigation
+import ../parts/clicks { is_first_click }
 import ../parts/comparison { Comparison }
 import ../parts/photo_chooser { choose_photo }
 import ../parts/photos
@@ -20,9 +21,7 @@ pub view ViewCard(finding: Finding, camera: Camera, showing: Showing) {
     if files.first() is some(file) { photos.attach_photo(@named, file) }
   }
 
-  fn toggle(click: PointerEvent) {
-    // The second half of a double click would take back what the first did.
-    if click.click_count > 1 { return }
+  fn toggle() {
     own = @named.shot()
     if @has_own {
       store.change_listing(finding.id, it => it.detach(own.camera))
@@ -55,7 +54,7 @@ pub view ViewCard(finding: Finding, camera: Camera, showing: Showing) {
         type="button"
         class="small"
         aria-label="Attach a photo: {camera.name}"
-        on.click={if event.click_count <= 1 { choose_photo(@named) }}
+        on.click={if is_first_click(event) { choose_photo(@named) }}
       >
         <Icon name={icons.image_plus}/>"Attach a photo"
       </button>
@@ -63,7 +62,7 @@ pub view ViewCard(finding: Finding, camera: Camera, showing: Showing) {
         type="button"
         class="ghost small"
         aria-label="{@command}: {camera.name}"
-        on.click={toggle(event)}
+        on.click={if is_first_click(event) { toggle() }}
       >
         {@command}
       </button>

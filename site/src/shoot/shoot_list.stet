@@ -4,6 +4,7 @@ import icons { Icon }
 import widgets/dialog
 import widgets/menus
 import ../navigation
+import ../parts/clicks { is_first_click }
 import ../parts/words
 import ../rules/agenda { Step, blocks }
 import ../rules/credit { Credit, Repair }
@@ -65,9 +66,7 @@ view Commands(plan: Plan) {
     store.change(it => it.keep_list(seen, plan.day))
   }
 
-  fn keep_or_discard(click: PointerEvent) {
-    // The second half of a double click would take back what the first did.
-    if click.click_count > 1 { return }
+  fn keep_or_discard() {
     if @is_kept {
       seen = copy store.catalog
       store.change_and_tell("Discarded the list.", it => it.discard_list(seen))
@@ -98,7 +97,7 @@ view Commands(plan: Plan) {
     <button type="button" class="ghost" on.click={download()}>
       <Icon name={icons.download}/>"Download"
     </button>
-    <button type="button" class="ghost" on.click={keep_or_discard(event)}>
+    <button type="button" class="ghost" on.click={if is_first_click(event) { keep_or_discard() }}>
       if @is_kept {
         <Icon name={icons.pin_off}/>"Discard this list"
       } else {
@@ -148,9 +147,6 @@ view Chore(step: Step) {
 
 view RuleOut(sofa: NamedSofa) {
   fn rule_out(click: PointerEvent) {
-    // The second half of a double click would rule out the sofa that took this one's place.
-    if click.click_count > 1 { return }
-
     // Taking the focus enters any minutes that are being typed, as a step of their own.
     if browser.event_of(click.handle)?.current_target?.as<HTMLElement>() is some(button) {
       button.focus(prevent_scroll: true)
@@ -166,7 +162,7 @@ view RuleOut(sofa: NamedSofa) {
     class="ghost small commands"
     aria-label="Can't bring {sofa.title}"
     on.mousedown={event.prevent_default()}
-    on.click={await rule_out(event)}
+    on.click={if is_first_click(event) { await rule_out(event) }}
   >
     "Can't bring it"
   </button>
