@@ -1,4 +1,3 @@
-import unicode
 import widgets/dialog
 import widgets/shortcuts
 import widgets/tabs
@@ -14,9 +13,8 @@ import ./parts/reports { Reports }
 import ./rules/catalog { Catalog }
 import ./rules/listing { Listing }
 import ./rules/listing_sheet { apply_sheet }
-import ./rules/named { NamedShot }
 import ./rules/outline
-import ./rules/photo_library { is_free_for }
+import ./rules/photo_library { record_photo }
 import ./rules/sample { sample_catalog }
 import ./setup/cameras_screen { CamerasScreen }
 import ./setup/range_screen { RangeScreen }
@@ -25,23 +23,16 @@ import ./sketch/sketch { Weaves }
 import ./store
 import ./toolbar { Toolbar }
 
-// Reading a photo takes time, so its shot is checked in the very catalog that it's attached to.
-claim before Catalog.record_shot(current, shot, _, file) {
-  file is none
-    or any NamedShot.is_still_in(chosen, checked) returned true {
-      checked == current and chosen.shot() == shot
-    }
-}
-
-// No command gives a shot another's file name. An import has a claim of its own.
-claim before Catalog.record_shot(current, shot, name, _) {
-  is_free_for(unicode.trim(name), shot, current)
-}
-
-claim never uses Listing.attach except [Catalog.record_shot, apply_sheet, sample_catalog]
+// Every shot is attached by one of these, so no command gets around their claims.
+claim never uses Listing.attach except [
+  Catalog.mark_taken,
+  record_photo,
+  apply_sheet,
+  sample_catalog,
+]
 
 // No command can mark a day's shots without heeding the kept list.
-claim never uses Catalog.record_shots except [Catalog.mark_all_taken]
+claim never uses Catalog.mark_each_taken except [Catalog.mark_all_taken]
 
 // Listings are removed only by the command that tells of their shots.
 claim never uses outline.remove except [removing.remove]

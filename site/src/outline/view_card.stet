@@ -26,7 +26,7 @@ pub view ViewCard(finding: Finding, camera: Camera, showing: Showing) {
     if @has_own {
       store.change_listing(finding.id, it => it.detach(own.camera))
     } else {
-      store.change(it => it.record_shot(own))
+      store.change(it => it.mark_taken(own))
     }
   }
 

@@ -239,6 +239,21 @@ pub spec fn has_recorded(before: Catalog, after: Catalog, shots: [Shot]) -> Bool
     }
 }
 
+// Apart from this attachment on this sofa, every name and photo was there before.
+pub spec fn holds_nothing_new_but(
+  sofa: Variant,
+  added: Attachment,
+  before: Catalog,
+  after: Catalog,
+) -> Bool {
+  every now in after.listings() {
+    every held in now.attachments {
+      (now.variant == sofa and held == added)
+        or before.listings().any(was => was.variant == now.variant and was.attachments.has(held))
+    }
+  }
+}
+
 // Each listing still has every shot that it had, with the same file name and photo.
 spec fn keeps_photos(before: Catalog, after: Catalog) -> Bool {
   every at, node in before.nodes {
@@ -249,34 +264,28 @@ spec fn keeps_photos(before: Catalog, after: Catalog) -> Bool {
   }
 }
 
-// Attaches a shot that has been taken to its sofa's listing, if that and its view are still here.
-// Only a new photo takes the place of a shot that's already there.
-pub fn Catalog.record_shot(edit self, shot: Shot, name: Str = "", file: Text? = none) {
+// Attaches a shot with no name to its sofa's listing, if that and its view are still here. A shot
+// that's already there stays. Photos are attached by `record_photo`.
+pub fn Catalog.mark_taken(edit self, shot: Shot) {
   claim has_recorded(old self, self, [shot])
-  claim if file is none { keeps_photos(old self, self) }
+  claim keeps_photos(old self, self)
 
-  // No other shot gets a name or a photo.
-  claim every now in @listings() {
-    every held in now.attachments {
-      (now.variant == shot.variant and held == Attachment { camera: shot.camera, name, file })
-        or (old self).listings()
-          .any(was => was.variant == now.variant and was.attachments.has(held))
-    }
-  }
+  // No shot gets a name or a photo.
+  claim holds_nothing_new_but(shot.variant, Attachment { camera: shot.camera }, old self, self)
 
   if @camera(shot.camera) is none { return }
-  attachment = Attachment { camera: shot.camera, name, file }
   @change_listings(listing => {
-    is_wanted = file is not none or listing.attachment(shot.camera) is none
-    if listing.variant == shot.variant and is_wanted { listing.attach(attachment) }
+    if listing.variant == shot.variant and listing.attachment(shot.camera) is none {
+      listing.attach(Attachment { camera: shot.camera })
+    }
   })
 }
 
-pub fn Catalog.record_shots(edit self, shots: [Shot]) {
+pub fn Catalog.mark_each_taken(edit self, shots: [Shot]) {
   claim has_recorded(old self, self, shots)
   claim keeps_photos(old self, self)
 
-  for shot in shots { @record_shot(shot) }
+  for shot in shots { @mark_taken(shot) }
 }
 
 // Those of the shots that their sofas don't have yet.
@@ -338,7 +347,7 @@ pub fn Catalog.mark_all_taken(edit self, seen: Catalog, proposed: [Shot]) {
   }
 
   @kept = none
-  @record_shots(shots)
+  @mark_each_taken(shots)
 }
 
 pub fn Catalog.rule_out(edit self, chosen: NamedSofa) {

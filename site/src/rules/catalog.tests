@@ -1,4 +1,5 @@
 import ./examples { Few, SmallListing, catalog_of }
+import ./photo_library { record_photo }
 import ./range { combinations }
 
 // Two sizes in two fabrics, on one kind of legs.
@@ -88,13 +89,17 @@ test "a group follows its option after rows have been moved, and so does one tha
     == ["Fern", "Fern", "Outlet", "Rust"]
 }
 
+fn photograph(edit catalog: Catalog, shot: Shot, name: Str, key: Str) {
+  record_photo(edit catalog, find_shot(shot, catalog) else panic("it's here"), name, key)
+}
+
 test "a shot is attached to its own sofa alone, even one that can't be brought in" {
   var catalog = four_sofas()
   is_available = each(true, false)
   catalog.change_listings(it => it.is_available = is_available)
   shot = Shot { variant: catalog.listings()[1].variant, camera: catalog.cameras[0].id }
-  catalog.record_shot(shot, name: "old.jpg", file: "photo-1")
-  catalog.record_shot(shot, name: "new.jpg", file: "photo-2")
+  photograph(edit catalog, shot, "old.jpg", "photo-1")
+  photograph(edit catalog, shot, "new.jpg", "photo-2")
   expect catalog.listings().map(it => it.attachments)
     == [[], [Attachment { camera: shot.camera, name: "new.jpg", file: "photo-2" }], [], []]
 }
@@ -104,8 +109,8 @@ test "recording a day's shots leaves the photos that were there" {
   catalog.add_camera()
   (front, other) = (catalog.cameras[0].id, catalog.cameras[1].id)
   (first, second) = (catalog.listings()[0].variant, catalog.listings()[1].variant)
-  catalog.record_shot(Shot { variant: first, camera: front }, name: "a.jpg", file: "photo-1")
-  catalog.record_shots([
+  photograph(edit catalog, Shot { variant: first, camera: front }, "a.jpg", "photo-1")
+  catalog.mark_each_taken([
     Shot { variant: first, camera: other },
     Shot { variant: second, camera: front },
   ])
@@ -193,7 +198,7 @@ fn take_step(edit catalog: Catalog, step: Step) {
     :add_listings(into) => _ = catalog.add_listings(catalog.range.variants(), into: into)
     :nest_by(level) => catalog.nest_by([level])
     :shoot_everything(camera) =>
-      catalog.record_shots(catalog.range.variants().map(variant => Shot { variant, camera }))
+      catalog.mark_each_taken(catalog.range.variants().map(variant => Shot { variant, camera }))
   }
 }
 

@@ -1,4 +1,3 @@
-import ./camera { Shot }
 import ./catalog { empty_catalog }
 import ./examples { Few, SmallListing, cameras, catalog_of, front, side }
 import ./import_summary { summarize }
@@ -195,8 +194,11 @@ test "whatever the photos are called, importing an export keeps them and their p
   for (which, at, name) in photos {
     listings = catalog.listings()
     if listings.is_empty() { break }
-    shot = Shot { variant: listings[Int(which) % listings.size].variant, camera: cameras[at].id }
-    catalog.record_shot(shot, name: spell(name), file: "preview {which}")
+
+    // Names may be shared here, as they can be in a backup.
+    sofa = listings[Int(which) % listings.size].variant
+    photo = Attachment { camera: cameras[at].id, name: spell(name), file: "preview {which}" }
+    catalog.change_listings(it => if it.variant == sofa { it.attach(photo) })
   }
 
   before = copy catalog

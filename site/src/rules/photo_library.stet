@@ -1,7 +1,7 @@
 // The shots in a catalog by the names of their files, and which photo belongs to which.
 import unicode
 import ./camera { Shot }
-import ./catalog { Catalog, Refusal, has_recorded }
+import ./catalog { Catalog, Refusal, has_recorded, holds_nothing_new_but }
 import ./listing { Attachment, Listing }
 import ./named { NamedShot, NamedSofa }
 import ./outline { Node }
@@ -90,22 +90,45 @@ fn AttachedShot.is_still_in(self, by_file: Map<Text, List<AttachedShot>>) -> Boo
 // A photo was refused, since this other shot has its file name.
 pub data NameTaken { holder: NamedShot }
 
-// Makes the photo that's stored under `key` the shot that was chosen.
+// Makes the photo that's stored under `key` the shot that was chosen, in place of any that's there.
+// This is the only way to attach a photo, and all of its guards are here.
 pub fn record_photo(edit catalog: Catalog, chosen: NamedShot, name: Str, key: Str) {
-  spec shot = chosen.shot()
-  claim shares_no_new_name(old catalog, catalog)
-  claim if succeeds { has_recorded(old catalog, catalog, [shot]) } else { catalog == old catalog }
+  spec photo = Attachment { camera: chosen.camera, name, file: key }
+
+  // Reading a photo takes time, so its shot is checked in the very catalog that it's attached to.
   claim succeeds
-    == (chosen.is_still_in(old catalog) and is_free_for(unicode.trim(name), shot, old catalog))
+    == (chosen.is_still_in(old catalog)
+      and is_free_for(unicode.trim(name), chosen.shot(), old catalog))
+  claim if succeeds {
+    has_recorded(old catalog, catalog, [chosen.shot()])
+  } else {
+    catalog == old catalog
+  }
+
+  // No other shot gets a name or a photo, and no two come to share a name.
+  claim holds_nothing_new_but(chosen.sofa.variant, photo, old catalog, catalog)
+  claim shares_no_new_name(old catalog, catalog)
 
   if not chosen.is_still_in(catalog) { fail Refusal.too_late_to_attach }
+  shot = chosen.shot()
   if shots_by_file(catalog).get(unicode.trim(name)) is some(holders)
-      and holders.all(it => it.shot() != chosen.shot())
+      and holders.all(it => it.shot() != shot)
       and holders.first() is some(holder) {
+    prove is_filed_as(unicode.trim(name), holder.shot(), catalog)
     fail NameTaken { holder: holder.named }
   }
 
-  catalog.record_shot(chosen.shot(), name: name, file: key)
+  set_photo(edit catalog, shot, name, key)
+}
+
+fn set_photo(edit catalog: Catalog, shot: Shot, name: Str, key: Str) {
+  spec photo = Attachment { camera: shot.camera, name, file: key }
+  proved require catalog.camera(shot.camera) is not none
+  claim has_recorded(old catalog, catalog, [shot])
+  claim holds_nothing_new_but(shot.variant, photo, old catalog, catalog)
+
+  attachment = Attachment { camera: shot.camera, name, file: key }
+  catalog.change_listings(it => if it.variant == shot.variant { it.attach(attachment) })
 }
 
 // Why a photo wasn't added.

@@ -10,7 +10,7 @@ test "a shoot leaves a sound catalog, and the next day's plan promises none of i
 ) {
   var catalog = Catalog { ..catalog_of(wanted, levels), studio: small.studio() }
   first = plan_for(catalog)
-  catalog.record_shots(first.day.shots())
+  catalog.mark_each_taken(first.day.shots())
   expect catalog.is_sound()
 
   second = rehearse(catalog)
