@@ -10,9 +10,10 @@ import ./parts/photo_chooser { PhotoChooser }
 import ./parts/photos { PhotoProgress }
 import ./parts/removing
 import ./parts/reports { Reports }
-import ./rules/catalog { Catalog }
+import ./rules/list_commands { mark_all_taken }
 import ./rules/listing { Listing }
 import ./rules/listing_sheet { apply_sheet }
+import ./rules/marking { mark_each_taken, mark_taken }
 import ./rules/outline
 import ./rules/photo_library { record_photo }
 import ./rules/sample { sample_catalog }
@@ -24,15 +25,10 @@ import ./store
 import ./toolbar { Toolbar }
 
 // Every shot is attached by one of these, so no command gets around their claims.
-claim never uses Listing.attach except [
-  Catalog.mark_taken,
-  record_photo,
-  apply_sheet,
-  sample_catalog,
-]
+claim never uses Listing.attach except [mark_taken, record_photo, apply_sheet, sample_catalog]
 
 // No command can mark a day's shots without heeding the kept list.
-claim never uses Catalog.mark_each_taken except [Catalog.mark_all_taken]
+claim never uses mark_each_taken except [mark_all_taken]
 
 // Listings are removed only by the command that tells of their shots.
 claim never uses outline.remove except [removing.remove]

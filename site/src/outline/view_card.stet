@@ -9,6 +9,7 @@ import ../parts/photos
 import ../rules/audit { Finding }
 import ../rules/borrowing { Picture, Showing, distance }
 import ../rules/camera { Camera }
+import ../rules/marking { mark_taken }
 import ../rules/named { NamedShot, NamedSofa }
 import ../store
 
@@ -26,7 +27,7 @@ pub view ViewCard(finding: Finding, camera: Camera, showing: Showing) {
     if @has_own {
       store.change_listing(finding.id, it => it.detach(own.camera))
     } else {
-      store.change(it => it.mark_taken(own))
+      store.change(it => mark_taken(edit it, own))
     }
   }
 

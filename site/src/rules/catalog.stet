@@ -1,17 +1,14 @@
 // Everything that the imagery manager has entered, and the changes that they can make to it.
 import json { Json }
 import unicode
-import ./camera { Camera, Shot }
+import ./camera { Camera }
 import ./kept_list { KeptList }
-import ./listing { Attachment, Listing, existing_shots }
-import ./named { NamedSofa, find_shot }
+import ./listing { Listing }
 import ./nesting { Level }
 import ./outline { Node }
 import ./range { Range }
-import ./timetable { Studio, Timetable }
+import ./timetable { Studio }
 import ./variant { Feature, Reveals, Variant }
-
-part lemmas/catalog
 
 // Beyond this, the page would be too slow to work in.
 pub const max_listings = 2000
@@ -207,166 +204,6 @@ pub fn Catalog.nest_by(edit self, levels: [Level]) {
   rows = replace(edit @nodes, []).filter(node => node.content is :listing(_))
   @levels = levels
   nesting.file(edit @nodes, edit @next_id, rows, levels, @range)
-}
-
-// The listing has gained those of the shots that are of its sofa, in a known view. It has lost
-// none, and is otherwise as it was.
-pub spec fn has_gained(before: Listing, after: Listing, shots: [Shot], cameras: [Camera]) -> Bool {
-  after.variant == before.variant
-    and after.visits == before.visits
-    and after.is_available == before.is_available
-    and every shot: Shot {
-      after.has_shot(shot)
-        == (before.has_shot(shot)
-          or (shots.has(shot)
-            and shot.variant == before.variant
-            and cameras.any(it => it.id == shot.camera)))
-    }
-}
-
-// Every listing has gained its shots, and nothing else in the catalog has changed.
-pub spec fn has_recorded(before: Catalog, after: Catalog, shots: [Shot]) -> Bool {
-  after == Catalog { ..before, nodes: after.nodes }
-    and after.nodes.size == before.nodes.size
-    and every at, node in before.nodes {
-      after.nodes[at].id == node.id
-        and after.nodes[at].parent == node.parent
-        and match node.content {
-          :group(_) => after.nodes[at].content == node.content
-          :listing(was) =>
-            after.nodes[at].content is :listing(now) and has_gained(was, now, shots, before.cameras)
-        }
-    }
-}
-
-// Apart from this attachment on this sofa, every name and photo was there before.
-pub spec fn holds_nothing_new_but(
-  sofa: Variant,
-  added: Attachment,
-  before: Catalog,
-  after: Catalog,
-) -> Bool {
-  every now in after.listings() {
-    every held in now.attachments {
-      (now.variant == sofa and held == added)
-        or before.listings().any(was => was.variant == now.variant and was.attachments.has(held))
-    }
-  }
-}
-
-// Each listing still has every shot that it had, with the same file name and photo.
-spec fn keeps_photos(before: Catalog, after: Catalog) -> Bool {
-  every at, node in before.nodes {
-    if node.content is :listing(was) {
-      after.nodes.get(at)?.content is some(:listing(now))
-        and every kept in was.attachments { now.attachments.has(kept) }
-    }
-  }
-}
-
-// Attaches a shot with no name to its sofa's listing, if that and its view are still here. A shot
-// that's already there stays. Photos are attached by `record_photo`.
-pub fn Catalog.mark_taken(edit self, shot: Shot) {
-  claim has_recorded(old self, self, [shot])
-  claim keeps_photos(old self, self)
-
-  // No shot gets a name or a photo.
-  claim holds_nothing_new_but(shot.variant, Attachment { camera: shot.camera }, old self, self)
-
-  if @camera(shot.camera) is none { return }
-  @change_listings(listing => {
-    if listing.variant == shot.variant and listing.attachment(shot.camera) is none {
-      listing.attach(Attachment { camera: shot.camera })
-    }
-  })
-}
-
-pub fn Catalog.mark_each_taken(edit self, shots: [Shot]) {
-  claim has_recorded(old self, self, shots)
-  claim keeps_photos(old self, self)
-
-  for shot in shots { @mark_taken(shot) }
-}
-
-// Those of the shots that their sofas don't have yet.
-pub fn Catalog.untaken(self, shots: [Shot]) -> List<Shot> {
-  claim every shot: Shot {
-    result.has(shot) == (shots.has(shot) and not @listings().any(it => it.has_shot(shot)))
-  }
-
-  taken = Set.of(existing_shots(@listings()))
-  shots.filter(shot => not taken.has(shot))
-}
-
-// Keeps the day that was showing in `seen`, unless that's out of date.
-pub fn Catalog.keep_list(edit self, seen: Catalog, day: Timetable) {
-  claim succeeds == (old self == seen)
-  claim if succeeds and old @kept is none {
-    self == Catalog { ..old self, kept: KeptList(day) }
-  } else {
-    self == old self
-  }
-
-  if self != seen { fail Refusal.too_late_for_list }
-  if @kept is none { @kept = KeptList(day) }
-}
-
-// Ends the list that was kept in `seen`, and never another that has taken its place.
-pub fn Catalog.discard_list(edit self, seen: Catalog) {
-  claim succeeds == (old @kept == seen.kept)
-  claim self == if succeeds { Catalog { ..old self, kept: none } } else { old self }
-
-  if @kept != seen.kept { fail Refusal.too_late_for_list }
-  @kept = none
-}
-
-// Attaches the shots of the list that was showing in `seen`, and ends it. That's the kept list, if
-// there is one, and otherwise the proposal.
-pub fn Catalog.mark_all_taken(edit self, seen: Catalog, proposed: [Shot]) {
-  spec listed = if old @kept is some(kept) { kept.shots() } else { proposed.list() }
-  claim if succeeds {
-    has_recorded(Catalog { ..old self, kept: none }, self, listed)
-  } else {
-    self == old self
-  }
-
-  claim keeps_photos(old self, self)
-
-  // A list that was kept or ended meanwhile isn't the one that the person was asked about.
-  claim succeeds
-    == (old @kept == seen.kept and every shot in listed {
-      find_shot(shot, seen) is some(chosen) and chosen.is_still_in(old self)
-    })
-
-  claim if old self == seen and listed.all(it => find_shot(it, seen) is not none) { succeeds }
-
-  if @kept != seen.kept { fail Refusal.too_late_to_attach }
-  shots = @kept?.shots() else proposed.list()
-  if not shots.all(it => find_shot(it, seen) is some(chosen) and chosen.is_still_in(self)) {
-    fail Refusal.too_late_to_attach
-  }
-
-  @kept = none
-  @mark_each_taken(shots)
-}
-
-pub fn Catalog.rule_out(edit self, chosen: NamedSofa) {
-  claim succeeds == chosen.is_still_in(old self)
-  claim if fails { self == old self }
-  claim self == Catalog { ..old self, nodes: @nodes } and @nodes.size == old @nodes.size
-  claim if succeeds {
-    every at, node in old @nodes {
-      @nodes[at]
-        == if node.content is :listing(was) and was.variant == chosen.variant {
-          Node { ..node, content: :listing(Listing { ..was, is_available: false }) }
-        } else {
-          node
-        }
-    }
-  }
-
-  if not chosen.is_still_in(self) { fail Refusal.too_late_for_list }
-  @change_listings(listing => if listing.variant == chosen.variant { listing.is_available = false })
 }
 
 pub fn Catalog.is_true_to_kept_list(self) -> Bool {

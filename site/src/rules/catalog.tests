@@ -1,16 +1,8 @@
-import ./examples { Few, SmallListing, catalog_of }
-import ./photo_library { record_photo }
+import ./camera { Shot }
+import ./examples { Few, SmallListing, catalog_of, four_sofas }
+import ./listing { Attachment }
+import ./marking { mark_each_taken }
 import ./range { combinations }
-
-// Two sizes in two fabrics, on one kind of legs.
-fn four_sofas() -> Catalog {
-  var catalog = empty_catalog()
-  for name in ["Small", "Large"] { _ = catalog.add_option(:size, name) }
-  for name in ["Moss", "Rust"] { _ = catalog.add_option(:fabric, name) }
-  _ = catalog.add_option(:legs, "Oak")
-  _ = catalog.add_listings(catalog.range.variants())
-  catalog
-}
 
 // The names of the groups above each listing.
 fn paths(catalog: Catalog) -> List<Text> {
@@ -87,35 +79,6 @@ test "a group follows its option after rows have been moved, and so does one tha
   catalog.rename_option(:fabric, moss, "Fern")
   expect catalog.nodes.filter_map(it => it.group_name()).sorted()
     == ["Fern", "Fern", "Outlet", "Rust"]
-}
-
-fn photograph(edit catalog: Catalog, shot: Shot, name: Str, key: Str) {
-  record_photo(edit catalog, find_shot(shot, catalog) else panic("it's here"), name, key)
-}
-
-test "a shot is attached to its own sofa alone, even one that can't be brought in" {
-  var catalog = four_sofas()
-  is_available = each(true, false)
-  catalog.change_listings(it => it.is_available = is_available)
-  shot = Shot { variant: catalog.listings()[1].variant, camera: catalog.cameras[0].id }
-  photograph(edit catalog, shot, "old.jpg", "photo-1")
-  photograph(edit catalog, shot, "new.jpg", "photo-2")
-  expect catalog.listings().map(it => it.attachments)
-    == [[], [Attachment { camera: shot.camera, name: "new.jpg", file: "photo-2" }], [], []]
-}
-
-test "recording a day's shots leaves the photos that were there" {
-  var catalog = four_sofas()
-  catalog.add_camera()
-  (front, other) = (catalog.cameras[0].id, catalog.cameras[1].id)
-  (first, second) = (catalog.listings()[0].variant, catalog.listings()[1].variant)
-  photograph(edit catalog, Shot { variant: first, camera: front }, "a.jpg", "photo-1")
-  catalog.mark_each_taken([
-    Shot { variant: first, camera: other },
-    Shot { variant: second, camera: front },
-  ])
-  expect catalog.listings()[0].attachments
-    == [Attachment { camera: front, name: "a.jpg", file: "photo-1" }, Attachment { camera: other }]
 }
 
 test "the last camera view stays" {
@@ -197,8 +160,10 @@ fn take_step(edit catalog: Catalog, step: Step) {
     :add_group(parent) => _ = catalog.add_group("Group", parent)
     :add_listings(into) => _ = catalog.add_listings(catalog.range.variants(), into: into)
     :nest_by(level) => catalog.nest_by([level])
-    :shoot_everything(camera) =>
-      catalog.mark_each_taken(catalog.range.variants().map(variant => Shot { variant, camera }))
+    :shoot_everything(camera) => mark_each_taken(
+      edit catalog,
+      catalog.range.variants().map(variant => Shot { variant, camera }),
+    )
   }
 }
 

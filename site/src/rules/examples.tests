@@ -34,6 +34,16 @@ pub fn sofa(size: Int, fabric: Int, legs: Int) -> Variant { Variant { size, fabr
 
 pub fn shot(variant: Variant, camera: Camera) -> Shot { Shot { variant, camera: camera.id } }
 
+// Two sizes in two fabrics, on one kind of legs.
+pub fn four_sofas() -> Catalog {
+  var catalog = empty_catalog()
+  for name in ["Small", "Large"] { _ = catalog.add_option(:size, name) }
+  for name in ["Moss", "Rust"] { _ = catalog.add_option(:fabric, name) }
+  _ = catalog.add_option(:legs, "Oak")
+  _ = catalog.add_listings(catalog.range.variants())
+  catalog
+}
+
 // There are few of these, so that generated sofas often look alike.
 pub type Few = Int where 0 <= it <= 2
 pub data SmallSofa { size: Few, fabric: Few, legs: Few }

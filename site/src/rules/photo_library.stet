@@ -1,8 +1,9 @@
 // The shots in a catalog by the names of their files, and which photo belongs to which.
 import unicode
 import ./camera { Shot }
-import ./catalog { Catalog, Refusal, has_recorded, holds_nothing_new_but }
+import ./catalog { Catalog, Refusal }
 import ./listing { Attachment, Listing }
+import ./marking { has_recorded, holds_nothing_new_but }
 import ./named { NamedShot, NamedSofa }
 import ./outline { Node }
 

@@ -1,9 +1,11 @@
 // What the page promises of a shoot, set against what the audit finds once it has been taken.
 import ./audit { Audit, Finding, is_count_of }
 import ./camera { Camera, Shot }
-import ./catalog { Catalog, has_gained, listings_gain_their_shots }
+import ./catalog { Catalog }
 import ./credit { Credit, credit, is_repaired }
+import ./list_commands { mark_all_taken }
 import ./listing { Listing, existing_shots, is_fully_pictured, is_pictured, their_shots_decide }
+import ./marking { has_gained, listings_gain_their_shots }
 import ./planner { Plan, plan }
 import ./single_repair { fits_alone }
 import ./variant { Variant }
@@ -109,7 +111,7 @@ pub fn rehearse(catalog: Catalog) -> Rehearsal {
   }
 
   var later = copy catalog
-  later.mark_all_taken(catalog, shots) catch _ { panic("nothing has changed meanwhile") }
+  mark_all_taken(edit later, catalog, shots) catch _ { panic("nothing has changed meanwhile") }
   (before, after) = (Audit(catalog), Audit(later))
   proof listings_gain_their_shots(Catalog { ..catalog, kept: none }, later, shots)
 

@@ -1,4 +1,5 @@
 import ./examples { SmallListing, SmallStudio, catalog_of }
+import ./marking { mark_each_taken }
 import ./nesting { Level }
 import ./sample { sample_catalog }
 import ./timetable { Studio }
@@ -10,7 +11,7 @@ test "a shoot leaves a sound catalog, and the next day's plan promises none of i
 ) {
   var catalog = Catalog { ..catalog_of(wanted, levels), studio: small.studio() }
   first = plan_for(catalog)
-  catalog.mark_each_taken(first.day.shots())
+  mark_each_taken(edit catalog, first.day.shots())
   expect catalog.is_sound()
 
   second = rehearse(catalog)

@@ -8,6 +8,8 @@ import ../parts/clicks { is_first_click }
 import ../parts/words
 import ../rules/agenda { Step, blocks }
 import ../rules/credit { Credit, Repair }
+import ../rules/list_commands { discard_list, keep_list, mark_all_taken, rule_out }
+import ../rules/marking
 import ../rules/named { NamedSofa }
 import ../rules/planner { Plan }
 import ../rules/running_order { groups_by_sofa }
@@ -63,13 +65,13 @@ view Commands(plan: Plan) {
   // The crew is only handed a list that has been kept.
   fn keep() -> ignorable Bool {
     seen = copy store.catalog
-    store.change(it => it.keep_list(seen, plan.day))
+    store.change(it => keep_list(edit it, seen, plan.day))
   }
 
   fn keep_or_discard() {
     if @is_kept {
       seen = copy store.catalog
-      store.change_and_tell("Discarded the list.", it => it.discard_list(seen))
+      store.change_and_tell("Discarded the list.", it => discard_list(edit it, seen))
     } else {
       keep()
     }
@@ -83,11 +85,11 @@ view Commands(plan: Plan) {
 
   fn record() {
     (shots, seen) = (plan.day.shots(), copy store.catalog)
-    (question, detail) = question_for(seen.untaken(shots).size)
+    (question, detail) = question_for(marking.untaken(seen, shots).size)
     if not await dialog.confirm(question, detail: detail, accept: "Mark as taken") { return }
-    count = store.catalog.untaken(shots).size
+    count = marking.untaken(store.catalog, shots).size
     news = if count == 0 { "Finished the list." } else { "Attached {words.shots(count)}." }
-    store.change_and_tell(news, it => it.mark_all_taken(seen, shots))
+    store.change_and_tell(news, it => mark_all_taken(edit it, seen, shots))
   }
 
   <div class="row commands">
@@ -146,14 +148,14 @@ view Chore(step: Step) {
 }
 
 view RuleOut(sofa: NamedSofa) {
-  fn rule_out(click: PointerEvent) {
+  fn press(click: PointerEvent) {
     // Taking the focus enters any minutes that are being typed, as a step of their own.
     if browser.event_of(click.handle)?.current_target?.as<HTMLElement>() is some(button) {
       button.focus(prevent_scroll: true)
     }
 
     await next_draw()
-    store.change_and_tell("Planned again without {sofa.title}.", it => it.rule_out(sofa))
+    store.change_and_tell("Planned again without {sofa.title}.", it => rule_out(edit it, sofa))
   }
 
   // The focus waits for the click, or the list could be planned again under the pointer.
@@ -162,7 +164,7 @@ view RuleOut(sofa: NamedSofa) {
     class="ghost small commands"
     aria-label="Can't bring {sofa.title}"
     on.mousedown={event.prevent_default()}
-    on.click={if is_first_click(event) { await rule_out(event) }}
+    on.click={if is_first_click(event) { await press(event) }}
   >
     "Can't bring it"
   </button>

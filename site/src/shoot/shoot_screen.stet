@@ -2,6 +2,7 @@
 import widgets/tabs
 import ../parts/coverage_map { CoverageMap }
 import ../rules/backlog { Backlog }
+import ../rules/marking { untaken }
 import ../rules/planner { Plan }
 import ../rules/promise { day_for }
 import ../store
@@ -28,7 +29,7 @@ pub view ShootScreen() {
         }
         <Outcome
           plan={@plan}
-          untaken={store.catalog.untaken(@plan.day.shots()).size}
+          untaken={untaken(store.catalog, @plan.day.shots()).size}
           today={store.audit.whole}
         />
         <Details plan={@plan}/>

@@ -1,5 +1,5 @@
 // What `has_recorded` says of the rows holds of the listings too, position by position.
-part of catalog
+part of marking
 
 pub proof fn listings_gain_their_shots(before: Catalog, after: Catalog, shots: [Shot]) {
   require has_recorded(before, after, shots)
