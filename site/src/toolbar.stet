@@ -1,7 +1,7 @@
 // The commands that apply to the whole catalog.
 import icons { Icon }
 import widgets/shortcuts
-import ./file_menu { FileMenu }
+import ./files/file_menu { FileMenu }
 import ./store
 
 pub type Command = undo | redo

@@ -1,4 +1,5 @@
-// Listings to and from a spreadsheet, which is how a shop's visit counts usually arrive.
+// Listings to and from a spreadsheet: their visits, whether their sofas can be brought in, and the
+// file names of their shots.
 import csv
 import unicode
 import ./audit { Audit }
@@ -8,12 +9,10 @@ import ./catalog { Catalog, Refusal, max_listings }
 import ./listing { Attachment, Visits }
 import ./listing_update { GivenShot, Update, apply_updates }
 import ./photo_library { shares_no_new_name, shots_by_file }
+import ./text_file { FileProblem, csv_text }
 import ./variant { Feature, Variant }
 
 pub data SheetRow { number: Int, size: Text, fabric: Text, legs: Text, update: Update }
-
-// Why a file can't be imported, in words for the person who chose it.
-pub data FileProblem { message: Text }
 
 // The columns that an import reads.
 type Column = option(Feature) | visits | can_be_brought | shot(camera: Int)
@@ -222,8 +221,7 @@ pub fn write_sheet(catalog: Catalog, audit: Audit) -> Text {
     sheet.end_row()
   }
 
-  // Without this mark, Excel garbles accents.
-  "\u{feff}{sheet.take_text()}"
+  csv_text(sheet)
 }
 
 // It's blank only if there's no shot.

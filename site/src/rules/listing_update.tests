@@ -1,6 +1,7 @@
 import ./catalog { Catalog }
 import ./examples { Few, SmallListing, SmallSofa, cameras, catalog_of }
-import ./listing_sheet { FileProblem, apply_sheet, read_sheet }
+import ./listing_sheet { apply_sheet, read_sheet }
+import ./text_file { FileProblem }
 
 // There are few of these, so that generated shots often share a name.
 table Cell | text: Str   | file: Str {

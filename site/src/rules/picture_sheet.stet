@@ -5,6 +5,7 @@ import ./borrowing { Picture, Showing }
 import ./camera { Camera }
 import ./catalog { Catalog }
 import ./listing_sheet { file_cell }
+import ./text_file { csv_text }
 import ./variant { Feature, Variant }
 
 data PictureRow { sold: Variant, camera: Camera, showing: Showing }
@@ -43,8 +44,7 @@ pub fn write_pictures(catalog: Catalog) -> Text {
     )
   }
 
-  // Without this mark, Excel garbles accents.
-  "\u{feff}{sheet.take_text()}"
+  csv_text(sheet)
 }
 
 fn file_and_sofa(picture: Picture, catalog: Catalog) -> (Text, Text) {

@@ -3,6 +3,7 @@ import browser
 import icons { Icon }
 import widgets/dialog
 import widgets/menus
+import ../files/transfer { download }
 import ../navigation
 import ../parts/clicks { is_first_click }
 import ../parts/words
@@ -77,10 +78,9 @@ view Commands(plan: Plan) {
     }
   }
 
-  fn download() {
+  fn keep_and_download() {
     if not keep() { return }
-    text = spreadsheet.shoot_list(plan, store.catalog)
-    Files.download(Files.from_bytes("shoot-list.csv", "text/csv", text))
+    download("shoot-list.csv", "text/csv", spreadsheet.shoot_list(plan, store.catalog))
   }
 
   fn record() {
@@ -96,7 +96,7 @@ view Commands(plan: Plan) {
     <button type="button" class="ghost" on.click={if keep() { Window.print() }}>
       <Icon name={icons.printer}/>"Print"
     </button>
-    <button type="button" class="ghost" on.click={download()}>
+    <button type="button" class="ghost" on.click={keep_and_download()}>
       <Icon name={icons.download}/>"Download"
     </button>
     <button type="button" class="ghost" on.click={if is_first_click(event) { keep_or_discard() }}>

@@ -5,6 +5,7 @@ import ../rules/agenda { Step, agenda }
 import ../rules/catalog { Catalog }
 import ../rules/planner { Plan }
 import ../rules/standing { standings }
+import ../rules/text_file { csv_text }
 
 pub fn instruction(step: Step, catalog: Catalog) -> Text {
   match step.activity {
@@ -44,6 +45,5 @@ pub fn shoot_list(plan: Plan, catalog: Catalog) -> Text {
     sheet.write_row(row)
   }
 
-  // Without this mark, Excel garbles accents.
-  "\u{feff}{sheet.take_text()}"
+  csv_text(sheet)
 }

@@ -4,28 +4,23 @@ import json
 import uploads
 import widgets/dialog
 import widgets/menus { Menu, MenuItem }
-import ./navigation
-import ./parts/photos
-import ./parts/reports
-import ./parts/words
-import ./rules/catalog { Catalog, empty_catalog, read_catalog }
-import ./rules/import_summary { ImportSummary, summarize }
-import ./rules/listing_sheet { FileProblem, apply_sheet, read_sheet, write_sheet }
-import ./rules/picture_sheet { write_pictures }
-import ./rules/sample { sample_catalog }
-import ./store
+import ../navigation
+import ../parts/photos
+import ../parts/reports
+import ../parts/words
+import ../rules/catalog { Catalog, empty_catalog, read_catalog }
+import ../rules/import_summary { ImportSummary, summarize }
+import ../rules/listing_sheet { apply_sheet, read_sheet, write_sheet }
+import ../rules/picture_sheet { write_pictures }
+import ../rules/sample { sample_catalog }
+import ../rules/text_file { FileProblem }
+import ../store
+import ./transfer { download, read_text }
 
 table Source | title: Str        | accept: Str      | advice: Str {
   sheet      | "Import listings" | ".csv,.tsv,.txt" | "Choose a CSV file with the columns Size, Fabric and Legs, and any of Visits, Can be brought (Yes or No) and Shot for a view (its file name). Listings that are here are updated, and new ones are added."
   photos     | "Add photos"      | "image/*"        | "Choose as many photos as you like. Each becomes the preview of the shot that has its file name, so import those names first."
   backup     | "Open a backup"   | ".json"          | "Choose a backup that this page saved. It takes the place of the range that's open."
-}
-
-// A full range is far smaller than this, and a photo chosen by mistake needn't be read.
-const largest_file = 10_000_000
-
-fn download(name: Str, content_type: Str, text: Str) {
-  Files.download(Files.from_bytes(name, content_type, text))
 }
 
 fn replace_catalog(next: Catalog, news: Str) {
@@ -101,8 +96,7 @@ view OpenDialog(source: Source, on.close) {
   action open(file: File) {
     skip if running
 
-    text = if Files.size(file) > largest_file { none } else { await Files.read_text(file) }
-    load(source, text) catch refused {
+    load(source, await read_text(file)) catch refused {
       @problem = refused.message
       return
     }
@@ -136,8 +130,7 @@ view OpenDialog(source: Source, on.close) {
   </dialog.Dialog>
 }
 
-fn load(source: Source, contents: Text?) {
-  text = contents else fail FileProblem { message: "That isn't a UTF-8 text file of up to 10 MB." }
+fn load(source: Source, text: Str) {
   match source {
     :backup => {
       opened = read_catalog(text)
