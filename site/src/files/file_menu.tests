@@ -1,5 +1,6 @@
 import json
 import test_tabs { css, role }
+import ../rules/catalog { Catalog }
 import ../shop {
   drop_file, enter, exported, import_sheet, open_backup, open_shop, opening_totals, pick,
   saved_catalog, small_catalog, totals, visits_heading,

@@ -1,9 +1,9 @@
 import test_tabs { BrowserTab, becomes_true, css, open_tab, role, wait }
-import ./rules/audit { Audit }
-import ./rules/catalog { Catalog }
-import ./rules/sample { sample_catalog }
-import ./rules/variant { Feature }
-import ./shop {
+import ../rules/audit { Audit }
+import ../rules/catalog { Catalog }
+import ../rules/sample { sample_catalog }
+import ../rules/variant { Feature }
+import ../shop {
   comes_to_say, enter, exported, give_photo, headline, import_sheet, kept_catalog, mark_all, news,
   open_listing, open_shoot, open_shop, opening_totals, pick, save_elsewhere, saved_catalog,
   small_catalog, steps, totals,
