@@ -85,7 +85,7 @@ spec fn is_under_way(steps: [Step], studio: Studio) -> Bool {
 }
 
 pub fn agenda(day: Timetable) -> List<Step> {
-  claim result.sum(step => step.minutes) == day.minutes()
+  claim result.sum(step => step.minutes) == day.elapsed()
   claim can_be_followed(result, day.studio)
 
   // The timetable's shots are each taken once, in its order.
@@ -100,7 +100,7 @@ pub fn agenda(day: Timetable) -> List<Step> {
   // A crew that wants a break gets just one on any day that runs past its time, and isn't kept in
   // the studio only to take it.
   claim breaks_in(result)
-    == if day.studio.break_minutes > 0 and day.minutes() > day.studio.break_by { 1 } else { 0 }
+    == if day.studio.break_minutes > 0 and day.elapsed() > day.studio.break_by { 1 } else { 0 }
   claim if result.last() is some(last) { last.activity == :shoot }
 
   first = day.slots.first() else return []

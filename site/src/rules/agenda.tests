@@ -43,7 +43,7 @@ test "a list with a break is the list without one, moved on from the first step 
   }
 
   day = Timetable(studio, jobs)
-  expect agenda(day) == expected and day.minutes() == expected.sum(it => it.minutes)
+  expect agenda(day) == expected and day.elapsed() == expected.sum(it => it.minutes)
 }
 
 test "each step starts as the one before it ends" (small: SmallStudio) {

@@ -3,7 +3,7 @@
 import ./backlog { Backlog }
 import ./camera { Lighting }
 import ./running_order { arrange, groups_by_sofa }
-import ./timetable { Job, Studio, minutes_for }
+import ./timetable { Job, Studio, elapsed_for }
 
 // How many shots use each of some things, and how many of those things are in use at all.
 type Usage { shots: List<Int>, in_use: Int = 0 }
@@ -146,7 +146,7 @@ pub fn Draft.jobs(self, backlog: Backlog) -> List<Job> {
 
 // No order is less work than this, since each sofa and lighting is set up at least once, and
 // getting from one stop to the next takes at least one change.
-pub fn Draft.least_minutes(self, studio: Studio) -> Int {
+pub fn Draft.least_work(self, studio: Studio) -> Int {
   if @stops.in_use == 0 { return 0 }
   repeats = max(0, @stops.in_use + 1 - @sofas.in_use - @lightings.in_use)
   changes = @sofas.in_use * studio.move + @lightings.in_use * studio.relight
@@ -154,7 +154,7 @@ pub fn Draft.least_minutes(self, studio: Studio) -> Int {
 }
 
 // The running order is never more work than this, which is what it takes if no block follows on.
-fn Draft.most_minutes(self, studio: Studio) -> Int {
+fn Draft.most_work(self, studio: Studio) -> Int {
   changes = if groups_by_sofa(studio) {
     @sofas.in_use * studio.move + @stops.in_use * studio.relight
   } else {
@@ -165,6 +165,6 @@ fn Draft.most_minutes(self, studio: Studio) -> Int {
 }
 
 pub fn Draft.fits(self, backlog: Backlog, studio: Studio) -> Bool {
-  @most_minutes(studio) <= studio.working_minutes()
-    or minutes_for(arrange(@jobs(backlog), studio), studio) <= studio.available
+  @most_work(studio) <= studio.work_allowed()
+    or elapsed_for(arrange(@jobs(backlog), studio), studio) <= studio.available
 }

@@ -23,9 +23,9 @@ test "a draft's running totals agree with the credit and the clock" (
   jobs = arrange(draft.jobs(backlog), studio)
   earned = credit(listings, cameras, existing_shots(listings), jobs.map(job => job.shot))
   expect draft.worth == earned.visits * (listings.size + 1) + earned.repairs.size
-  work = minutes_for(jobs, Studio { ..studio, break_minutes: 0 })
-  expect draft.least_minutes(studio) <= work <= draft.most_minutes(studio)
+  work = elapsed_for(jobs, Studio { ..studio, break_minutes: 0 })
+  expect draft.least_work(studio) <= work <= draft.most_work(studio)
   if not jobs.is_empty() {
-    expect draft.fits(backlog, studio) == (minutes_for(jobs, studio) <= studio.available)
+    expect draft.fits(backlog, studio) == (elapsed_for(jobs, studio) <= studio.available)
   }
 }

@@ -115,7 +115,7 @@ fn earliest_times(shop: Shop, today: Int) -> Map<Scene, Int> {
 }
 
 // What a shoot list repairs, and the least time in which it can be done.
-pub data Day { visits: Int, listings: Int, minutes: Int }
+pub data Day { visits: Int, listings: Int, elapsed: Int }
 
 // Every day that fits, and repairs something.
 pub fn every_day(shop: Shop) -> List<Day> {
@@ -129,8 +129,8 @@ pub fn every_day(shop: Shop) -> List<Day> {
   }
 
   var days = List<Day>()
-  for scene, minutes in earliest_times(shop, today) {
-    var day = Day { visits: 0, listings: 0, minutes }
+  for scene, elapsed in earliest_times(shop, today) {
+    var day = Day { visits: 0, listings: 0, elapsed }
     for at, listing in shop.listings {
       if is_whole(shop, scene.accurate, at) and not is_whole(shop, today, at) {
         day.visits += listing.visits

@@ -2,7 +2,7 @@
 import json { Json }
 import ./camera { Camera, Shot }
 import ./listing { Listing }
-import ./timetable { Job, Studio, Timetable, end_of, minutes_for }
+import ./timetable { Job, Studio, Timetable, elapsed_for, end_of }
 
 part lemmas/kept_list
 
@@ -34,7 +34,7 @@ pub fn KeptList.is_true_of(self, listings: [Listing], cameras: [Camera], studio:
   to_hand = Set.of(listings.filter(it => it.is_available).map(it => it.variant))
   @studio == studio
     and not @jobs.is_empty()
-    and minutes_for(@jobs, studio) <= studio.available
+    and elapsed_for(@jobs, studio) <= studio.available
     and @jobs.all(
       job => to_hand.has(job.shot.variant) and cameras.any(it => job == Job(job.shot.variant, it))
     )

@@ -22,7 +22,7 @@ const effort = 30_000
 pub data Plan { day: Timetable, credit: Credit }
 
 pub fn plan(listings: [Listing], cameras: [Camera], studio: Studio) -> Plan {
-  claim result.day.studio == studio and result.day.minutes() <= studio.available
+  claim result.day.studio == studio and result.day.elapsed() <= studio.available
 
   // No sofa that's ruled out is on the list, and each shot is given its own view's time and lights.
   claim every slot in result.day.slots { slot.job.is_doable(listings, cameras) }
@@ -111,7 +111,7 @@ fn choose_jobs(backlog: Backlog, studio: Studio, first: [Job] = []) -> List<Job>
 // sofas, whose listings get pictures of their very own.
 fn merit(draft: Draft, backlog: Backlog, studio: Studio) -> (Int, Int, Int) {
   popularity = draft.sofas_on_set().sum(sofa => backlog.worth[sofa])
-  (draft.worth, -draft.least_minutes(studio), popularity)
+  (draft.worth, -draft.least_work(studio), popularity)
 }
 
 // Sends back up to a dozen sofas, and usually repairs a much visited listing that greed wouldn't
@@ -136,10 +136,10 @@ fn shake(edit draft: Draft, backlog: Backlog, studio: Studio, edit rng: random.R
 fn fill(edit draft: Draft, backlog: Backlog, studio: Studio) {
   claim if (old draft).keeps_to(backlog) { draft.keeps_to(backlog) }
 
-  var limit = studio.working_minutes()
+  var limit = studio.work_allowed()
   while best_offer(edit draft, backlog, studio, limit) is some(offer) {
-    // An offer's minutes are a low estimate. If it doesn't fit, others as long seldom will.
-    if not repair_if_time(edit draft, backlog, studio, offer.listing) { limit = offer.minutes - 1 }
+    // An offer's work is a low estimate. If it doesn't fit, others as long seldom will.
+    if not repair_if_time(edit draft, backlog, studio, offer.listing) { limit = offer.work - 1 }
   }
 }
 
@@ -152,23 +152,23 @@ fn repair_if_time(edit draft: Draft, backlog: Backlog, studio: Studio, listing: 
   false
 }
 
-// `minutes` is the least work that the whole day would have once this listing was repaired.
-data Offer { listing: Int, minutes: Int, worth_per_minute: F64 }
+// `work` is the least that the whole day would have once this listing was repaired.
+data Offer { listing: Int, work: Int, worth_per_minute: F64 }
 
 // Tries each listing in turn, and leaves the draft as it was.
 fn best_offer(edit draft: Draft, backlog: Backlog, studio: Studio, limit: Int) -> Offer? {
   claim if (old draft).keeps_to(backlog) { draft.keeps_to(backlog) }
 
   worth_before = draft.worth
-  minutes_before = max(draft.least_minutes(studio), studio.setup)
+  work_before = max(draft.least_work(studio), studio.setup)
   var best: Offer? = none
   for listing in backlog.repairable {
     if draft.repairs(listing) { continue }
     added = draft.repair(backlog, listing)
-    minutes = draft.least_minutes(studio)
-    worth_per_minute = F64(draft.worth - worth_before) / F64(minutes - minutes_before)
-    if minutes <= limit and worth_per_minute > (best?.worth_per_minute else 0.0) {
-      best = Offer { listing, minutes, worth_per_minute }
+    work = draft.least_work(studio)
+    worth_per_minute = F64(draft.worth - worth_before) / F64(work - work_before)
+    if work <= limit and worth_per_minute > (best?.worth_per_minute else 0.0) {
+      best = Offer { listing, work, worth_per_minute }
     }
 
     for need in added { draft.drop(backlog, need) }

@@ -4,7 +4,7 @@ import ./examples {
   SmallListing, SmallStudio, cameras, close_up, front, shot, side, small_shop, sofa,
 }
 import ./listing { Attachment }
-import ./timetable { minutes_for }
+import ./timetable { elapsed_for }
 import ./variant { Reveals }
 
 // One front shot takes 10 + 15 + 5 + 10 minutes, and each further one takes 25.
@@ -75,7 +75,7 @@ fn best_possible(listings: [Listing], day: Studio, so_far: [Job]) -> Int {
     for camera in [front, side] {
       if is_shown_truly(listing.variant, [camera], existing + shots) { continue }
       longer = so_far + [Job(listing.variant, camera)]
-      if minutes_for(longer, day) <= day.available {
+      if elapsed_for(longer, day) <= day.available {
         best = max(best, best_possible(listings, day, longer))
       }
     }
@@ -132,7 +132,7 @@ test "a break takes the time of a shot, and a day with no time for it is over be
     Listing { variant: sofa(1, 1, 1), visits: 50 },
     Listing { variant: sofa(2, 1, 1), visits: 30 },
   ]
-  (available, break_minutes, break_by, visits, minutes) = each(
+  (available, break_minutes, break_by, visits, elapsed) = each(
     (85, 20, 40, 80, 85),
     (84, 20, 40, 50, 40),
     (84, 20, 39, 50, 60),
@@ -141,7 +141,7 @@ test "a break takes the time of a shot, and a day with no time for it is over be
     (59, 20, 39, 0, 0),
   )
   made = plan(listings, [front], Studio { ..studio, available, break_minutes, break_by })
-  expect (made.credit.visits, made.day.minutes()) == (visits, minutes)
+  expect (made.credit.visits, made.day.elapsed()) == (visits, elapsed)
 }
 
 // The greedy search takes the first sofa that would do for each view, and two moves don't fit.
@@ -166,7 +166,7 @@ test "a day that has time for only one stand-in uses the one that serves both vi
 
 test "a shop whose quickest repair the search misses gets it all the same" {
   shop = random_shop(1288)
-  least = every_day(shop).map(it => it.minutes).min() else panic("something can be repaired")
+  least = every_day(shop).map(it => it.elapsed).min() else panic("something can be repaired")
   expect plan(shop.listings, shop.cameras, Studio {
     ..shop.studio,
     available: least,
@@ -225,6 +225,6 @@ test "the most visited listing is repaired on the shortest day that has time for
   set_time_limit(120s)
   var shop = lopsided_shop(each(0..500))
   days = every_day(shop).filter(it => it.visits >= 10_000)
-  shop.studio.available = days.map(it => it.minutes).min() else return
+  shop.studio.available = days.map(it => it.elapsed).min() else return
   expect plan(shop.listings, shop.cameras, shop.studio).credit.visits >= 10_000
 }

@@ -13,7 +13,7 @@ import ./variant { Variant }
 part lemmas/promise
 
 pub fn plan_for(catalog: Catalog) -> Plan {
-  claim result.day.studio == catalog.studio and result.day.minutes() <= catalog.studio.available
+  claim result.day.studio == catalog.studio and result.day.elapsed() <= catalog.studio.available
   claim every slot in result.day.slots { slot.job.is_doable(catalog.listings(), catalog.cameras) }
   claim every listing in catalog.listings() {
     if fits_alone(listing, catalog.listings(), catalog.cameras, catalog.studio) {
@@ -45,7 +45,7 @@ pub fn day_for(catalog: Catalog) -> Plan {
 
   claim if catalog.is_true_to_kept_list() {
     result.day.studio == catalog.studio
-      and result.day.minutes() <= catalog.studio.available
+      and result.day.elapsed() <= catalog.studio.available
       and every slot in result.day.slots { slot.job.is_doable(catalog.listings(), catalog.cameras) }
   }
 

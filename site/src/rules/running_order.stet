@@ -4,7 +4,7 @@
 // that each of those is set up once. The blocks are then laid like dominoes, so that the other one
 // can often stay as it is from the end of one block into the next.
 import ./camera { Lighting }
-import ./timetable { Job, Studio, minutes_for }
+import ./timetable { Job, Studio, elapsed_for }
 import ./variant { Variant }
 
 // One sofa under one lighting. `block` numbers the slower of the two, and `step` the quicker.
@@ -28,8 +28,8 @@ pub fn arrange(jobs: [Job], studio: Studio) -> List<Job> {
     first = opening_job(jobs, lighting) else continue
     places = route(blocks, stop_for(first, sofas, studio))
     ordered = jobs.sorted_by(job => places[stop_for(job, sofas, studio)])
-    minutes = minutes_for(ordered, studio)
-    if minutes < least { (best, least) = (ordered, minutes) }
+    elapsed = elapsed_for(ordered, studio)
+    if elapsed < least { (best, least) = (ordered, elapsed) }
   }
 
   best

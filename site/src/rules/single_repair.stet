@@ -3,13 +3,13 @@
 import ./camera { Camera, Lighting }
 import ./listing { Listing, is_fully_pictured, is_pictured }
 import ./stand_ins { Puzzle, with_stand_ins }
-import ./timetable { Job, Studio, end_of, minutes_for, with_break, work_of }
+import ./timetable { Job, Studio, elapsed_for, end_of, with_break, work_of }
 import ./variant { Reveals, Variant, appearance }
 
 part lemmas/single_repair
 
 // The setup, one move, each of the views' lightings once, and a shot in each view.
-pub spec fn minutes_alone(views: [Camera], studio: Studio) -> Int {
+pub spec fn work_alone(views: [Camera], studio: Studio) -> Int {
   studio.setup
     + studio.move
     + Lighting.all.sum(lighting => if views.any(it => it.lighting == lighting) {
@@ -31,7 +31,7 @@ pub spec fn fits_alone(
   lacking = cameras.filter(it => not is_pictured(listing.variant, it, listings))
   listing.is_available
     and not lacking.is_empty()
-    and with_break(minutes_alone(lacking, studio), studio) <= studio.available
+    and with_break(work_alone(lacking, studio), studio) <= studio.available
 }
 
 pub spec fn would_repair(
@@ -138,8 +138,7 @@ fn lacking_views(sold: Variant, cameras: [Camera], pictured: Set<Look>) -> List<
 // there isn't time for them.
 fn own_jobs(sofa: Variant, views: [Camera], studio: Studio) -> List<Job>? {
   claim (result is not none)
-    == (not views.is_empty()
-      and with_break(minutes_alone(views, studio), studio) <= studio.available)
+    == (not views.is_empty() and with_break(work_alone(views, studio), studio) <= studio.available)
   claim if result is some(jobs) {
     end_of(jobs, studio) <= studio.available
       and views.all(view => jobs.has(Job(sofa, view)))
@@ -156,7 +155,7 @@ fn own_jobs(sofa: Variant, views: [Camera], studio: Studio) -> List<Job>? {
     invariant work_of(jobs, studio)
       == studio.setup
         + (if jobs.is_empty() { 0 } else { studio.move })
-        + Lighting.all[..done].sum(lit => minutes_under(lit, views, studio))
+        + Lighting.all[..done].sum(lit => work_under(lit, views, studio))
 
     spec before = jobs
     for at, view in views {
@@ -173,12 +172,12 @@ fn own_jobs(sofa: Variant, views: [Camera], studio: Studio) -> List<Job>? {
       invariant work_of(jobs, studio)
         == work_of(before, studio)
           + (if before.is_empty() and not jobs.is_empty() { studio.move } else { 0 })
-          + minutes_under(lighting, views[..at], studio)
+          + work_under(lighting, views[..at], studio)
 
       if view.lighting == lighting { jobs.push(Job(sofa, view)) }
     }
   }
 
   proof lightings_share_the_views(views, studio)
-  if jobs.is_empty() or minutes_for(jobs, studio) > studio.available { none } else { jobs }
+  if jobs.is_empty() or elapsed_for(jobs, studio) > studio.available { none } else { jobs }
 }

@@ -8,7 +8,7 @@ test "a repair is found on the shortest day that has time for one, and not a min
   seed = each(0..150)
   shop = if each(false, true) { shop_with_break(seed) } else { random_shop(seed) }
   (listings, cameras) = (shop.listings, shop.cameras)
-  least = every_day(shop).map(it => it.minutes).min() else shop.studio.available + 1
+  least = every_day(shop).map(it => it.elapsed).min() else shop.studio.available + 1
   expect single_repair(listings, cameras, Studio { ..shop.studio, available: least - 1 }) is none
   if least > shop.studio.available { return }
 

@@ -1,11 +1,11 @@
 // The quickest way to picture a sofa that can't be brought in, by photographing others.
 import ./camera { Camera, Lighting }
 import ./listing { Listing }
-import ./timetable { Job, Studio, end_of, minutes_for }
+import ./timetable { Job, Studio, elapsed_for, end_of }
 import ./variant { Feature, Variant, is_accurate }
 
 // Some shots in order, and the views that are still left after them.
-data Route { jobs: List<Job>, minutes: Int, left: List<Camera> }
+data Route { jobs: List<Job>, elapsed: Int, left: List<Camera> }
 
 spec fn Route.keeps_to(self, listings: [Listing], views: [Camera]) -> Bool {
   @jobs.all(it => it.is_doable(listings, views)) and @left.all(it => views.has(it))
@@ -53,7 +53,7 @@ pub fn with_stand_ins(
   // The quickest route is always taken further, so another that leaves the same views, sofa and
   // lights can't do better.
   var routes = Heap<Route>(), seen = Set<(List<Int>, Variant?, Lighting?)>()
-  routes.push(Route { jobs: [], minutes: 0, left: views }, is_quicker)
+  routes.push(Route { jobs: [], elapsed: 0, left: views }, is_quicker)
   while routes.pop(is_quicker) is some(route) {
     invariant every waiting in routes.items() { waiting.keeps_to(listings, views) }
     invariant every waiting in routes.items() { waiting.is_on_course(sold, views, studio) }
@@ -76,7 +76,7 @@ pub fn with_stand_ins(
   none
 }
 
-fn is_quicker(a: Route, b: Route) -> Bool { a.minutes < b.minutes }
+fn is_quicker(a: Route, b: Route) -> Bool { a.elapsed < b.elapsed }
 
 // Adds every shot that one sofa can give under one lighting. It's none if there are no such shots,
 // or if they'd leave too little time for the rest.
@@ -116,11 +116,11 @@ fn with_stop(
   }
 
   if left.size == route.left.size { return none }
-  minutes = minutes_for(jobs, studio)
+  elapsed = elapsed_for(jobs, studio)
   relights = Lighting.all.count(other => other != lighting and left.any(it => it.lighting == other))
-  least_left = left.sum(it => Int(it.minutes)) + relights * studio.relight
-  if studio.end_after(minutes, least_left) > studio.available { return none }
-  Route { jobs, minutes, left }
+  work_left = left.sum(it => Int(it.minutes)) + relights * studio.relight
+  if studio.end_after(elapsed, work_left) > studio.available { return none }
+  Route { jobs, elapsed, left }
 }
 
 // The sofas to hand, less each one that shares no more with `sold` than another does. With three

@@ -13,11 +13,11 @@ fn first_try(views: [Camera], listings: [Listing], studio: Studio) -> List<Job>?
 }
 
 // Tries every sofa for every view, in every order.
-fn least_minutes(views: [Camera], sofas: [Variant], studio: Studio, so_far: [Job]) -> Int? {
-  if views.is_empty() { return minutes_for(so_far, studio) }
+fn least_elapsed(views: [Camera], sofas: [Variant], studio: Studio, so_far: [Job]) -> Int? {
+  if views.is_empty() { return elapsed_for(so_far, studio) }
   views
     .flat_map(view => sofas.filter(it => is_accurate(view.reveals, it, sold)).filter_map(sofa => {
-      least_minutes(views.filter(it => it != view), sofas, studio, so_far + [Job(sofa, view)])
+      least_elapsed(views.filter(it => it != view), sofas, studio, so_far + [Job(sofa, view)])
     }))
     .min()
 }
@@ -36,7 +36,7 @@ test "stand-ins are found just when some choice and order of them fits" {
 
   studio = Studio { available: 1440, setup: 5, move: rng.below(15), relight: rng.below(15) }
   sofas = listings.filter(it => it.is_available).map(it => it.variant)
-  least = least_minutes(views, sofas, studio, []) else {
+  least = least_elapsed(views, sofas, studio, []) else {
     expect first_try(views, listings, studio) is none
     return
   }

@@ -1,4 +1,8 @@
 // The clock of a studio day. A Timetable can't be made to run over, whatever is put in it.
+//
+// A total of minutes is named for whether it has the break. `work` leaves the break out, and is
+// compared with `Studio.work_allowed`. `elapsed` and `end` include it, and are compared with
+// `Studio.available`. Plain `minutes` are those of a single shot or step.
 import json { Json }
 import ./camera { Camera, Lighting, Shot, ShotMinutes, minutes_in_a_day }
 import ./listing { Listing }
@@ -32,7 +36,7 @@ pub fn Studio.end_after(self, start: Int, work: Int) -> Int {
 
 // The most work that fits in the booking, including the setup. A day either has time for the break
 // as well, or is over before that's due.
-pub fn Studio.working_minutes(self) -> Int {
+pub fn Studio.work_allowed(self) -> Int {
   claim every work: Int { (work <= result) == (with_break(work, self) <= @available) }
 
   max(@available - @break_minutes, min(@break_by, @available))
@@ -146,7 +150,7 @@ fn slot_after(previous: read Slot?, job: Job, studio: Studio) -> Slot {
 }
 
 // A day with no shots needs no setup, and has no break.
-pub fn Timetable.minutes(self) -> Int {
+pub fn Timetable.elapsed(self) -> Int {
   claim 0 <= result <= @studio.available
   claim result
     == if @slots.is_empty() {
@@ -164,8 +168,8 @@ pub fn Timetable.relights(self) -> Int { @slots.count(slot => slot.changes_light
 
 pub fn Timetable.shots(self) -> List<Shot> { @slots.map(slot => slot.job.shot) }
 
-// How long these jobs would take in this order, whether or not the day is long enough.
-pub fn minutes_for(jobs: [Job], studio: Studio) -> Int {
+// How long these jobs would take in this order, with any break, even if the day is too short.
+pub fn elapsed_for(jobs: [Job], studio: Studio) -> Int {
   claim result == if jobs.is_empty() { 0 } else { end_of(jobs, studio) }
 
   var last: Slot? = none

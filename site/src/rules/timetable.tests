@@ -12,8 +12,8 @@ const jobs = [
 test "a move or a change of lights is paid for only when it's needed" {
   day = Timetable(studio, jobs)
   expect day.slots.map(slot => (slot.start, slot.end)) == [(30, 62), (62, 74), (74, 94), (94, 118)]
-  expect (day.minutes(), day.moves(), day.relights()) == (118, 3, 3)
-  expect minutes_for(jobs, studio) == 118
+  expect (day.elapsed(), day.moves(), day.relights()) == (118, 3, 3)
+  expect elapsed_for(jobs, studio) == 118
 }
 
 test "a shot may end on the last minute, but not after it" {
@@ -23,7 +23,7 @@ test "a shot may end on the last minute, but not after it" {
 
 test "a day too short for its setup has no shots and takes no time" {
   day = Timetable(Studio { ..studio, available: 20 }, jobs)
-  expect day.slots.is_empty() and day.minutes() == 0
+  expect day.slots.is_empty() and day.elapsed() == 0
 }
 
 fn ends_with_break_by(break_by: Minutes) -> List<Int> {
@@ -39,13 +39,13 @@ test "the break delays the first job that would end after its time, and all that
 
 test "the break has to fit too, unless the day is over before it" {
   resting = Studio { ..studio, break_minutes: 20, break_by: 100 }
-  expect Timetable(Studio { ..resting, available: 138 }, jobs).minutes() == 138
-  expect Timetable(Studio { ..resting, available: 137 }, jobs).minutes() == 94
-  expect Timetable(Studio { ..resting, break_minutes: 1440 }, jobs).minutes() == 94
-  expect Timetable(Studio { ..resting, break_by: 0 }, []).minutes() == 0
+  expect Timetable(Studio { ..resting, available: 138 }, jobs).elapsed() == 138
+  expect Timetable(Studio { ..resting, available: 137 }, jobs).elapsed() == 94
+  expect Timetable(Studio { ..resting, break_minutes: 1440 }, jobs).elapsed() == 94
+  expect Timetable(Studio { ..resting, break_by: 0 }, []).elapsed() == 0
 }
 
 test "jobs are all kept just when their minutes fit" (any_studio: Studio, any_jobs: List<Job>) {
   is_all_kept = Timetable(any_studio, any_jobs).slots.size == any_jobs.size
-  expect is_all_kept == (minutes_for(any_jobs, any_studio) <= any_studio.available)
+  expect is_all_kept == (elapsed_for(any_jobs, any_studio) <= any_studio.available)
 }

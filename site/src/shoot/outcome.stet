@@ -54,7 +54,7 @@ view Timeline(day: Timetable) {
   <section class="timeline">
     <p class="caption">
       <span>"Studio time, setup included"</span>
-      <strong>"{day.minutes()} of {day.studio.available} min"</strong>
+      <strong>"{day.elapsed()} of {day.studio.available} min"</strong>
     </p>
     <div class="track" aria-hidden="true">
       for at, step in @steps key at {

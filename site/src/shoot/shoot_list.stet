@@ -54,8 +54,8 @@ pub view ShootList(plan: Plan) {
       </ol>
     }
     <p class="end-of-day">
-      <time>{words.clock(plan.day.minutes())}</time>
-      "Finished, with {words.duration(plan.day.studio.available - plan.day.minutes())} to spare"
+      <time>{words.clock(plan.day.elapsed())}</time>
+      "Finished, with {words.duration(plan.day.studio.available - plan.day.elapsed())} to spare"
     </p>
   </section>
 }

@@ -86,7 +86,7 @@ fn why_no_shots() -> (Text, Text) {
 
   var advice =
     "It needs time to set up, carry a sofa in, light it and take every view that it lacks."
-  if store.catalog.studio.working_minutes() < store.catalog.studio.available {
+  if store.catalog.studio.work_allowed() < store.catalog.studio.available {
     advice += " The break takes some of the day too."
   }
 

@@ -5,12 +5,12 @@ spec fn shooting_under(lighting: Lighting, views: [Camera]) -> Int {
   views.sum(it => if it.lighting == lighting { Int(it.minutes) } else { 0 })
 }
 
-spec fn minutes_under(lighting: Lighting, views: [Camera], studio: Studio) -> Int {
+spec fn work_under(lighting: Lighting, views: [Camera], studio: Studio) -> Int {
   shooting_under(lighting, views)
     + (if views.any(it => it.lighting == lighting) { studio.relight } else { 0 })
 }
 
 proof fn lightings_share_the_views(views: [Camera], studio: Studio) {
-  claim studio.setup + studio.move + Lighting.all.sum(it => minutes_under(it, views, studio))
-    == minutes_alone(views, studio)
+  claim studio.setup + studio.move + Lighting.all.sum(it => work_under(it, views, studio))
+    == work_alone(views, studio)
 }
