@@ -1,6 +1,7 @@
 // The pictures that the shop lacks, and the listings that are waiting for each of them.
 // Listings and needs are known here by their positions, and a sofa by that of its listing.
 import ./camera { Camera }
+import ./covered_looks { CoveredLooks }
 import ./listing { Listing, existing_shots }
 import ./timetable { Job }
 import ./variant { Variant, appearance }
@@ -38,7 +39,8 @@ pub fn Backlog.new(listings: [Listing], cameras: [Camera]) -> Backlog {
     cameras.has(need.camera) and need.has_sofas_to_hand(listings)
   }
 
-  needs = cameras.flat_map(camera => needs_in(camera, listings))
+  covered = CoveredLooks(cameras, existing_shots(listings))
+  needs = cameras.flat_map(camera => needs_in(camera, listings, covered))
   var needs_of = List.filled(listings.size, List<Int>())
   for at, need in needs {
     for listing in need.listings { needs_of[listing].push(at) }
@@ -60,15 +62,13 @@ pub fn Backlog.new(listings: [Listing], cameras: [Camera]) -> Backlog {
   }
 }
 
-fn needs_in(camera: Camera, listings: [Listing]) -> List<Need> {
+fn needs_in(camera: Camera, listings: [Listing], covered: CoveredLooks) -> List<Need> {
   claim every need in result { need.camera == camera and need.has_sofas_to_hand(listings) }
 
-  taken = existing_shots(listings).filter(shot => shot.camera == camera.id)
-  pictured = Set.of(taken.map(shot => appearance(camera.reveals, shot.variant)))
   var needs = Map<Variant, Need>()
   for at, listing in listings {
+    if covered.has(listing.variant, camera) { continue }
     look = appearance(camera.reveals, listing.variant)
-    if pictured.has(look) { continue }
     edit need = needs.get_or_insert(look, Need { camera })
     need.listings.push(at)
     if listing.is_available { need.sofas.push(at) }

@@ -1,8 +1,9 @@
 // What a removal cost, which is found by comparing the range before it and after.
 import ./camera { Camera, Shot, is_shown_truly }
 import ./catalog { Catalog }
+import ./covered_looks { CoveredLooks }
 import ./listing { existing_shots, is_fully_pictured, their_shots_decide }
-import ./variant { Variant, appearance }
+import ./variant { Variant }
 
 pub data Loss {
   listings: Int,
@@ -40,8 +41,8 @@ pub fn Loss.new(before: Catalog, after: Catalog) -> Loss {
   }
 
   (still_here, sofas) = (Set.of(left), remaining.map(it => it.variant))
-  was_accurate = shown_truly(sofas, before.cameras, had)
-  is_accurate = shown_truly(sofas, after.cameras, left)
+  was_accurate = accurate_sofas(sofas, before.cameras, had)
+  is_accurate = accurate_sofas(sofas, after.cameras, left)
   Loss {
     listings: earlier.size - remaining.size,
     shots: had.count(shot => not still_here.has(shot)),
@@ -51,24 +52,9 @@ pub fn Loss.new(before: Catalog, after: Catalog) -> Loss {
   }
 }
 
-// Asking `is_shown_truly` of each sofa would take seconds in a large range.
-fn shown_truly(sofas: [Variant], cameras: [Camera], shots: [Shot]) -> Set<Variant> {
+fn accurate_sofas(sofas: [Variant], cameras: [Camera], shots: [Shot]) -> Set<Variant> {
   claim every sofa in sofas { result.has(sofa) == is_shown_truly(sofa, cameras, shots) }
 
-  var shown = sofas.list()
-  for done, camera in cameras {
-    invariant every sofa in sofas {
-      shown.has(sofa) == cameras[..done].all(seen => shots.any(it => it.suits(seen, sofa)))
-    }
-
-    taken = shots.filter(it => it.camera == camera.id)
-    looks = Set.of(taken.map(it => appearance(camera.reveals, it.variant)))
-    prove every sofa in sofas {
-      looks.has(appearance(camera.reveals, sofa)) == shots.any(it => it.suits(camera, sofa))
-    }
-
-    shown.retain(sofa => looks.has(appearance(camera.reveals, sofa)))
-  }
-
-  Set.of(shown)
+  covered = CoveredLooks(cameras, shots)
+  Set.of(sofas.filter(sofa => cameras.all(camera => covered.has(sofa, camera))))
 }

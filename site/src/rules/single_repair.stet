@@ -1,10 +1,11 @@
 // Shots that repair one listing. The planner's search cuts corners, and this one doesn't, so it
 // finds any listing that the planner passed over, and would win more than its whole day.
 import ./camera { Camera, Lighting }
-import ./listing { Listing, is_fully_pictured, is_pictured }
+import ./covered_looks { CoveredLooks }
+import ./listing { Listing, existing_shots, is_fully_pictured, is_pictured }
 import ./stand_ins { Puzzle, with_stand_ins }
 import ./timetable { Job, Studio, elapsed_for, end_of, with_break, work_of }
-import ./variant { Reveals, Variant, appearance }
+import ./variant { Variant }
 
 part lemmas/single_repair
 
@@ -73,7 +74,13 @@ pub fn single_repair(
     }
   }
 
-  pictured = pictured_looks(listings, cameras)
+  covered = CoveredLooks(cameras, existing_shots(listings))
+  prove every camera in cameras {
+    every sold: Variant {
+      covered.has(sold, camera) == is_pictured(sold, camera, listings)
+    }
+  }
+
   by_visits = listings.sorted_by(it => -it.visits)
   var unsolvable = Set<Puzzle>()
   for done, listing in by_visits {
@@ -82,7 +89,7 @@ pub fn single_repair(
     }
 
     if listing.visits < least_visits { break }
-    lacking = lacking_views(listing.variant, cameras, pictured)
+    lacking = cameras.filter(camera => not covered.has(listing.variant, camera))
     prove lacking == cameras.filter(it => not is_pictured(listing.variant, it, listings))
 
     // Stand-ins are never quicker than the listing's own sofa would be.
@@ -98,40 +105,6 @@ pub fn single_repair(
   }
 
   none
-}
-
-// How a sofa looks in one view.
-data Look { camera: Int, reveals: Reveals, appearance: Variant }
-
-fn look(sofa: Variant, camera: Camera) -> Look {
-  Look { camera: camera.id, reveals: camera.reveals, appearance: appearance(camera.reveals, sofa) }
-}
-
-fn pictured_looks(listings: [Listing], cameras: [Camera]) -> Set<Look> {
-  claim every camera in cameras {
-    every sold: Variant {
-      result.has(look(sold, camera)) == is_pictured(sold, camera, listings)
-    }
-  }
-
-  looks = listings.flat_map(
-    listing => cameras
-      .filter(camera => listing.attachments.any(it => it.camera == camera.id))
-      .map(camera => look(listing.variant, camera))
-  )
-  prove every camera in cameras {
-    every owner in listings {
-      if owner.attachments.any(it => it.camera == camera.id) {
-        looks.has(look(owner.variant, camera))
-      }
-    }
-  }
-
-  Set.of(looks)
-}
-
-fn lacking_views(sold: Variant, cameras: [Camera], pictured: Set<Look>) -> List<Camera> {
-  cameras.filter(camera => not pictured.has(look(sold, camera)))
 }
 
 // One sofa in all of these views, with each lighting set once. It's none if there are no views, or

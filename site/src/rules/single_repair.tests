@@ -1,8 +1,9 @@
 import ./credit { credit }
 import ./every_day { every_day, random_shop, shop_with_break }
 import ./examples { front, sofa }
-import ./listing { Attachment, existing_shots }
+import ./listing { Attachment }
 import ./timetable { Timetable }
+import ./variant { Reveals }
 
 test "a repair is found on the shortest day that has time for one, and not a minute sooner" {
   seed = each(0..150)
