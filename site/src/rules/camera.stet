@@ -47,3 +47,10 @@ pub fn is_shown_truly(sold: Variant, cameras: [Camera], shots: [Shot]) -> Bool {
 
   cameras.all(camera => shots.any(shot => shot.suits(camera, sold)))
 }
+
+// Whichever pictures listings switch to, a new shot never spoils one that was accurate. No other
+// proof relies on this. It's a promise of its own, which README.md makes.
+pub proof fn new_shots_do_no_harm(sold: Variant, cameras: [Camera], before: [Shot], after: [Shot]) {
+  require every shot in before { after.has(shot) }
+  claim if is_shown_truly(sold, cameras, before) { is_shown_truly(sold, cameras, after) }
+}

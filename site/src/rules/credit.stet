@@ -122,9 +122,3 @@ pub fn credit(
 }
 
 pub fn Credit.for_shot(self, shot: Int) -> List<Repair> { @repairs.filter(it => it.shot == shot) }
-
-// Whichever pictures listings switch to, a new shot never spoils one that was accurate.
-pub proof fn new_shots_do_no_harm(sold: Variant, cameras: [Camera], before: [Shot], after: [Shot]) {
-  require every shot in before { after.has(shot) }
-  claim if is_shown_truly(sold, cameras, before) { is_shown_truly(sold, cameras, after) }
-}

@@ -3,7 +3,7 @@ import ./camera { Camera, Shot }
 import ./catalog { Catalog, empty_catalog }
 import ./listing { Attachment, Listing }
 import ./nesting { Level }
-import ./timetable { Studio }
+import ./timetable { Studio, Timetable }
 import ./variant { Feature, Reveals, Variant }
 
 pub const front = Camera {
@@ -85,6 +85,11 @@ pub fn catalog_of(wanted: [SmallListing], levels: [Level]) -> Catalog {
 
   expect catalog.is_sound()
   catalog
+}
+
+// How many times a sofa is carried in, and how many times the lights are set.
+pub fn moves_and_relights(day: Timetable) -> (Int, Int) {
+  (day.slots.count(it => it.moves_sofa), day.slots.count(it => it.changes_lights))
 }
 
 pub type Chore = Int where 0 <= it <= 25

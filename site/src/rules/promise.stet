@@ -1,10 +1,10 @@
 // What the page promises of a shoot, set against what the audit finds once it has been taken.
-import ./audit { Audit, Finding, is_count_of }
+import ./audit { Audit, Finding }
 import ./camera { Camera, Shot }
 import ./catalog { Catalog }
 import ./credit { Credit, credit, is_repaired }
 import ./list_commands { mark_all_taken }
-import ./listing { Listing, existing_shots, is_fully_pictured, is_pictured, their_shots_decide }
+import ./listing { Listing, existing_shots, is_fully_pictured, is_pictured }
 import ./marking { has_gained, listings_gain_their_shots }
 import ./planner { Plan, plan }
 import ./single_repair { fits_alone }

@@ -1,12 +1,11 @@
-import ./examples { SmallSofa, close_up, front, side, sofa }
+import ./examples { SmallSofa, close_up, front, moves_and_relights, side, sofa }
 import ./timetable { Timetable }
 
 const heavy_sofas = Studio { available: 1440, setup: 0, move: 20, relight: 5 }
 const fussy_lights = Studio { ..heavy_sofas, move: 5, relight: 20 }
 
 fn changes(jobs: [Job], studio: Studio) -> (Int, Int) {
-  day = Timetable(studio, arrange(jobs, studio))
-  (day.moves(), day.relights())
+  moves_and_relights(Timetable(studio, arrange(jobs, studio)))
 }
 
 fn three_sofas_twice() -> List<Job> {

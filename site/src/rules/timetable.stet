@@ -162,10 +162,6 @@ pub fn Timetable.elapsed(self) -> Int {
   @slots.last()?.end else 0
 }
 
-pub fn Timetable.moves(self) -> Int { @slots.count(slot => slot.moves_sofa) }
-
-pub fn Timetable.relights(self) -> Int { @slots.count(slot => slot.changes_lights) }
-
 pub fn Timetable.shots(self) -> List<Shot> { @slots.map(slot => slot.job.shot) }
 
 // How long these jobs would take in this order, with any break, even if the day is too short.

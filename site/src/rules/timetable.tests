@@ -1,4 +1,4 @@
-import ./examples { close_up, front, side, sofa }
+import ./examples { close_up, front, moves_and_relights, side, sofa }
 
 const studio = Studio { available: 480, setup: 30, move: 15, relight: 7 }
 
@@ -12,7 +12,7 @@ const jobs = [
 test "a move or a change of lights is paid for only when it's needed" {
   day = Timetable(studio, jobs)
   expect day.slots.map(slot => (slot.start, slot.end)) == [(30, 62), (62, 74), (74, 94), (94, 118)]
-  expect (day.elapsed(), day.moves(), day.relights()) == (118, 3, 3)
+  expect day.elapsed() == 118 and moves_and_relights(day) == (3, 3)
   expect elapsed_for(jobs, studio) == 118
 }
 

@@ -48,6 +48,9 @@ pub fn is_accurate(reveals: Reveals, shown: Variant, sold: Variant) -> Bool {
   // A sofa's own picture is never called misleading.
   claim if shown == sold { result }
 
+  // So sofas can be grouped, and their shots looked up, by their appearance.
+  claim result == (appearance(reveals, shown) == appearance(reveals, sold))
+
   (not reveals.size or shown.size == sold.size)
     and (not reveals.fabric or shown.fabric == sold.fabric)
     and (not reveals.legs or shown.legs == sold.legs)
@@ -73,9 +76,4 @@ pub fn appearance(reveals: Reveals, variant: Variant) -> Variant {
     fabric: if reveals.fabric { variant.fabric } else { 0 },
     legs: if reveals.legs { variant.legs } else { 0 },
   }
-}
-
-pub proof fn looking_alike_is_accuracy(reveals: Reveals, shown: Variant, sold: Variant) {
-  claim (appearance(reveals, shown) == appearance(reveals, sold))
-    == is_accurate(reveals, shown, sold)
 }
