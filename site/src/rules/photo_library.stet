@@ -74,6 +74,14 @@ pub fn shots_by_file(catalog: Catalog) -> Map<Text, List<AttachedShot>> {
 }
 
 fn attached_shots(catalog: Catalog) -> List<AttachedShot> {
+  claim every name: Text {
+    every shot: Shot {
+      is_filed_as(name, shot, catalog)
+        == (name != ""
+          and result.any(it => it.shot() == shot and it.attachment.file_name() == name))
+    }
+  }
+
   catalog.listings().flat_map(listing => {
     sofa = NamedSofa(listing.variant, catalog.range.sofa(listing.variant))
     listing.attachments.map(attachment => {
