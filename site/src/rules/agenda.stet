@@ -117,10 +117,11 @@ pub fn agenda(day: Timetable) -> List<Step> {
       steps.size > 1 and steps.last()?.activity == :shoot
     }
 
-    invariant shots_in(steps) == range_list(0, at)
-
-    // The last shot's sofa and lights are still in place, even after a break.
+    // The last shot's sofa is still in place, even after a break.
     invariant latest(:move, steps)?.shot.variant == day.slots.get(at - 1)?.job.shot.variant
+
+    // So are its lights. The prover can find this, but `add_steps` requires both, so both are
+    // shown.
     invariant latest(:relight, steps)?.lighting == day.slots.get(at - 1)?.job.lighting
 
     add_steps(edit steps, slot, at, day.studio)

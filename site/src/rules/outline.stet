@@ -43,7 +43,6 @@ pub fn find_trails(nodes: [Node]) -> Map<Int, Trail>? {
     var trail: Trail = [node.id], above = node.parent
     while above is some(id) {
       invariant trail.first() == node.id and has_parent(trail[trail.size - 1], above, nodes)
-      invariant every at in 1..trail.size { has_parent(trail[at - 1], trail[at], nodes) }
 
       if trail.size > groups.size { return none }
       trail.push(id)

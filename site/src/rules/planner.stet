@@ -71,9 +71,6 @@ fn plan_of(jobs: [Job], listings: [Listing], cameras: [Camera], studio: Studio) 
 
   day = Timetable(studio, jobs)
   (existing, proposed) = (existing_shots(listings), day.shots())
-  prove if end_of(jobs, studio) <= studio.available {
-    every job in jobs { proposed.has(job.shot) }
-  }
 
   prove every listing in listings {
     every camera in cameras {

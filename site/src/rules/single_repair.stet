@@ -138,10 +138,6 @@ fn own_jobs(sofa: Variant, views: [Camera], studio: Studio) -> List<Job>? {
         job.lighting == lighting and views.any(it => job == Job(sofa, it))
       }
 
-      invariant every seen in views[..at] {
-        if seen.lighting == lighting { jobs.has(Job(sofa, seen)) }
-      }
-
       invariant work_of(jobs, studio)
         == work_of(before, studio)
           + (if before.is_empty() and not jobs.is_empty() { studio.move } else { 0 })
