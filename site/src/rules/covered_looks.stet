@@ -1,6 +1,6 @@
 // The appearances that the shots cover in each view. Searching the shots for each sofa would take
 // seconds in a large range, and this answers with one lookup.
-import ./camera { Camera, Shot }
+import ./camera { Camera, Shot, is_shown_truly }
 import ./variant { Reveals, Variant, appearance }
 
 // How a sofa looks in one view.
@@ -19,6 +19,10 @@ pub fn CoveredLooks.new(cameras: [Camera], shots: [Shot]) -> CoveredLooks {
     }
   }
 
+  claim every sold: Variant {
+    result.has_every_view(sold, cameras) == is_shown_truly(sold, cameras, shots)
+  }
+
   looks = cameras.flat_map(
     camera => shots.filter(it => it.camera == camera.id).map(it => look(it.variant, camera))
   )
@@ -28,4 +32,8 @@ pub fn CoveredLooks.new(cameras: [Camera], shots: [Shot]) -> CoveredLooks {
 // Whether some shot is accurate for this sofa in this view.
 pub fn CoveredLooks.has(self, sold: Variant, camera: Camera) -> Bool {
   @looks.has(look(sold, camera))
+}
+
+pub fn CoveredLooks.has_every_view(self, sold: Variant, cameras: [Camera]) -> Bool {
+  cameras.all(camera => @has(sold, camera))
 }

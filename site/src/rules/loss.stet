@@ -1,9 +1,8 @@
 // What a removal cost, which is found by comparing the range before it and after.
-import ./camera { Camera, Shot, is_shown_truly }
+import ./camera { is_shown_truly }
 import ./catalog { Catalog }
 import ./covered_looks { CoveredLooks }
 import ./listing { existing_shots, is_fully_pictured, their_shots_decide }
-import ./variant { Variant }
 
 pub data Loss {
   listings: Int,
@@ -40,21 +39,14 @@ pub fn Loss.new(before: Catalog, after: Catalog) -> Loss {
     their_shots_decide(listing.variant, after.cameras, left, remaining)
   }
 
-  (still_here, sofas) = (Set.of(left), remaining.map(it => it.variant))
-  was_accurate = accurate_sofas(sofas, before.cameras, had)
-  is_accurate = accurate_sofas(sofas, after.cameras, left)
+  still_here = Set.of(left)
+  (was_covered, is_covered) = (CoveredLooks(before.cameras, had), CoveredLooks(after.cameras, left))
   Loss {
     listings: earlier.size - remaining.size,
     shots: had.count(shot => not still_here.has(shot)),
     spoiled: remaining.count(
-      it => was_accurate.has(it.variant) and not is_accurate.has(it.variant)
+      it => not is_covered.has_every_view(it.variant, after.cameras)
+        and was_covered.has_every_view(it.variant, before.cameras)
     ),
   }
-}
-
-fn accurate_sofas(sofas: [Variant], cameras: [Camera], shots: [Shot]) -> Set<Variant> {
-  claim every sofa in sofas { result.has(sofa) == is_shown_truly(sofa, cameras, shots) }
-
-  covered = CoveredLooks(cameras, shots)
-  Set.of(sofas.filter(sofa => cameras.all(camera => covered.has(sofa, camera))))
 }
