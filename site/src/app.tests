@@ -1,6 +1,6 @@
 import test_tabs { css, open_tab, role }
 import ./navigation { Screen }
-import ./shop { open_shop }
+import ./shop { enter, headline, open_shop }
 
 with test_tabs
 
@@ -57,6 +57,39 @@ test "the sample's day fits its minutes, and taking it wins what was promised" {
   tab.click("Mark all as taken")
   tab.click("Mark as taken")
   expect promised == "66% → 83%" and tab.texts(css(".gain strong"))[0].starts_with("83% →")
+}
+
+test "the example in README.md goes as it says" {
+  set_time_limit(120s)
+  tab = open_tab("/")
+  expect headline(tab) == "34% of visits see a picture of the wrong sofa."
+  tab.click("Plan a shoot")
+  expect headline(tab) == "21 shots would repair 45 listings with 21,356 visits."
+  expect tab.value("Available minutes") == "480"
+  enter(tab, "Available minutes", "120")
+  expect headline(tab) == "4 shots would repair 8 listings with 5,951 visits."
+  expect tab.texts(css(".timeline strong")) == ["118 of 120 min"]
+  tab.click("Can't bring 2-seater · Rust velvet · Steel hairpin")
+  expect headline(tab) == "4 shots would repair 8 listings with 5,951 visits."
+  tab.click("Download")
+  expect tab.downloads()[0].name == "shoot-list.csv"
+  expect tab.downloads()[0].text().lines() == [
+    "Start,Minutes,Step,Sofa,Listings repaired,Visits repaired",
+    "0:00,30,Set up the studio,,,",
+    "0:30,15,Carry in 2-seater · Rust velvet · Walnut bun,,,",
+    "0:45,10,Set the lights: Daylight,,,",
+    "0:55,9,Shoot: Room view,2-seater · Rust velvet · Walnut bun,1,1056",
+    "1:04,10,Set the lights: Softbox,,,",
+    "1:14,5,Shoot: Side view,2-seater · Rust velvet · Walnut bun,2,1299",
+    "1:19,15,Carry in Chaise end · Rust velvet · Steel hairpin,,,",
+    "1:34,5,Shoot: Side view,Chaise end · Rust velvet · Steel hairpin,2,1859",
+    "1:39,10,Set the lights: Daylight,,,",
+    "1:49,9,Shoot: Room view,Chaise end · Rust velvet · Steel hairpin,3,1737",
+  ]
+  tab.click("Mark all as taken")
+  tab.click("Mark as taken")
+  tab.click(role(:tab, "Outline"))
+  expect headline(tab) == "29% of visits see a picture of the wrong sofa."
 }
 
 test "random clicks and keys break nothing, from any screen" {
