@@ -21,6 +21,16 @@ test "a bad import changes nothing, and a good one can follow it" {
   expect totals(tab) == opening_totals
 }
 
+test "a file can be chosen as well as dropped, and its dialog then closes" {
+  tab = open_shop()
+  pick(tab, "Import listings…")
+  expect tab.is_visible("Choose a file")
+  tab.add_file("visits.csv", "text/csv", "{visits_heading}\nSmall,Moss,Oak,500")
+  tab.type(css("dialog input[type=file]"), "visits.csv")
+  expect not tab.is_visible("Choose a file")
+  expect totals(tab)[0] == "Accurate 2 listings · 700 visits"
+}
+
 test "the export says whose picture each listing shows" {
   tab = open_shop()
   pick(tab, "Export listings")
