@@ -215,12 +215,12 @@ that's chosen or dropped.
 - **A shot is attached to its own sofa's listing.** No listing loses a shot, and none gains another.
   Marking keeps every file name and photo that's there (proved in marking.stet and
   photo_library.stet). That a new photo is kept with its name is only tested.
-- **Shots are attached only to the sofas and views that they were chosen for.** If one is removed or
-  renamed while the page is asking, the file chooser is open or a photo is being read, nothing is
-  attached. The same goes if another tab keeps or ends a list while the page is asking. A sofa in
-  another range is the same one only if its ids and its names all match (proved in named.stet,
-  list_commands.stet and photo_library.stet). That the page remembers the choice from when the
-  button was pressed, and says that nothing was attached, is only tested.
+- ***Attach a photo* and *Mark all as taken* attach shots only to the sofas and views that they were
+  chosen for.** If one is removed or renamed while the page is asking, the file chooser is open or a
+  photo is being read, nothing is attached. The same goes if another tab keeps or ends a list while
+  the page is asking. A sofa in another range is the same one only if its ids and its names all
+  match (proved in named.stet, list_commands.stet and photo_library.stet). That the page remembers
+  the choice from when the button was pressed, and says that nothing was attached, is only tested.
 - **Only a small preview of each photo is kept.** It stays in the browser's storage after its shot
   is detached, so that Undo can bring it back, and is never cleared.
 
